@@ -1,0 +1,42 @@
+// Coordinators add accounts, and hand out their tokens.
+import json { Json }
+import server/auth
+import server/db { Tx }
+import server/http { Created }
+import server/row
+import server/verbs { Verbs }
+import ./access { Coordinator, Role }
+
+pub fn add_routes(edit router: http.Router<Text>) {
+  router.change("POST /coordinators", add_coordinator)
+
+  // A token is never stored, so a retry can't be sent the same one. It gets a new one.
+  router.change("POST /accounts/:id/token", replace_token, key: :ignored)
+}
+
+pub type Name = Text where 1 <= it.char_count() <= 200
+
+// Returns the id of a new account, which has no token yet.
+pub fn add(coordinator: Coordinator, edit tx: Tx, name: Str, role: Role) -> Int {
+  row.required(
+    tx.execute_one<Int>(
+      "insert into {access.accounts(coordinator)} (name, role) values ({name}, {role}) returning id"
+    )
+  )
+}
+
+data NewCoordinator is Json { name: Name }
+pub data Added is Json { id: Int }
+
+fn add_coordinator(coordinator: Coordinator, edit tx: Tx, new: NewCoordinator) -> Created<Added> {
+  Created(Added { id: add(coordinator, edit tx, new.name, :coordinator) })
+}
+
+// The account's last token stops working.
+fn replace_token(coordinator: Coordinator, edit tx: Tx, id: Int) -> http.Response {
+  token = auth.new_token()
+  tx.must_change(
+    "update {access.accounts(coordinator)} set token_hash = {token.hash} where id = {id}"
+  )
+  http.json_with_token(201, "token", token)
+}
