@@ -10,25 +10,64 @@ pub data Slot is Row { shift_id: Int, site_id: Int, starts_at: Moment, ends_at: 
 
 pub data Demands { slot: Slot, skills: List<Text>, clearances: List<Text> }
 
-pub data Volunteer { id: Int, skills: Set<Text> = Set(), cleared_until: Map<Text, Moment> = Map() }
+pub data Volunteer {
+  id: Int,
+  skills: Set<Text> = Set(),
+  cleared_until: Map<Text, Moment> = Map(),
+  schedule: List<Slot> = [],  // The places that they already have, in any order.
+}
 
-pub type Obstacle = missing_skill(Skill) | missing_clearance(Clearance) | clearance_lapses(Lapse)
+// A trip that has no recorded time is taken to need this long.
+pub const max_trip_minutes = 24 * 60
+
+pub type TripMinutes = Int where 0 <= it <= max_trip_minutes
+
+// By the ids of the sites where a trip starts and ends.
+pub type TravelTimes = Map<(Int, Int), TripMinutes>
+
+pub type Obstacle =
+  | missing_skill(Skill)
+  | missing_clearance(Clearance)
+  | clearance_lapses(Lapse)
+  | overlap(OtherShift)
+  | too_little_travel_time(Trip)
+  | travel_time_unknown(Route)
 
 pub Obstacle is Json { tag = :member("reason") }
 
 pub data Skill { skill: Text }
 pub data Clearance { clearance: Text }
 pub data Lapse { clearance: Text, expires_at: Moment }
+pub data OtherShift { shift_id: Int }
+pub data Trip { from_shift_id: Int, to_shift_id: Int, minutes_needed: Int }
+pub data Route { from_site_id: Int, to_site_id: Int }
 
-pub spec fn is_eligible(volunteer: Volunteer, shift: Demands) -> Bool {
-  has_skills(volunteer, shift) and stays_cleared(volunteer, shift)
+pub spec fn is_eligible(volunteer: Volunteer, shift: Demands, travel: TravelTimes) -> Bool {
+  has_skills(volunteer, shift)
+    and stays_cleared(volunteer, shift)
+    and is_free(volunteer.schedule, shift.slot)
+    and can_arrive(volunteer.schedule, shift.slot, travel)
+    and can_go_on(volunteer.schedule, shift.slot, travel)
 }
 
 // Lists everything that keeps the volunteer off the shift.
-pub fn obstacles(volunteer: Volunteer, shift: Demands) -> List<Obstacle> {
-  claim result.is_empty() == is_eligible(volunteer, shift)
+pub fn obstacles(volunteer: Volunteer, shift: Demands, travel: TravelTimes) -> List<Obstacle> {
+  claim result.is_empty() == is_eligible(volunteer, shift, travel)
 
-  skill_obstacles(volunteer, shift) + clearance_obstacles(volunteer, shift)
+  // Nobody is expected in two places at once.
+  claim every held in volunteer.schedule {
+    every instant: Moment {
+      if result.is_empty() and held.starts_at <= instant < held.ends_at {
+        not (shift.slot.starts_at <= instant < shift.slot.ends_at)
+      }
+    }
+  }
+
+  skill_obstacles(volunteer, shift)
+    + clearance_obstacles(volunteer, shift)
+    + overlaps(volunteer.schedule, shift.slot)
+    + arrival_obstacles(volunteer.schedule, shift.slot, travel)
+    + departure_obstacles(volunteer.schedule, shift.slot, travel)
 }
 
 // ## Skills and clearances
@@ -68,4 +107,86 @@ fn clearance_obstacles(volunteer: Volunteer, shift: Demands) -> List<Obstacle> {
   }
 
   found
+}
+
+// ## Neighboring shifts
+
+spec fn is_free(schedule: [Slot], slot: Slot) -> Bool {
+  every held in schedule {
+    held.ends_at <= slot.starts_at or slot.ends_at <= held.starts_at
+  }
+}
+
+fn overlaps(schedule: [Slot], slot: Slot) -> List<Obstacle> {
+  claim result.is_empty() == is_free(schedule, slot)
+
+  schedule
+    .filter(held => held.starts_at < slot.ends_at and slot.starts_at < held.ends_at)
+    .map(held => Obstacle.overlap(OtherShift { shift_id: held.shift_id }))
+}
+
+spec fn trip_fits(first: Slot, second: Slot, travel: TravelTimes) -> Bool {
+  minutes = travel.get((first.site_id, second.site_id)) else (24 * 60)
+  first.site_id == second.site_id
+    or first.ends_at.micros() + minutes * 60_000_000 <= second.starts_at.micros()
+}
+
+fn trip_obstacle(first: Slot, second: Slot, travel: TravelTimes) -> Obstacle? {
+  claim (result is none) == trip_fits(first, second, travel)
+
+  if first.site_id == second.site_id { return none }
+  gap = second.starts_at - first.ends_at
+  minutes_needed = travel.get((first.site_id, second.site_id)) else {
+    if gap >= 1m * max_trip_minutes { return none }
+    return :travel_time_unknown(Route { from_site_id: first.site_id, to_site_id: second.site_id })
+  }
+
+  if gap >= 1m * minutes_needed { return none }
+  :too_little_travel_time(Trip {
+    from_shift_id: first.shift_id,
+    to_shift_id: second.shift_id,
+    minutes_needed,
+  })
+}
+
+spec fn is_just_before(held: Slot, slot: Slot, schedule: [Slot]) -> Bool {
+  held.ends_at <= slot.starts_at
+    and every other in schedule { not (held.ends_at < other.ends_at <= slot.starts_at) }
+}
+
+spec fn can_arrive(schedule: [Slot], slot: Slot, travel: TravelTimes) -> Bool {
+  every held in schedule {
+    if is_just_before(held, slot, schedule) { trip_fits(held, slot, travel) }
+  }
+}
+
+fn arrival_obstacles(schedule: [Slot], slot: Slot, travel: TravelTimes) -> List<Obstacle> {
+  claim result.is_empty() == can_arrive(schedule, slot, travel)
+
+  earlier = schedule.filter(held => held.ends_at <= slot.starts_at)
+  latest = earlier.max_by(held => held.ends_at) else return []
+  earlier
+    .filter(held => held.ends_at == latest.ends_at)
+    .filter_map(held => trip_obstacle(held, slot, travel))
+}
+
+spec fn is_just_after(held: Slot, slot: Slot, schedule: [Slot]) -> Bool {
+  slot.ends_at <= held.starts_at
+    and every other in schedule { not (slot.ends_at <= other.starts_at < held.starts_at) }
+}
+
+spec fn can_go_on(schedule: [Slot], slot: Slot, travel: TravelTimes) -> Bool {
+  every held in schedule {
+    if is_just_after(held, slot, schedule) { trip_fits(slot, held, travel) }
+  }
+}
+
+fn departure_obstacles(schedule: [Slot], slot: Slot, travel: TravelTimes) -> List<Obstacle> {
+  claim result.is_empty() == can_go_on(schedule, slot, travel)
+
+  later = schedule.filter(held => slot.ends_at <= held.starts_at)
+  soonest = later.min_by(held => held.starts_at) else return []
+  later
+    .filter(held => held.starts_at == soonest.starts_at)
+    .filter_map(held => trip_obstacle(slot, held, travel))
 }
