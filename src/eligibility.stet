@@ -3,6 +3,7 @@
 // two together, so they mustn't share helpers.
 import json { Json }
 import sql { Row }
+import time { Date }
 
 // When and where a shift is. It includes `starts_at`, and doesn't include `ends_at`.
 pub data Slot is Row { shift_id: Int, site_id: Int, starts_at: Moment, ends_at: Moment }
@@ -10,8 +11,13 @@ pub data Slot is Row { shift_id: Int, site_id: Int, starts_at: Moment, ends_at: 
 
 pub data Demands { slot: Slot, skills: List<Text>, clearances: List<Text> }
 
+const hours_in_week = 7 * 24
+
+pub type CapHours = Int where 0 <= it <= hours_in_week
+
 pub data Volunteer {
   id: Int,
+  weekly_cap_hours: CapHours = hours_in_week,
   skills: Set<Text> = Set(),
   cleared_until: Map<Text, Moment> = Map(),
   schedule: List<Slot> = [],  // The places that they already have, in any order.
@@ -32,6 +38,7 @@ pub type Obstacle =
   | overlap(OtherShift)
   | too_little_travel_time(Trip)
   | travel_time_unknown(Route)
+  | over_weekly_cap(Week)
 
 pub Obstacle is Json { tag = :member("reason") }
 
@@ -41,6 +48,7 @@ pub data Lapse { clearance: Text, expires_at: Moment }
 pub data OtherShift { shift_id: Int }
 pub data Trip { from_shift_id: Int, to_shift_id: Int, minutes_needed: Int }
 pub data Route { from_site_id: Int, to_site_id: Int }
+pub data Week { week_of: Date }  // Its Monday.
 
 pub spec fn is_eligible(volunteer: Volunteer, shift: Demands, travel: TravelTimes) -> Bool {
   has_skills(volunteer, shift)
@@ -48,6 +56,7 @@ pub spec fn is_eligible(volunteer: Volunteer, shift: Demands, travel: TravelTime
     and is_free(volunteer.schedule, shift.slot)
     and can_arrive(volunteer.schedule, shift.slot, travel)
     and can_go_on(volunteer.schedule, shift.slot, travel)
+    and stays_within_cap(volunteer, shift.slot)
 }
 
 // Lists everything that keeps the volunteer off the shift.
@@ -63,11 +72,20 @@ pub fn obstacles(volunteer: Volunteer, shift: Demands, travel: TravelTimes) -> L
     }
   }
 
+  // No place takes someone over their cap, in any week at all.
+  claim every week: Int {
+    spec cap = volunteer.weekly_cap_hours * 3_600_000_000
+    if result.is_empty() and worked(volunteer.schedule, week) <= cap {
+      worked(volunteer.schedule + [shift.slot], week) <= cap
+    }
+  }
+
   skill_obstacles(volunteer, shift)
     + clearance_obstacles(volunteer, shift)
     + overlaps(volunteer.schedule, shift.slot)
     + arrival_obstacles(volunteer.schedule, shift.slot, travel)
     + departure_obstacles(volunteer.schedule, shift.slot, travel)
+    + cap_obstacles(volunteer, shift.slot)
 }
 
 // ## Skills and clearances
@@ -189,4 +207,69 @@ fn departure_obstacles(schedule: [Slot], slot: Slot, travel: TravelTimes) -> Lis
   later
     .filter(held => held.starts_at == soonest.starts_at)
     .filter_map(held => trip_obstacle(slot, held, travel))
+}
+
+// ## The weekly cap
+// Times here are in microseconds. Week 0 began on Monday 1970-01-05, at 00:00 UTC. A shift that
+// runs past the end of a week counts toward each week for the part that's in it.
+
+spec fn part_in_week(slot: Slot, week: Int) -> Int {
+  begins = (4 + 7 * week) * 86_400_000_000
+  ends = (11 + 7 * week) * 86_400_000_000
+  max(0, min(slot.ends_at.micros(), ends) - max(slot.starts_at.micros(), begins))
+}
+
+spec fn worked(schedule: [Slot], week: Int) -> Int {
+  schedule.sum(held => part_in_week(held, week))
+}
+
+spec fn fits_in_week(volunteer: Volunteer, slot: Slot, week: Int) -> Bool {
+  worked(volunteer.schedule, week) + part_in_week(slot, week)
+    <= volunteer.weekly_cap_hours * 3_600_000_000
+}
+
+spec fn stays_within_cap(volunteer: Volunteer, slot: Slot) -> Bool {
+  every week: Int {
+    if part_in_week(slot, week) > 0 { fits_in_week(volunteer, slot, week) }
+  }
+}
+
+const hour_micros = 1h.micros()
+const week_micros = hours_in_week * hour_micros
+const first_monday = 4 * 24 * hour_micros
+
+fn week_at(micros: Int) -> Int { (micros - first_monday).floor_div(week_micros) }
+
+fn week_start(week: Int) -> Int { first_monday + week * week_micros }
+
+fn Slot.time_in(self, week: Int) -> Int {
+  claim result == part_in_week(self, week)
+
+  from = max(@starts_at.micros(), week_start(week))
+  until = min(@ends_at.micros(), week_start(week + 1))
+  if from < until { until - from } else { 0 }
+}
+
+fn is_over_cap(volunteer: Volunteer, slot: Slot, week: Int) -> Bool {
+  claim result == not fits_in_week(volunteer, slot, week)
+
+  var total = slot.time_in(week)
+  for held in volunteer.schedule { total += held.time_in(week) }
+  total > volunteer.weekly_cap_hours * hour_micros
+}
+
+fn cap_obstacles(volunteer: Volunteer, slot: Slot) -> List<Obstacle> {
+  claim result.is_empty() == stays_within_cap(volunteer, slot)
+
+  var found = List<Obstacle>()
+  first = week_at(slot.starts_at.micros())
+  last = week_at(slot.ends_at.micros() - 1)
+  for week in first..last + 1 {
+    if is_over_cap(volunteer, slot, week) {
+      monday = Moment.epoch() + 1us * week_start(week)
+      found.push(:over_weekly_cap(Week { week_of: time.date(monday) }))
+    }
+  }
+
+  found
 }

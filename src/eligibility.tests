@@ -78,3 +78,38 @@ test "only the neighboring shifts count" {
     slot(5, depot, 13h, 14h),
   ]).is_empty()
 }
+
+const sunday = 24h * 6
+
+// Returns the Monday of each week that the shift would take over the cap.
+fn weeks_over(weekly_cap_hours: CapHours, schedule: [Slot], wanted: Slot) -> List<Text> {
+  volunteer = Volunteer { id: 1, weekly_cap_hours, schedule: copy schedule }
+  obstacles(volunteer, Demands { slot: wanted, skills: [], clearances: [] }, Map())
+    .map(obstacle => {
+      :over_weekly_cap(week) = obstacle else panic("only the cap is in the way")
+      "{week.week_of}"
+    })
+}
+
+test "a cap may be reached, but not passed" {
+  schedule = [slot(2, hall, 0h, 3h), slot(3, hall, -5h, 0h), slot(4, hall, 168h, 173h)]
+  expect weeks_over(5, schedule, slot(1, hall, sunday + 22h, sunday + 24h)).is_empty()
+  expect weeks_over(5, schedule, slot(1, hall, 9h, 11h + 1s)) == ["2027-03-01"]
+  expect weeks_over(0, [], slot(1, hall, 9h, 9h + 1s)) == ["2027-03-01"]
+}
+
+test "a shift over Sunday midnight is split between its two weeks" {
+  night = slot(1, hall, sunday + 22h, sunday + 27h)
+  expect weeks_over(3, [], night).is_empty()
+  expect weeks_over(2, [], night) == ["2027-03-08"]
+  expect weeks_over(1, [], night) == ["2027-03-01", "2027-03-08"]
+
+  expect weeks_over(5, [night], slot(2, hall, 9h, 12h)).is_empty()
+  expect weeks_over(5, [night], slot(2, hall, 177h, 180h)) == ["2027-03-08"]
+}
+
+test "a week begins on the calendar's Monday, in any year" (day_number: u16, hour: u8) {
+  starts_at = Moment.epoch() + 24h * (Int(day_number) - 1000) + 1h * Int(hour)
+  wanted = Slot { shift_id: 1, site_id: hall, starts_at, ends_at: starts_at + 1h }
+  expect weeks_over(0, [], wanted) == ["{time.date(starts_at).monday()}"]
+}
