@@ -3,9 +3,10 @@
 
 import json { Json }
 import keys
-import sql { Everyone, Row, Writable }
+import sql { Everyone, Row, Rows, Writable }
 import server/auth
-import server/http { Staff }
+import server/http { MaybeStaff, SignedIn, Staff }
+import server/owned
 import server/tables
 
 // ## Callers
@@ -16,6 +17,12 @@ pub Role is Json
 pub Role is Row
 
 pub type Coordinator = Staff<Text>
+
+// A coordinator or a volunteer.
+pub type User = MaybeStaff<Text>
+
+// Reads a list's `after` and `limit` from the query string.
+pub type Paging = owned.Wanted<200>
 
 // The first migration adds this account, which is a coordinator's.
 const admin_id: Str = "1"
@@ -38,7 +45,16 @@ pub fn sign_in(request: http.SignInRequest, admin_token: keys.Key) -> auth.SignI
   })
 }
 
-// ## Accounts
+fn account_id(caller: SignedIn<Text>) -> Int {
+  caller.id.to_int() else panic("sign_in names each caller by their account's id")
+}
+
+// A volunteer reaches only their own rows. This is none for a coordinator, who reaches everyone's.
+fn limited_to(user: User) -> Int? {
+  if user.staff is none { account_id(user.caller) } else { none }
+}
+
+// ## People
 
 pub type Accounts {}
 
@@ -48,3 +64,38 @@ Accounts is tables.Shared {
 }
 
 pub fn accounts(_: Coordinator) -> Writable<Accounts, Everyone> { Accounts.rows() }
+
+pub fn visible_accounts(user: User) -> Rows<Accounts> {
+  rows = Accounts.rows().read_only()
+  if limited_to(user) is some(id) { rows.where("id = {id}") } else { rows }
+}
+
+pub type Volunteers {}
+Volunteers is tables.Shared { name = "volunteer" }
+
+pub fn volunteers(_: Coordinator) -> Writable<Volunteers, Everyone> { Volunteers.rows() }
+
+pub fn visible_volunteers(user: User) -> Rows<Volunteers> {
+  rows = Volunteers.rows().read_only()
+  if limited_to(user) is some(id) { rows.where("id = {id}") } else { rows }
+}
+
+pub type Skills {}
+Skills is tables.Shared { name = "skill" }
+
+pub fn skills(_: Coordinator) -> Writable<Skills, Everyone> { Skills.rows() }
+
+pub fn visible_skills(user: User) -> Rows<Skills> {
+  rows = Skills.rows().read_only()
+  if limited_to(user) is some(id) { rows.where("volunteer_id = {id}") } else { rows }
+}
+
+pub type Clearances {}
+Clearances is tables.Shared { name = "clearance" }
+
+pub fn clearances(_: Coordinator) -> Writable<Clearances, Everyone> { Clearances.rows() }
+
+pub fn visible_clearances(user: User) -> Rows<Clearances> {
+  rows = Clearances.rows().read_only()
+  if limited_to(user) is some(id) { rows.where("volunteer_id = {id}") } else { rows }
+}

@@ -21,5 +21,22 @@ pub Migrations is db.Schema {
         insert into account (name, role) values ('admin', 'coordinator')
         """,
     ),
+    db.step(
+      "create_volunteer",
+      """
+        create table volunteer (
+          id bigint primary key references account,
+          weekly_cap_hours integer not null check (weekly_cap_hours between 0 and 168));
+        create table skill (
+          volunteer_id bigint not null references volunteer,
+          name text not null,
+          primary key (volunteer_id, name));
+        create table clearance (
+          volunteer_id bigint not null references volunteer,
+          name text not null,
+          expires_at timestamptz not null,
+          primary key (volunteer_id, name))
+        """,
+    ),
   ]
 }

@@ -11,9 +11,11 @@ import server/http
 import ./access { Role }
 import ./accounts
 import ./database
+import ./volunteers
 
 fn add_routes(edit router: http.Router<Text>) {
   accounts.add_routes(edit router)
+  volunteers.add_routes(edit router)
   router.health("/healthz", () => true)
 }
 

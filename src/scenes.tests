@@ -1,5 +1,6 @@
 // Helpers for the tests that run the real server beside an empty database, on a simulated network
 // and clock. The clock starts on Monday 2027-03-01, just after 09:00 UTC.
+import json
 import keys { FakeKeys }
 import server/db { Schema }
 import server/scenarios { TestClient, as_user }
@@ -24,4 +25,19 @@ pub fn admin() -> TestClient { with_token("admin", admin_token) }
 
 pub fn with_new_token(name: Str, account_id: Int) -> TestClient {
   with_token(name, admin().post("/accounts/{account_id}/token", "").text_at("token"))
+}
+
+pub data Person { id: Int, client: TestClient }
+
+pub fn enroll(name: Str, weekly_cap_hours: Int = 40) -> Person {
+  body = json.object().put("name", name).put("weekly_cap_hours", weekly_cap_hours).finish()
+  id = admin().post("/volunteers", body).int_at("id")
+  Person { id, client: with_new_token(name, id) }
+}
+
+pub fn Person.path(self) -> Text { "/volunteers/{@id}" }
+
+pub fn Person.clear(self, clearance: Str, expires_at: Str) {
+  body = json.object().put("expires_at", expires_at).finish()
+  expect admin().put("{@path()}/clearances/{clearance}", body).status() == 204
 }
