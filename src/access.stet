@@ -99,3 +99,20 @@ pub fn visible_clearances(user: User) -> Rows<Clearances> {
   rows = Clearances.rows().read_only()
   if limited_to(user) is some(id) { rows.where("volunteer_id = {id}") } else { rows }
 }
+
+// ## Sites and shifts
+// Anyone who is signed in may read these.
+
+pub type Sites {}
+Sites is tables.Shared { name = "site" }
+
+pub fn sites(_: Coordinator) -> Writable<Sites, Everyone> { Sites.rows() }
+
+pub fn visible_sites() -> Rows<Sites> { Sites.rows().read_only() }
+
+pub type TravelTimes {}
+TravelTimes is tables.Shared { name = "travel_time" }
+
+pub fn travel_times(_: Coordinator) -> Writable<TravelTimes, Everyone> { TravelTimes.rows() }
+
+pub fn visible_travel_times() -> Rows<TravelTimes> { TravelTimes.rows().read_only() }

@@ -38,5 +38,18 @@ pub Migrations is db.Schema {
           primary key (volunteer_id, name))
         """,
     ),
+    db.step(
+      "create_site",
+      """
+        create table site (id bigserial primary key, name text not null unique);
+        create table travel_time (
+          from_site_id bigint not null references site,
+          to_site_id bigint not null references site,
+          minutes integer not null check (minutes between 0 and 1440),
+          primary key (from_site_id, to_site_id),
+          check (from_site_id <> to_site_id));
+        create index travel_time_by_destination on travel_time (to_site_id)
+        """,
+    ),
   ]
 }

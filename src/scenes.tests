@@ -41,3 +41,12 @@ pub fn Person.clear(self, clearance: Str, expires_at: Str) {
   body = json.object().put("expires_at", expires_at).finish()
   expect admin().put("{@path()}/clearances/{clearance}", body).status() == 204
 }
+
+pub fn open_site(name: Str) -> Int {
+  admin().post("/sites", json.object().put("name", name).finish()).int_at("id")
+}
+
+pub fn set_trip(from: Int, to: Int, minutes: Int) {
+  body = json.object().put("minutes", minutes).finish()
+  expect admin().put("/travel-times/{from}/{to}", body).status() == 204
+}
