@@ -116,3 +116,15 @@ TravelTimes is tables.Shared { name = "travel_time" }
 pub fn travel_times(_: Coordinator) -> Writable<TravelTimes, Everyone> { TravelTimes.rows() }
 
 pub fn visible_travel_times() -> Rows<TravelTimes> { TravelTimes.rows().read_only() }
+
+// Places are given on a shift's time, site and requirements, so those never change.
+pub type Shifts {}
+
+Shifts is tables.Shared {
+  name = "shift"
+  fixed = ["site_id", "starts_at", "ends_at", "required_skills", "required_clearances"]
+}
+
+pub fn shifts(_: Coordinator) -> Writable<Shifts, Everyone> { Shifts.rows() }
+
+pub fn visible_shifts() -> Rows<Shifts> { Shifts.rows().read_only() }

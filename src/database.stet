@@ -51,5 +51,22 @@ pub Migrations is db.Schema {
         create index travel_time_by_destination on travel_time (to_site_id)
         """,
     ),
+    db.step(
+      "create_shift",
+      """
+        create table shift (
+          id bigserial primary key,
+          title text not null,
+          site_id bigint not null references site,
+          starts_at timestamptz not null,
+          ends_at timestamptz not null,
+          capacity integer not null check (capacity > 0),
+          required_skills text[] not null,
+          required_clearances text[] not null,
+          check (starts_at < ends_at));
+        create index shift_by_start on shift (starts_at, id);
+        create index shift_by_end on shift (ends_at)
+        """,
+    ),
   ]
 }

@@ -2,6 +2,7 @@
 // and clock. The clock starts on Monday 2027-03-01, just after 09:00 UTC.
 import json
 import keys { FakeKeys }
+import time
 import server/db { Schema }
 import server/scenarios { TestClient, as_user }
 import server/test_db
@@ -50,3 +51,33 @@ pub fn set_trip(from: Int, to: Int, minutes: Int) {
   body = json.object().put("minutes", minutes).finish()
   expect admin().put("/travel-times/{from}/{to}", body).status() == 204
 }
+
+// Returns the time that's this long after the midnight that began the scene's Monday.
+pub fn at(offset: Duration) -> Text {
+  monday = time.parse("2027-03-01T00:00:00Z") else panic("the date is valid")
+  time.format(monday + offset)
+}
+
+// A shift to publish, whose times are as for `at`. By default it's on Tuesday from 9:00 to 12:00.
+pub data Draft {
+  site_id: Int,
+  from: Duration = 33h,
+  until: Duration = 36h,
+  capacity: Int = 1,
+  skills: List<Text> = [],
+  clearances: List<Text> = [],
+}
+
+pub fn Draft.body(self) -> Text {
+  json.object()
+    .put("title", "Soup kitchen")
+    .put("site_id", @site_id)
+    .put("starts_at", at(@from))
+    .put("ends_at", at(@until))
+    .put("capacity", @capacity)
+    .put("required_skills", @skills)
+    .put("required_clearances", @clearances)
+    .finish()
+}
+
+pub fn Draft.publish(self) -> Int { admin().post("/shifts", @body()).int_at("id") }

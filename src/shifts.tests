@@ -1,0 +1,51 @@
+import keys
+import server/scenarios { wait }
+import ./scenes { Draft, admin, enroll, open_site, test_keys, with_server }
+
+with scenarios, Keys, keys.KeyChecks = test_keys()
+
+test "shifts are listed in order of their start, until they end" {
+  with_server(() => {
+    (ann, site_id) = (enroll("ann"), open_site("Hall"))
+    late = Draft { site_id, from: 12h, until: 14h, skills: ["cooking", "cooking"] }.publish()
+    early = Draft { site_id, from: 10h, until: 11h }.publish()
+
+    first = ann.client.get("/shifts?limit=1")
+    second = ann.client.get("/shifts?after={first.text_at("next")}")
+    expect first.int_at("items.0.id") == early and second.int_at("items.0.id") == late
+    expect second.json_at("items.0.required_skills") == `["cooking"]`
+
+    wait(2h)
+    expect ann.client.get("/shifts").int_at("items.size") == 1
+    expect ann.client.get("/shifts/{early}").text_at("ends_at") == "2027-03-01T11:00:00.000Z"
+    expect ann.client.get("/shifts/99").status() == 404
+  })
+}
+
+test "only a coordinator publishes a shift, and it has to make sense" {
+  with_server(() => {
+    good = Draft { site_id: open_site("Hall"), from: 10h, until: 178h }
+    expect enroll("ann").client.post("/shifts", good.body()).status() == 403
+    expect admin().post("/shifts", good.body()).status() == 201
+
+    for bad in [
+      Draft { ..good, from: 8h, until: 12h },
+      Draft { ..good, until: 10h },
+      Draft { ..good, until: 178h + 1s },
+      Draft { ..good, site_id: 99 },
+      Draft { ..good, capacity: 0 },
+      Draft { ..good, clearances: ["Not a name"] },
+    ] {
+      expect admin().post("/shifts", bad.body()).status() == 400
+    }
+  })
+}
+
+test "a shift that's sent again with the same key is published once" {
+  with_server(() => {
+    body = Draft { site_id: open_site("Hall") }.body()
+    sender = admin().with_header("idempotency-key", "k")
+    expect sender.post("/shifts", body).int_at("id") == sender.post("/shifts", body).int_at("id")
+    expect admin().get("/shifts").int_at("items.size") == 1
+  })
+}
