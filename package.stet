@@ -8,3 +8,8 @@ limits src/main.stet
   // One file says which rows a statement can reach. Plain SQL could reach any.
   only src/access may use server/tables
   nobody may use db.unchecked
+
+  // These reach every volunteer's rows, whoever is calling.
+  only src/facts may use src/access.all_volunteers, src/access.all_skills, src/access.all_clearances
+  only src/facts, src/roster may use src/access.all_signups
+  only src/roster may use src/facts.volunteers, src/access.signups_to_give

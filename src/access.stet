@@ -1,6 +1,7 @@
 // Who is calling, and which rows they may reach. A statement takes each table from one of these
 // functions, so a handler can't forget whose rows they are.
 
+import error
 import json { Json }
 import keys
 import sql { Everyone, Row, Rows, Writable }
@@ -8,6 +9,7 @@ import server/auth
 import server/http { MaybeStaff, SignedIn, Staff }
 import server/owned
 import server/tables
+import server/verbs
 
 // ## Callers
 
@@ -47,6 +49,18 @@ pub fn sign_in(request: http.SignInRequest, admin_token: keys.Key) -> auth.SignI
 
 fn account_id(caller: SignedIn<Text>) -> Int {
   caller.id.to_int() else panic("sign_in names each caller by their account's id")
+}
+
+// A coordinator takes no shifts, since they could record their own clearances.
+pub check AsVolunteer { pub id: Int }
+
+pub AsVolunteer is verbs.Caller<Text> {
+  checks = ["volunteer"]
+
+  fn admit(take by: SignedIn<Text>, _given: (), edit _tx: verbs.NoDatabase) -> AsVolunteer {
+    if by.role != Int(Role.volunteer) { fail error.forbidden("Only volunteers take shifts.") }
+    AsVolunteer { id: account_id(by) }
+  }
 }
 
 // A volunteer reaches only their own rows. This is none for a coordinator, who reaches everyone's.
@@ -128,3 +142,32 @@ Shifts is tables.Shared {
 pub fn shifts(_: Coordinator) -> Writable<Shifts, Everyone> { Shifts.rows() }
 
 pub fn visible_shifts() -> Rows<Shifts> { Shifts.rows().read_only() }
+
+// ## Places
+
+pub type Signups {}
+
+Signups is tables.Shared {
+  name = "signup"
+  fixed = ["shift_id", "volunteer_id"]
+}
+
+// These can be read and deleted. A new row is refused, since only roster.stet gives places.
+pub fn visible_signups(user: User) -> Writable<Signups, Everyone> {
+  rows = Signups.rows().restrict_to("true", after_write: "false")
+  if limited_to(user) is some(id) { rows.where("volunteer_id = {id}") } else { rows }
+}
+
+// ## Everyone's rows
+// One volunteer's request can give another a place, so these take no caller. package.stet says
+// which modules may use them.
+
+pub fn all_volunteers() -> Rows<Volunteers> { Volunteers.rows().read_only() }
+
+pub fn all_skills() -> Rows<Skills> { Skills.rows().read_only() }
+
+pub fn all_clearances() -> Rows<Clearances> { Clearances.rows().read_only() }
+
+pub fn all_signups() -> Rows<Signups> { Signups.rows().read_only() }
+
+pub fn signups_to_give() -> Writable<Signups, Everyone> { Signups.rows() }

@@ -1,5 +1,6 @@
 // The tables.
 import server/db
+import server/db_rules
 import server/idempotency_sql
 
 pub type Migrations {}
@@ -67,6 +68,22 @@ pub Migrations is db.Schema {
         create index shift_by_start on shift (starts_at, id);
         create index shift_by_end on shift (ends_at)
         """,
+    ),
+    db.step(
+      "create_signup",
+      """
+        create table signup (
+          shift_id bigint not null references shift on delete cascade,
+          volunteer_id bigint not null references volunteer,
+          signed_up_at timestamptz not null default now(),
+          primary key (shift_id, volunteer_id));
+        create index signup_by_volunteer on signup (volunteer_id, shift_id)
+        """,
+    ),
+    db_rules.always(
+      "shift_is_not_overfilled",
+      "shift",
+      "capacity >= (select count(*) from signup where shift_id = shift.id)",
     ),
   ]
 }

@@ -12,6 +12,7 @@ import ./access { Role }
 import ./accounts
 import ./database
 import ./shifts
+import ./signups
 import ./sites
 import ./volunteers
 
@@ -20,6 +21,7 @@ fn add_routes(edit router: http.Router<Text>) {
   volunteers.add_routes(edit router)
   sites.add_routes(edit router)
   shifts.add_routes(edit router)
+  signups.add_routes(edit router)
   router.health("/healthz", () => true)
 }
 

@@ -4,7 +4,7 @@ import json
 import keys { FakeKeys }
 import time
 import server/db { Schema }
-import server/scenarios { TestClient, as_user }
+import server/scenarios { Reply, TestClient, as_user }
 import server/test_db
 import ./database
 import ./main
@@ -81,3 +81,17 @@ pub fn Draft.body(self) -> Text {
 }
 
 pub fn Draft.publish(self) -> Int { admin().post("/shifts", @body()).int_at("id") }
+
+pub fn Person.claim(self, shift: Int) -> Reply { @client.post("/shifts/{shift}/signups", "") }
+
+pub fn Person.give_up(self, shift: Int) {
+  expect @client.delete("/shifts/{shift}/signups/{@id}").status() == 204
+}
+
+// Returns the `volunteer_id` of each item in a list, as a coordinator sees it.
+pub fn volunteers_in(path: Str) -> List<Int> {
+  list = admin().get(path)
+  List.filled_by(list.int_at("items.size"), i => list.int_at("items.{i}.volunteer_id"))
+}
+
+pub fn staff_of(shift: Int) -> List<Int> { volunteers_in("/signups?shift_id={shift}") }

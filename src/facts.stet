@@ -1,0 +1,67 @@
+// Reads what the rules in eligibility.stet need to know, for any volunteers, whoever is calling.
+import sql { Row }
+import server/db { Tx }
+import ./access
+import ./eligibility { CapHours, Demands, Slot, TravelTimes, TripMinutes, Volunteer }
+
+data Cap is Row { id: Int, weekly_cap_hours: CapHours }
+data HeldSkill is Row { volunteer_id: Int, name: Text }
+data HeldClearance is Row { volunteer_id: Int, name: Text, expires_at: Moment }
+data HeldPlace is Row { volunteer_id: Int, slot: Slot }
+
+type Found { by_id: Map<Int, Volunteer> }
+
+fn Found.volunteer(self, id: Int) -> edit Volunteer {
+  @by_id.get(id) else panic("foreign keys give every such id a volunteer")
+}
+
+// A place that's further than this from a shift shares no week with it, and leaves time for the
+// longest trip.
+const reach = 24h * 7
+
+// Returns the volunteers in the order of `ids`, each with just the facts that bear on this shift.
+pub fn volunteers(edit tx: Tx, ids: [Int], shift: Demands) -> List<Volunteer> {
+  caps =
+    tx.all<Cap>("select id, weekly_cap_hours from {access.all_volunteers()} where id = any({ids})")
+  skills = tx.all<HeldSkill>("""
+    select volunteer_id, name from {access.all_skills()}
+    where volunteer_id = any({ids}) and name = any({shift.skills})
+    """)
+  clearances = tx.all<HeldClearance>("""
+    select volunteer_id, name, expires_at from {access.all_clearances()}
+    where volunteer_id = any({ids}) and name = any({shift.clearances})
+    """)
+  places = tx.all<HeldPlace>("""
+    select signup.volunteer_id, signup.shift_id, shift.site_id, shift.starts_at, shift.ends_at
+    from {access.all_signups()} join {access.visible_shifts()} on shift.id = signup.shift_id
+    where signup.volunteer_id = any({ids})
+      and shift.ends_at > {shift.slot.starts_at - reach}
+      and shift.starts_at < {shift.slot.ends_at + reach}
+    order by shift.starts_at
+    """)
+
+  var found = Found {
+    by_id: Map.of(caps, cap => {
+      (cap.id, Volunteer { id: cap.id, weekly_cap_hours: cap.weekly_cap_hours })
+    }),
+  }
+
+  for held in skills { _ = found.volunteer(held.volunteer_id).skills.add(held.name) }
+  for held in clearances {
+    found.volunteer(held.volunteer_id).cleared_until[held.name] = held.expires_at
+  }
+
+  for held in places { found.volunteer(held.volunteer_id).schedule.push(held.slot) }
+  ids.map(id => copy found.volunteer(id))
+}
+
+data Trip is Row { from_site_id: Int, to_site_id: Int, minutes: TripMinutes }
+
+// Returns the times of the trips to and from this site.
+pub fn travel_times(edit tx: Tx, site_id: Int) -> TravelTimes {
+  trips = tx.all<Trip>("""
+    select * from {access.visible_travel_times()}
+    where from_site_id = {site_id} or to_site_id = {site_id}
+    """)
+  Map.of(trips, trip => ((trip.from_site_id, trip.to_site_id), trip.minutes))
+}

@@ -1,0 +1,71 @@
+// Volunteers claim places and give them up.
+import error
+import json { Json }
+import sql { Row }
+import server/db { Page, Tx }
+import server/http
+import server/row_ids
+import server/verbs { Verbs }
+import ./access { AsVolunteer, Paging, User }
+import ./eligibility { Obstacle }
+import ./roster
+
+pub fn add_routes(edit router: http.Router<Text>) {
+  router.change("POST /shifts/:id/signups", claim_place)
+  router.change("DELETE /shifts/:id/signups/:volunteer_id", give_up_place)
+  router.read("GET /signups", list_signups)
+}
+
+data Place is Json { shift_id: Int, volunteer_id: Int }
+
+// The library's form of an error, with the reasons added.
+data Refusal is Json { error: Literal, code: Literal, obstacles: List<Obstacle> }
+
+// A refusal is rolled back, so its text is never kept for a repeat.
+Refusal is row_ids.Searchable { skip obstacles }
+
+type Claimed = granted(Place) | refused(Refusal)
+Claimed is row_ids.Searchable
+
+Claimed is http.Reply {
+  fn respond(take self) -> http.Response {
+    match self {
+      :granted(place) => http.json(201, json.encode(place))
+      :refused(refusal) => http.json(409, json.encode(refusal))
+    }
+  }
+}
+
+fn claim_place(volunteer: AsVolunteer, edit tx: Tx, id: Int) -> Claimed {
+  turn = roster.claim_place(edit tx, id, volunteer.id)
+    else fail error.conflict("That shift is full. You can join its waitlist.", code: "shift_full")
+  if turn.gets_place() {
+    return :granted(Place { shift_id: id, volunteer_id: volunteer.id })
+  }
+
+  :refused(Refusal {
+    error: "You aren't eligible for that shift.",
+    code: "not_eligible",
+    obstacles: turn.obstacles,
+  })
+}
+
+// Once a shift has started its hours count, so only a coordinator can take someone off it.
+fn give_up_place(user: User, edit tx: Tx, id: Int, volunteer_id: Int) {
+  shift = roster.find(edit tx, id)
+  if user.staff is none { shift.check_not_started() }
+  tx.must_change(
+    "delete from {access.visible_signups(user)} where shift_id = {id} and volunteer_id = {volunteer_id}"
+  )
+}
+
+pub data Filter is http.Query { shift_id: Int? = none, volunteer_id: Int? = none }
+
+data Signup is Json, Row { shift_id: Int, volunteer_id: Int, signed_up_at: Moment }
+
+fn list_signups(user: User, filter: Filter, paging: Paging) -> Page<Signup> {
+  var rows = access.visible_signups(user)
+  if filter.shift_id is some(id) { rows = rows.where("shift_id = {id}") }
+  if filter.volunteer_id is some(id) { rows = rows.where("volunteer_id = {id}") }
+  db.page<Signup>(rows, "shift_id, volunteer_id", paging.page())
+}
