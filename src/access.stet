@@ -158,6 +158,30 @@ pub fn visible_signups(user: User) -> Writable<Signups, Everyone> {
   if limited_to(user) is some(id) { rows.where("volunteer_id = {id}") } else { rows }
 }
 
+pub type Waitlists {}
+
+Waitlists is tables.Shared {
+  name = "waitlist_entry"
+  fixed = ["id", "shift_id", "volunteer_id"]
+}
+
+pub fn own_waitlist(volunteer: AsVolunteer) -> Writable<Waitlists, Everyone> {
+  Waitlists.rows().restrict_to("volunteer_id = {volunteer.id}")
+}
+
+pub fn visible_waitlist(user: User) -> Writable<Waitlists, Everyone> {
+  rows = Waitlists.rows()
+  if limited_to(user) is some(id) { rows.restrict_to("volunteer_id = {id}") } else { rows }
+}
+
+pub type PassOvers {}
+PassOvers is tables.Shared { name = "pass_over" }
+
+pub fn visible_pass_overs(user: User) -> Rows<PassOvers> {
+  rows = PassOvers.rows().read_only()
+  if limited_to(user) is some(id) { rows.where("volunteer_id = {id}") } else { rows }
+}
+
 // ## Everyone's rows
 // One volunteer's request can give another a place, so these take no caller. package.stet says
 // which modules may use them.
@@ -170,4 +194,10 @@ pub fn all_clearances() -> Rows<Clearances> { Clearances.rows().read_only() }
 
 pub fn all_signups() -> Rows<Signups> { Signups.rows().read_only() }
 
+pub fn all_waitlists() -> Rows<Waitlists> { Waitlists.rows().read_only() }
+
 pub fn signups_to_give() -> Writable<Signups, Everyone> { Signups.rows() }
+
+pub fn waitlists_to_promote() -> Writable<Waitlists, Everyone> { Waitlists.rows() }
+
+pub fn pass_overs_to_record() -> Writable<PassOvers, Everyone> { PassOvers.rows() }

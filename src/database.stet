@@ -85,5 +85,25 @@ pub Migrations is db.Schema {
       "shift",
       "capacity >= (select count(*) from signup where shift_id = shift.id)",
     ),
+    db.step(
+      "create_waitlist",
+      """
+        create table waitlist_entry (
+          id bigserial primary key,  -- A shift's queue is in order of this.
+          shift_id bigint not null references shift on delete cascade,
+          volunteer_id bigint not null references volunteer,
+          joined_at timestamptz not null default now(),
+          unique (volunteer_id, shift_id));
+        create index waitlist_in_order on waitlist_entry (shift_id, id);
+        create table pass_over (
+          id bigserial primary key,
+          shift_id bigint not null references shift on delete cascade,
+          volunteer_id bigint not null references volunteer,
+          obstacles jsonb not null,
+          passed_over_at timestamptz not null default now());
+        create index pass_over_by_shift on pass_over (shift_id, id);
+        create index pass_over_by_volunteer on pass_over (volunteer_id, id)
+        """,
+    ),
   ]
 }

@@ -15,6 +15,7 @@ import ./shifts
 import ./signups
 import ./sites
 import ./volunteers
+import ./waitlists
 
 fn add_routes(edit router: http.Router<Text>) {
   accounts.add_routes(edit router)
@@ -22,6 +23,7 @@ fn add_routes(edit router: http.Router<Text>) {
   sites.add_routes(edit router)
   shifts.add_routes(edit router)
   signups.add_routes(edit router)
+  waitlists.add_routes(edit router)
   router.health("/healthz", () => true)
 }
 

@@ -1,10 +1,11 @@
 // Gives out places. No other module can add a signup, and this one adds only those that
 // `queue.offer` chose, from facts that were read in the same transaction.
 import error
+import json { Json }
 import sql { Row }
 import server/db { Tx }
 import ./access
-import ./eligibility { Demands, Slot }
+import ./eligibility { Demands, Obstacle, Slot }
 import ./facts
 import ./queue { Turn }
 
@@ -44,6 +45,13 @@ pub fn Shift.check_not_signed_up(self, edit tx: Tx, volunteer_id: Int) {
   }
 }
 
+// Returns the ids of the volunteers on the shift's waitlist, from the front.
+pub fn Shift.waiting(self, edit tx: Tx) -> List<Int> {
+  tx.all<Int>(
+    "select volunteer_id from {access.all_waitlists()} where shift_id = {@slot.shift_id} order by id"
+  )
+}
+
 // Offers the shift's free places to these volunteers, in order. It saves nothing.
 fn Shift.offer(self, edit tx: Tx, ids: [Int]) -> List<Turn> {
   free = Size.of(@capacity - @taken) else panic("the database keeps a shift within its capacity")
@@ -54,22 +62,60 @@ fn Shift.offer(self, edit tx: Tx, ids: [Int]) -> List<Turn> {
   queue.offer(free, demands, volunteers, facts.travel_times(edit tx, @slot.site_id))
 }
 
+pub type Reasons = distinct List<Obstacle>
+pub Reasons is Json { is_saved = true }
+
+data PassOver is Row { shift_id: Int, volunteer_id: Int, obstacles: json.AsText<Reasons> }
+
+// Those who are passed over stay on the waitlist, where they were.
 fn Shift.save(self, edit tx: Tx, turns: [Turn]) {
+  shift_id = @slot.shift_id
   placed = turns.filter(turn => turn.gets_place()).map(turn => turn.volunteer_id)
-  tx.execute("""
-    insert into {access.signups_to_give()} (shift_id, volunteer_id)
-    select {@slot.shift_id}, unnest({placed}::bigint[])
-    """)
+  if not placed.is_empty() {
+    tx.execute("""
+      insert into {access.signups_to_give()} (shift_id, volunteer_id)
+      select {shift_id}, unnest({placed}::bigint[])
+      """)
+    tx.execute("""
+      delete from {access.waitlists_to_promote()}
+      where shift_id = {shift_id} and volunteer_id = any({placed})
+      """)
+  }
+
+  pass_overs = turns.filter(turn => not turn.gets_place()).map(turn => PassOver {
+    shift_id,
+    volunteer_id: turn.volunteer_id,
+    obstacles: json.AsText(Reasons(turn.obstacles)),
+  })
+
+  _ = tx.insert_all(access.pass_overs_to_record(), pass_overs)
 }
 
 // Gives the volunteer a place if they can have one. Returns their turn, or none if no place was
-// left.
+// left. Their turn comes after the waitlist's, so a claim can't jump the queue.
 pub fn claim_place(edit tx: Tx, shift_id: Int, volunteer_id: Int) -> Turn? {
   shift = find(edit tx, shift_id)
   shift.check_not_started()
   shift.check_not_signed_up(edit tx, volunteer_id)
 
-  turns = shift.offer(edit tx, [volunteer_id])
-  shift.save(edit tx, turns)
-  turns.first_where(turn => turn.volunteer_id == volunteer_id)
+  var ids = shift.waiting(edit tx)
+  _ = ids.push_unique(volunteer_id)
+  turns = shift.offer(edit tx, ids)
+  own = try turns.first_where(turn => turn.volunteer_id == volunteer_id)
+  if own.gets_place() { shift.save(edit tx, turns) }
+  own
+}
+
+// Call this when a place has opened. It records who's passed over, even if the place stays empty.
+pub fn fill_opened(edit tx: Tx, shift_id: Int) {
+  shift = find(edit tx, shift_id)
+  shift.save(edit tx, shift.offer(edit tx, shift.waiting(edit tx)))
+}
+
+// Call this when someone may have become able to take a place that was already free. It records
+// nothing unless somebody is promoted.
+pub fn recheck_shift(edit tx: Tx, shift_id: Int) {
+  shift = find(edit tx, shift_id)
+  turns = shift.offer(edit tx, shift.waiting(edit tx))
+  if turns.any(turn => turn.gets_place()) { shift.save(edit tx, turns) }
 }

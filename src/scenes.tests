@@ -95,3 +95,9 @@ pub fn volunteers_in(path: Str) -> List<Int> {
 }
 
 pub fn staff_of(shift: Int) -> List<Int> { volunteers_in("/signups?shift_id={shift}") }
+
+pub fn Person.join(self, shift: Int) -> Reply { @client.post("/shifts/{shift}/waitlist", "") }
+
+pub fn waiting_for(shift: Int) -> List<Int> { volunteers_in("/waitlist?shift_id={shift}") }
+
+pub fn passed_over_for(shift: Int) -> List<Int> { volunteers_in("/pass-overs?shift_id={shift}") }

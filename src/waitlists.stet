@@ -1,0 +1,91 @@
+// Volunteers join and leave waitlists, and see why they were passed over.
+import error
+import json { Json }
+import sql { Row }
+import server/db { Page, Tx }
+import server/http { Created }
+import server/verbs { Verbs }
+import ./access { AsVolunteer, Paging, User }
+import ./roster
+import ./signups { Filter }
+
+pub fn add_routes(edit router: http.Router<Text>) {
+  router.change("POST /shifts/:id/waitlist", join)
+  router.change("DELETE /shifts/:id/waitlist/:volunteer_id", leave)
+  router.read("GET /waitlist", list_entries)
+  router.read("GET /pass-overs", list_pass_overs)
+}
+
+const max_waiting = 1000
+
+type Status = waiting | promoted
+data Joined is Json { status: Status, position: Int? }
+
+// Anyone may join, since they might be eligible by the time that a place opens.
+fn join(volunteer: AsVolunteer, edit tx: Tx, id: Int) -> Created<Joined> {
+  shift = roster.find(edit tx, id)
+  shift.check_not_started()
+  shift.check_not_signed_up(edit tx, volunteer.id)
+
+  ahead = shift.waiting(edit tx)
+  if ahead.has(volunteer.id) {
+    fail error.conflict("You're already on that waitlist.", code: "already_waiting")
+  }
+
+  if ahead.size >= max_waiting {
+    fail error.conflict("That waitlist is full.", code: "waitlist_full")
+  }
+
+  tx.execute("""
+    insert into {access.own_waitlist(volunteer)} (shift_id, volunteer_id)
+    values ({id}, {volunteer.id})
+    """)
+  roster.recheck_shift(edit tx, id)
+
+  Created(match shift.waiting(edit tx).find(volunteer.id) {
+    some(index) => Joined { status: :waiting, position: index + 1 }
+    none => Joined { status: :promoted, position: none }
+  })
+}
+
+fn leave(user: User, edit tx: Tx, id: Int, volunteer_id: Int) {
+  tx.must_change("""
+    delete from {access.visible_waitlist(user)}
+    where shift_id = {id} and volunteer_id = {volunteer_id}
+    """)
+}
+
+data Entry is Json, Row {
+  id: Int,
+  shift_id: Int,
+  volunteer_id: Int,
+  position: Int,
+  joined_at: Moment,
+}
+
+fn list_entries(user: User, filter: Filter, paging: Paging) -> Page<Entry> {
+  var rows: sql.Rows<Entry> = """
+    select entry.*, (
+      select count(*) from {access.all_waitlists()} ahead
+      where ahead.shift_id = entry.shift_id and ahead.id <= entry.id) as position
+    from {access.visible_waitlist(user)} entry
+    """
+  if filter.shift_id is some(id) { rows = rows.where("shift_id = {id}") }
+  if filter.volunteer_id is some(id) { rows = rows.where("volunteer_id = {id}") }
+  db.page<Entry>(rows, "shift_id, id", paging.page())
+}
+
+data PassOver is Json, Row {
+  id: Int,
+  shift_id: Int,
+  volunteer_id: Int,
+  obstacles: json.AsText<roster.Reasons>,
+  passed_over_at: Moment,
+}
+
+fn list_pass_overs(user: User, filter: Filter, paging: Paging) -> Page<PassOver> {
+  var rows = access.visible_pass_overs(user)
+  if filter.shift_id is some(id) { rows = rows.where("shift_id = {id}") }
+  if filter.volunteer_id is some(id) { rows = rows.where("volunteer_id = {id}") }
+  db.page<PassOver>(rows, "id", paging.page())
+}

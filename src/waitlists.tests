@@ -1,0 +1,100 @@
+import keys
+import tasks
+import server/scenarios { wait }
+import ./scenes {
+  Draft, admin, at, enroll, open_site, passed_over_for, staff_of, test_keys, waiting_for,
+  with_server,
+}
+
+with scenarios, Keys, keys.KeyChecks = test_keys()
+
+test "a volunteer sees their position, and goes to the back if they leave and rejoin" {
+  with_server(() => {
+    (ann, bo, cy) = (enroll("ann"), enroll("bo"), enroll("cy"))
+    shift = Draft { site_id: open_site("Hall") }.publish()
+    expect ann.join(shift).body == `{"status":"promoted"}`
+    expect ann.join(shift).text_at("code") == "already_signed_up"
+    expect cy.join(shift).int_at("position") == 1 and bo.join(shift).int_at("position") == 2
+    expect cy.join(shift).text_at("code") == "already_waiting"
+
+    own = bo.client.get("/waitlist")
+    expect own.int_at("items.size") == 1 and own.int_at("items.0.position") == 2
+
+    expect bo.client.delete("/shifts/{shift}/waitlist/{cy.id}").status() == 404
+    expect cy.client.delete("/shifts/{shift}/waitlist/{cy.id}").status() == 204
+    expect cy.join(shift).int_at("position") == 2
+    expect waiting_for(shift) == [bo.id, cy.id]
+  })
+}
+
+test "a place goes to the first person who's eligible now, and those ahead keep their position" {
+  with_server(() => {
+    [ann, bo, cy, di] = ["ann", "bo", "cy", "di"].map(name => enroll(name)) else panic("four")
+    shift = Draft { site_id: open_site("Hall"), clearances: ["dbs"] }.publish()
+    for person in [ann, bo, cy, di] {
+      person.clear("dbs", at(100h))
+      expect person.join(shift).status() == 201
+    }
+
+    bo.clear("dbs", at(35h))
+    ann.give_up(shift)
+    expect staff_of(shift) == [cy.id] and waiting_for(shift) == [bo.id, di.id]
+    expect passed_over_for(shift) == [bo.id]
+    expect bo.client.get("/pass-overs").text_at("items.0.obstacles.0.reason") == "clearance_lapses"
+    expect cy.client.get("/pass-overs").int_at("items.size") == 0
+
+    bo.clear("dbs", at(36h))
+    cy.give_up(shift)
+    expect staff_of(shift) == [bo.id] and waiting_for(shift) == [di.id]
+  })
+}
+
+test "a place that nobody waiting can take stays open to claims" {
+  with_server(() => {
+    (ann, bo, cy) = (enroll("ann"), enroll("bo", weekly_cap_hours: 2), enroll("cy"))
+    shift = Draft { site_id: open_site("Hall") }.publish()
+    expect ann.claim(shift).status() == 201 and bo.join(shift).status() == 201
+    ann.give_up(shift)
+    expect staff_of(shift).is_empty() and passed_over_for(shift) == [bo.id]
+
+    expect bo.claim(shift).text_at("obstacles.0.reason") == "over_weekly_cap"
+    expect cy.claim(shift).status() == 201
+    expect passed_over_for(shift) == [bo.id, bo.id] and waiting_for(shift) == [bo.id]
+  })
+}
+
+test "nobody joins or is promoted once the shift has started" {
+  with_server(() => {
+    (ann, bo) = (enroll("ann"), enroll("bo"))
+    shift = Draft { site_id: open_site("Hall"), from: 10h, until: 12h }.publish()
+    expect ann.claim(shift).status() == 201 and bo.join(shift).status() == 201
+    wait(1h)
+    expect admin().delete("/shifts/{shift}/signups/{ann.id}").status() == 204
+    expect staff_of(shift).is_empty() and passed_over_for(shift).is_empty()
+    expect ann.join(shift).text_at("code") == "shift_started"
+  })
+}
+
+test "places that open together go to the front of the queue, and not to a racing claim" {
+  with_server(() => {
+    people = List.filled_by(6, i => enroll("person{i}"))
+    shift = Draft { site_id: open_site("Hall"), capacity: 2 }.publish()
+    for person in people[..5] { expect person.join(shift).status() == 201 }
+    _ = tasks.map_index(3, i => {
+      if i < 2 { people[i].give_up(shift) } else { expect people[5].claim(shift).status() == 409 }
+    })
+
+    expect staff_of(shift) == [people[2].id, people[3].id]
+    expect waiting_for(shift) == [people[4].id]
+  })
+}
+
+test "people who join together are each told their real position" {
+  with_server(() => {
+    people = List.filled_by(4, i => enroll("person{i}"))
+    shift = Draft { site_id: open_site("Hall"), skills: ["juggling"] }.publish()
+    positions = tasks.map_index(4, i => people[i].join(shift).int_at("position"))
+    waiting = waiting_for(shift)
+    for i, person in people { expect waiting[positions[i] - 1] == person.id }
+  })
+}
