@@ -67,8 +67,9 @@ pub Reasons is Json { is_saved = true }
 
 data PassOver is Row { shift_id: Int, volunteer_id: Int, obstacles: json.AsText<Reasons> }
 
-// Those who are passed over stay on the waitlist, where they were.
-fn Shift.save(self, edit tx: Tx, turns: [Turn]) {
+// Returns the ids of those who got a place. Those who were passed over stay on the waitlist, where
+// they were.
+fn Shift.save(self, edit tx: Tx, turns: [Turn]) -> List<Int> {
   shift_id = @slot.shift_id
   placed = turns.filter(turn => turn.gets_place()).map(turn => turn.volunteer_id)
   if not placed.is_empty() {
@@ -89,6 +90,7 @@ fn Shift.save(self, edit tx: Tx, turns: [Turn]) {
   })
 
   _ = tx.insert_all(access.pass_overs_to_record(), pass_overs)
+  placed
 }
 
 // Gives the volunteer a place if they can have one. Returns their turn, or none if no place was
@@ -102,20 +104,59 @@ pub fn claim_place(edit tx: Tx, shift_id: Int, volunteer_id: Int) -> Turn? {
   _ = ids.push_unique(volunteer_id)
   turns = shift.offer(edit tx, ids)
   own = try turns.first_where(turn => turn.volunteer_id == volunteer_id)
-  if own.gets_place() { shift.save(edit tx, turns) }
+  if own.gets_place() { recheck_volunteers(edit tx, shift.save(edit tx, turns)) }
   own
 }
 
 // Call this when a place has opened. It records who's passed over, even if the place stays empty.
 pub fn fill_opened(edit tx: Tx, shift_id: Int) {
   shift = find(edit tx, shift_id)
-  shift.save(edit tx, shift.offer(edit tx, shift.waiting(edit tx)))
+  turns = shift.offer(edit tx, shift.waiting(edit tx))
+  recheck_volunteers(edit tx, shift.save(edit tx, turns))
 }
 
-// Call this when someone may have become able to take a place that was already free. It records
-// nothing unless somebody is promoted.
-pub fn recheck_shift(edit tx: Tx, shift_id: Int) {
-  shift = find(edit tx, shift_id)
-  turns = shift.offer(edit tx, shift.waiting(edit tx))
-  if turns.any(turn => turn.gets_place()) { shift.save(edit tx, turns) }
+// ## Rechecks
+// A place stays free if nobody waiting can take it. So each change that might make someone eligible
+// has to end with one of these.
+
+// Offers each shift's free places again, and records nothing unless somebody is promoted. A new
+// place changes a person's neighboring shifts, so their other waitlists are then rechecked too.
+// That ends, since each promotion shortens a waitlist.
+pub fn recheck_shifts(edit tx: Tx, shift_ids: [Int]) {
+  var pending = copy shift_ids
+  while not pending.is_empty() {
+    shift = find(edit tx, pending.remove(0))
+    turns = shift.offer(edit tx, shift.waiting(edit tx))
+    if not turns.any(turn => turn.gets_place()) { continue }
+
+    promoted = shift.save(edit tx, turns)
+    for id in free_shifts(edit tx, awaited_by(promoted)) { _ = pending.push_unique(id) }
+  }
+}
+
+pub fn recheck_volunteers(edit tx: Tx, ids: [Int]) {
+  if not ids.is_empty() {
+    recheck_shifts(edit tx, free_shifts(edit tx, awaited_by(ids)))
+  }
+}
+
+pub fn recheck_trip(edit tx: Tx, from_site_id: Int, to_site_id: Int) {
+  recheck_shifts(edit tx, free_shifts(edit tx, "shift.site_id in ({from_site_id}, {to_site_id})"))
+}
+
+// A condition on a shift and an entry in its waitlist.
+type Awaited {}
+
+fn awaited_by(ids: [Int]) -> sql.Fragment<Awaited> { "entry.volunteer_id = any({ids})" }
+
+// Returns the ids of the matching shifts that have a free place and haven't started, soonest first.
+fn free_shifts(edit tx: Tx, condition: sql.Fragment<Awaited>) -> List<Int> {
+  tx.all<Int>("""
+    select id from {access.visible_shifts()}
+    where starts_at > {Clock.now()}
+      and exists (
+        select 1 from {access.all_waitlists()} entry where entry.shift_id = shift.id and {condition})
+      and capacity > (select count(*) from {access.all_signups()} where shift_id = shift.id)
+    order by starts_at, id
+    """)
 }

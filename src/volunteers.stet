@@ -8,6 +8,7 @@ import server/verbs { Verbs }
 import ./access { Coordinator, Paging, User }
 import ./accounts { Added, Name }
 import ./eligibility { CapHours }
+import ./roster
 
 pub fn add_routes(edit router: http.Router<Text>) {
   router.change("POST /volunteers", add_volunteer)
@@ -78,6 +79,7 @@ fn set_cap(coordinator: Coordinator, edit tx: Tx, id: Int, new: NewCap) {
     update {access.volunteers(coordinator)} set weekly_cap_hours = {new.weekly_cap_hours}
     where id = {id}
     """)
+  roster.recheck_volunteers(edit tx, [id])
 }
 
 fn check_exists(coordinator: Coordinator, edit tx: Tx, id: Int) {
@@ -90,6 +92,7 @@ fn record_skill(coordinator: Coordinator, edit tx: Tx, id: Int, skill: Qualifica
     insert into {access.skills(coordinator)} (volunteer_id, name) values ({id}, {skill})
     on conflict (volunteer_id, name) do nothing
     """)
+  roster.recheck_volunteers(edit tx, [id])
 }
 
 fn withdraw_skill(coordinator: Coordinator, edit tx: Tx, id: Int, skill: Qualification) {
@@ -114,6 +117,7 @@ fn record_clearance(
     values ({id}, {clearance}, {new.expires_at})
     on conflict (volunteer_id, name) do update set expires_at = excluded.expires_at
     """)
+  roster.recheck_volunteers(edit tx, [id])
 }
 
 fn withdraw_clearance(coordinator: Coordinator, edit tx: Tx, id: Int, clearance: Qualification) {

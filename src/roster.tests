@@ -1,0 +1,100 @@
+// A place that the whole waitlist was passed over for stays free. These test that each change which
+// can make someone eligible hands it to them.
+import keys
+import server/scenarios
+import ./scenes {
+  Draft, Person, admin, at, enroll, open_site, passed_over_for, set_trip, staff_of, test_keys,
+  with_server,
+}
+
+with scenarios, Keys, keys.KeyChecks = test_keys()
+
+fn Person.wait_for(self, shift: Int) { expect @join(shift).text_at("status") == "waiting" }
+
+test "a new skill promotes someone, and records who was ahead" {
+  with_server(() => {
+    (ann, bo) = (enroll("ann"), enroll("bo"))
+    shift = Draft { site_id: open_site("Hall"), skills: ["cooking"] }.publish()
+    ann.wait_for(shift)
+    bo.wait_for(shift)
+    expect admin().put("{bo.path()}/skills/driving", "").status() == 204
+    expect passed_over_for(shift).is_empty()
+
+    expect admin().put("{bo.path()}/skills/cooking", "").status() == 204
+    expect staff_of(shift) == [bo.id] and passed_over_for(shift) == [ann.id]
+  })
+}
+
+test "a renewed clearance promotes someone" {
+  with_server(() => {
+    ann = enroll("ann")
+    shift = Draft { site_id: open_site("Hall"), clearances: ["dbs"] }.publish()
+    ann.clear("dbs", at(35h))
+    ann.wait_for(shift)
+    ann.clear("dbs", at(36h))
+    expect staff_of(shift) == [ann.id]
+  })
+}
+
+test "a raised cap goes to the soonest shift that someone waits for" {
+  with_server(() => {
+    (ann, site_id) = (enroll("ann", weekly_cap_hours: 0), open_site("Hall"))
+    (late, soon) = (Draft { site_id, from: 57h, until: 60h }.publish(), Draft { site_id }.publish())
+    ann.wait_for(late)
+    ann.wait_for(soon)
+    expect admin().put("{ann.path()}/weekly-cap", `{"weekly_cap_hours":5}`).status() == 204
+    expect staff_of(soon) == [ann.id] and staff_of(late).is_empty()
+  })
+}
+
+test "a travel time promotes someone, to either end of the trip" {
+  with_server(() => {
+    (ann, hall, depot) = (enroll("ann"), open_site("Hall"), open_site("Depot"))
+    expect ann.claim(Draft { site_id: hall }.publish()).status() == 201
+    before = Draft { site_id: depot, from: 31h, until: 32h }.publish()
+    after = Draft { site_id: depot, from: 37h, until: 38h }.publish()
+    ann.wait_for(before)
+    ann.wait_for(after)
+
+    set_trip(hall, depot, 60)
+    expect staff_of(after) == [ann.id] and staff_of(before).is_empty()
+    set_trip(depot, hall, 60)
+    expect staff_of(before) == [ann.id]
+  })
+}
+
+test "giving up a place frees someone for a shift that overlapped it" {
+  with_server(() => {
+    (ann, site_id) = (enroll("ann"), open_site("Hall"))
+    (held, wanted) = (Draft { site_id }.publish(), Draft { site_id }.publish())
+    expect ann.claim(held).status() == 201
+    ann.wait_for(wanted)
+    ann.give_up(held)
+    expect staff_of(wanted) == [ann.id]
+  })
+}
+
+test "a new place can put another within reach, however it was given" {
+  with_server(() => {
+    (ann, bo) = (enroll("ann"), enroll("bo"))
+    (hall, depot, farm) = (open_site("Hall"), open_site("Depot"), open_site("Farm"))
+    set_trip(hall, depot, 30)
+    set_trip(depot, farm, 30)
+    expect ann.claim(Draft { site_id: hall }.publish()).status() == 201
+    between = Draft { site_id: depot, from: 37h, until: 38h }.publish()
+    last = Draft { site_id: farm, from: 39h, until: 40h }.publish()
+    ann.wait_for(last)
+
+    match each("claim", "join", "promotion") {
+      "claim" => expect ann.claim(between).status() == 201
+      "join" => expect ann.join(between).status() == 201
+      else => {
+        expect bo.claim(between).status() == 201
+        ann.wait_for(between)
+        bo.give_up(between)
+      }
+    }
+
+    expect staff_of(last) == [ann.id]
+  })
+}
