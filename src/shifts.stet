@@ -8,6 +8,7 @@ import server/row
 import server/verbs { Verbs }
 import ./access { Coordinator, Paging, User }
 import ./accounts { Added, Name }
+import ./roster
 import ./sites
 import ./volunteers { Qualification }
 
@@ -15,6 +16,8 @@ pub fn add_routes(edit router: http.Router<Text>) {
   router.change("POST /shifts", publish)
   router.read("GET /shifts", list_upcoming)
   router.read("GET /shifts/:id", show_shift)
+  router.change("PUT /shifts/:id/capacity", set_capacity)
+  router.change("DELETE /shifts/:id", call_off)
 }
 
 const max_length = 24h * 7
@@ -63,11 +66,20 @@ data Listing is Json, Row {
   starts_at: Moment,
   ends_at: Moment,
   capacity: Int,
+  taken: Int,
+  waiting: Int,
   required_skills: List<Text>,
   required_clearances: List<Text>,
 }
 
-fn listings() -> sql.Rows<Listing> { "select shift.* from {access.visible_shifts()}" }
+fn listings() -> sql.Rows<Listing> {
+  """
+    select shift.*,
+      (select count(*) from {access.all_signups()} where shift_id = shift.id) as taken,
+      (select count(*) from {access.all_waitlists()} where shift_id = shift.id) as waiting
+    from {access.visible_shifts()}
+    """
+}
 
 // A shift is listed until it ends.
 fn list_upcoming(_: User, paging: Paging) -> Page<Listing> {
@@ -75,3 +87,24 @@ fn list_upcoming(_: User, paging: Paging) -> Page<Listing> {
 }
 
 fn show_shift(_: User, id: Int) -> Listing { error.found(db.find<Listing>(listings(), id)) }
+
+data NewCapacity is Json { capacity: Capacity }
+
+fn set_capacity(coordinator: Coordinator, edit tx: Tx, id: Int, new: NewCapacity) {
+  shift = roster.find(edit tx, id)
+  shift.check_not_started()
+  if new.capacity < shift.taken {
+    fail error.conflict("{shift.taken} people already have a place.", code: "places_taken")
+  }
+
+  tx.execute("update {access.shifts(coordinator)} set capacity = {new.capacity} where id = {id}")
+  if new.capacity > shift.capacity { roster.fill_opened(edit tx, id) }
+}
+
+// The shift's signups, waitlist and pass-overs are deleted with it.
+fn call_off(coordinator: Coordinator, edit tx: Tx, id: Int) {
+  roster.find(edit tx, id).check_not_started()
+  freed = tx.all<Int>("select volunteer_id from {access.all_signups()} where shift_id = {id}")
+  tx.execute("delete from {access.shifts(coordinator)} where id = {id}")
+  roster.recheck_volunteers(edit tx, freed)
+}

@@ -1,6 +1,8 @@
 import keys
 import server/scenarios { wait }
-import ./scenes { Draft, admin, enroll, open_site, test_keys, with_server }
+import ./scenes {
+  Draft, admin, enroll, open_site, passed_over_for, staff_of, test_keys, with_server,
+}
 
 with scenarios, Keys, keys.KeyChecks = test_keys()
 
@@ -47,5 +49,42 @@ test "a shift that's sent again with the same key is published once" {
     sender = admin().with_header("idempotency-key", "k")
     expect sender.post("/shifts", body).int_at("id") == sender.post("/shifts", body).int_at("id")
     expect admin().get("/shifts").int_at("items.size") == 1
+  })
+}
+
+test "more capacity promotes people in order, and less can't overfill the shift" {
+  with_server(() => {
+    people =
+      List.filled_by(5, i => enroll("person{i}", weekly_cap_hours: if i == 1 { 0 } else { 9 }))
+    shift = Draft { site_id: open_site("Hall") }.publish()
+    for person in people { expect person.join(shift).status() == 201 }
+
+    path = "/shifts/{shift}/capacity"
+    expect people[4].client.put(path, `{"capacity":9}`).status() == 403
+    expect admin().put(path, `{"capacity":3}`).status() == 204
+    expect staff_of(shift) == [people[0].id, people[2].id, people[3].id]
+    expect passed_over_for(shift) == [people[1].id]
+    expect admin().put(path, `{"capacity":2}`).text_at("code") == "places_taken"
+
+    listing = people[4].client.get("/shifts/{shift}")
+    expect ["capacity", "taken", "waiting"].map(field => listing.int_at(field)) == [3, 3, 2]
+  })
+}
+
+test "calling off a shift frees its people for others" {
+  with_server(() => {
+    (ann, site_id) = (enroll("ann"), open_site("Hall"))
+    draft = Draft { site_id, from: 10h, until: 12h }
+    (first, second) = (draft.publish(), draft.publish())
+    expect ann.claim(first).status() == 201 and ann.join(second).status() == 201
+
+    expect ann.client.delete("/shifts/{first}").status() == 403
+    expect admin().delete("/shifts/{first}").status() == 204
+    expect admin().get("/shifts/{first}").status() == 404
+    expect staff_of(first).is_empty() and staff_of(second) == [ann.id]
+
+    wait(1h)
+    expect admin().delete("/shifts/{second}").text_at("code") == "shift_started"
+    expect admin().put("/shifts/{second}/capacity", `{"capacity":2}`).status() == 409
   })
 }
