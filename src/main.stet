@@ -11,6 +11,7 @@ import server/http
 import ./access { Role }
 import ./accounts
 import ./database
+import ./lapses
 import ./shifts
 import ./signups
 import ./sites
@@ -24,6 +25,7 @@ fn add_routes(edit router: http.Router<Text>) {
   shifts.add_routes(edit router)
   signups.add_routes(edit router)
   waitlists.add_routes(edit router)
+  lapses.add_routes(edit router)
   router.health("/healthz", () => true)
 }
 

@@ -1,0 +1,64 @@
+import keys
+import server/scenarios { wait }
+import ./scenes { Draft, admin, at, enroll, open_site, staff_of, test_keys, with_server }
+
+with scenarios, Keys, keys.KeyChecks = test_keys()
+
+// Reads the report a page of one at a time.
+fn report() -> List<(Int, Text, Text)> {
+  var found = List<(Int, Text, Text)>(), after = ""
+  loop {
+    page = json.parse(admin().get("/lapses?limit=1&after={after}").body)
+    for item in page.at("items").items() {
+      found.push(
+        (item.at("shift_id").int(), item.at("volunteer_name").text(), item.at("clearance").text())
+      )
+    }
+
+    after = page.at("next").opt_text() else return found
+  }
+}
+
+test "the report has each required clearance that's been shortened or withdrawn" {
+  with_server(() => {
+    (ann, bo, site_id) = (enroll("ann"), enroll("bo"), open_site("Hall"))
+    draft = Draft { site_id, capacity: 2, clearances: ["dbs", "food"] }
+    (late, soon) = (Draft { ..draft, from: 57h, until: 60h }.publish(), draft.publish())
+    for person in [ann, bo] {
+      for clearance in ["dbs", "food", "unneeded"] { person.clear(clearance, at(60h)) }
+      expect person.claim(late).status() == 201 and person.claim(soon).status() == 201
+    }
+
+    ann.clear("unneeded", at(0h))
+    expect report().is_empty()
+
+    ann.clear("dbs", at(60h - 1s))
+    expect report() == [(late, "ann", "dbs")]
+    expect admin().get("/lapses").text_at("items.0.expires_at") == "2027-03-03T11:59:59.000Z"
+
+    expect admin().delete("{ann.path()}/clearances/food").status() == 204
+    expect report() == [(soon, "ann", "food"), (late, "ann", "dbs"), (late, "ann", "food")]
+    expect admin().get("/lapses").json_at("items.0.expires_at") == "null"
+    expect staff_of(soon) == [ann.id, bo.id]
+    expect bo.client.get("/lapses").status() == 403
+
+    ann.give_up(late)
+    ann.clear("food", at(36h))
+    expect report().is_empty()
+  })
+}
+
+test "a shift stays in the report until it ends" {
+  with_server(() => {
+    ann = enroll("ann")
+    shift =
+      Draft { site_id: open_site("Hall"), from: 10h, until: 11h, clearances: ["dbs"] }.publish()
+    ann.clear("dbs", at(11h))
+    expect ann.claim(shift).status() == 201
+    ann.clear("dbs", at(9h))
+    wait(90m)
+    expect report() == [(shift, "ann", "dbs")]
+    wait(30m)
+    expect report().is_empty()
+  })
+}
