@@ -108,40 +108,27 @@ pub fn claim_place(edit tx: Tx, shift_id: Int, volunteer_id: Int) -> Turn? {
   own
 }
 
-// Call this when a place has opened. It records who's passed over, even if the place stays empty.
-pub fn fill_opened(edit tx: Tx, shift_id: Int) {
+// Call this when a place has opened, with the ids of any volunteers who left it. It records who's
+// passed over, even if the place stays empty.
+pub fn fill_opened(edit tx: Tx, shift_id: Int, left_by: [Int] = []) {
   shift = find(edit tx, shift_id)
   turns = shift.offer(edit tx, shift.waiting(edit tx))
-  recheck_volunteers(edit tx, shift.save(edit tx, turns))
+  promoted = shift.save(edit tx, turns)
+  recheck_volunteers(edit tx, promoted + left_by)
 }
 
 // ## Rechecks
 // A place stays free if nobody waiting can take it. So each change that might make someone eligible
 // has to end with one of these.
 
-// Offers each shift's free places again, and records nothing unless somebody is promoted. A new
-// place changes a person's neighboring shifts, so their other waitlists are then rechecked too.
-// That ends, since each promotion shortens a waitlist.
-pub fn recheck_shifts(edit tx: Tx, shift_ids: [Int]) {
-  var pending = copy shift_ids
-  while not pending.is_empty() {
-    shift = find(edit tx, pending.remove(0))
-    turns = shift.offer(edit tx, shift.waiting(edit tx))
-    if not turns.any(turn => turn.gets_place()) { continue }
-
-    promoted = shift.save(edit tx, turns)
-    for id in free_shifts(edit tx, awaited_by(promoted)) { _ = pending.push_unique(id) }
-  }
-}
+pub fn recheck_shift(edit tx: Tx, id: Int) { recheck(edit tx, "shift.id = {id}") }
 
 pub fn recheck_volunteers(edit tx: Tx, ids: [Int]) {
-  if not ids.is_empty() {
-    recheck_shifts(edit tx, free_shifts(edit tx, awaited_by(ids)))
-  }
+  if not ids.is_empty() { recheck(edit tx, awaited_by(ids)) }
 }
 
 pub fn recheck_trip(edit tx: Tx, from_site_id: Int, to_site_id: Int) {
-  recheck_shifts(edit tx, free_shifts(edit tx, "shift.site_id in ({from_site_id}, {to_site_id})"))
+  recheck(edit tx, "shift.site_id in ({from_site_id}, {to_site_id})")
 }
 
 // A condition on a shift and an entry in its waitlist.
@@ -149,14 +136,30 @@ type Awaited {}
 
 fn awaited_by(ids: [Int]) -> sql.Fragment<Awaited> { "entry.volunteer_id = any({ids})" }
 
-// Returns the ids of the matching shifts that have a free place and haven't started, soonest first.
-fn free_shifts(edit tx: Tx, condition: sql.Fragment<Awaited>) -> List<Int> {
-  tx.all<Int>("""
-    select id from {access.visible_shifts()}
+// Offers the matching shifts' free places again, soonest shift first, and records nothing unless
+// somebody is promoted. A new place changes a person's neighboring shifts, so their other waitlists
+// are then rechecked too. That ends, since each promotion shortens a waitlist.
+fn recheck(edit tx: Tx, condition: sql.Fragment<Awaited>) {
+  var pending = free_shifts(edit tx, condition)
+  while pending.find_min_by(free => (free.starts_at, free.id)) is some(soonest) {
+    shift = find(edit tx, pending.swap_remove(soonest).id)
+    turns = shift.offer(edit tx, shift.waiting(edit tx))
+    if not turns.any(turn => turn.gets_place()) { continue }
+
+    promoted = shift.save(edit tx, turns)
+    for free in free_shifts(edit tx, awaited_by(promoted)) { _ = pending.push_unique(free) }
+  }
+}
+
+data FreeShift is Row { id: Int, starts_at: Moment }
+
+// Returns the matching shifts that have a free place and haven't started.
+fn free_shifts(edit tx: Tx, condition: sql.Fragment<Awaited>) -> List<FreeShift> {
+  tx.all<FreeShift>("""
+    select id, starts_at from {access.visible_shifts()}
     where starts_at > {Clock.now()}
       and exists (
         select 1 from {access.all_waitlists()} entry where entry.shift_id = shift.id and {condition})
       and capacity > (select count(*) from {access.all_signups()} where shift_id = shift.id)
-    order by starts_at, id
     """)
 }

@@ -98,3 +98,22 @@ test "a new place can put another within reach, however it was given" {
     expect staff_of(last) == [ann.id]
   })
 }
+
+test "a shift that comes within reach partway through a recheck still goes before a later one" {
+  with_server(() => {
+    (hall, depot, farm) = (open_site("Hall"), open_site("Depot"), open_site("Farm"))
+    set_trip(farm, depot, 30)
+    set_trip(depot, hall, 30)
+    ann = enroll("ann", weekly_cap_hours: 3)
+    expect ann.claim(Draft { site_id: hall }.publish()).status() == 201
+
+    // Rechecking `first` finds nothing until ann has the place between it and the hall.
+    first = Draft { site_id: farm, from: 29h, until: 30h }.publish()
+    between = Draft { site_id: depot, from: 31h, until: 32h }.publish()
+    last = Draft { site_id: hall, from: 40h, until: 41h }.publish()
+    for shift in [last, between, first] { ann.wait_for(shift) }
+
+    expect admin().put("{ann.path()}/weekly-cap", `{"weekly_cap_hours":5}`).status() == 204
+    expect [first, between, last].map(shift => staff_of(shift).size) == [1, 1, 0]
+  })
+}

@@ -57,8 +57,7 @@ fn give_up_place(user: User, edit tx: Tx, id: Int, volunteer_id: Int) {
   tx.must_change(
     "delete from {access.visible_signups(user)} where shift_id = {id} and volunteer_id = {volunteer_id}"
   )
-  roster.fill_opened(edit tx, id)
-  roster.recheck_volunteers(edit tx, [volunteer_id])
+  roster.fill_opened(edit tx, id, left_by: [volunteer_id])
 }
 
 pub data Filter is http.Query { shift_id: Int? = none, volunteer_id: Int? = none }

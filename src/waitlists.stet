@@ -40,7 +40,7 @@ fn join(volunteer: AsVolunteer, edit tx: Tx, id: Int) -> Created<Joined> {
     insert into {access.own_waitlist(volunteer)} (shift_id, volunteer_id)
     values ({id}, {volunteer.id})
     """)
-  roster.recheck_shifts(edit tx, [id])
+  roster.recheck_shift(edit tx, id)
 
   Created(match shift.waiting(edit tx).find(volunteer.id) {
     some(index) => Joined { status: :waiting, position: index + 1 }
