@@ -17,6 +17,7 @@ type Action =
   | join(Who, Which)
   | everyone_joins(Which)
   | give_up(Who, Which)
+  | empty_shift(Which)  // A random `give_up` seldom names a place that's held.
   | leave(Who, Which)
   | toggle_skill(Who)
   | set_clearance(Who, Few)
@@ -133,6 +134,9 @@ fn Model.apply(edit self, people: [Person], action: Action) {
       expect reply.status() == if had_place { 204 } else { 404 }
       @places.retain(place => place != (which, who))
       if had_place { @offer(which) }
+    }
+    :empty_shift(which) => for (shift, holder) in copy @places {
+      if shift == which { @apply(people, :give_up(holder, which)) }
     }
     :leave(who, which) => {
       reply = people[who].client.delete("/shifts/{which + 1}/waitlist/{people[who].id}")
