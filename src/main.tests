@@ -1,0 +1,91 @@
+// Tests that go through every route, including any that are added later.
+import server/access_test { Customer }
+import server/request_search
+import server/scenarios
+import server/test_db
+import ./scenes {
+  Draft, admin, at, enroll, open_site, passed_over_for, set_trip, staff_of, test_keys, waiting_for,
+  with_server,
+}
+
+with scenarios, Keys, keys.KeyChecks = test_keys()
+
+// Gives a volunteer two of each kind of record, so that every list has a second page.
+fn set_up_volunteer(name: Str) -> Customer {
+  (person, site_id) = (enroll(name), open_site("{name}'s hall"))
+  depot = open_site("{name}'s depot")
+  set_trip(site_id, depot, 30)
+  set_trip(depot, site_id, 30)
+  expect admin().put("{person.path()}/skills/cooking", "").status() == 204
+  person.clear("dbs", at(500h))
+  for day in 1..=2 {
+    draft = Draft { site_id, from: 24h * day, until: 24h * day + 2h, clearances: ["dbs"] }
+    (held, wanted) = (draft.publish(), draft.publish())
+    expect person.claim(held).status() == 201 and person.join(wanted).status() == 201
+    expect admin().put("/shifts/{wanted}/capacity", `{"capacity":2}`).status() == 204
+  }
+
+  spare = Draft { site_id, skills: ["juggling"] }.publish()
+  expect person.join(spare).status() == 201
+  expect person.client.delete("/shifts/{spare}/waitlist/{person.id}").status() == 204
+
+  for list in ["/signups", "/waitlist", "/pass-overs", "/travel-times"] {
+    _ = person.client.get("{list}?after={person.client.get("{list}?limit=1").text_at("next")}")
+  }
+
+  Customer {
+    people: [person.client],
+    staff: [admin()],
+    staff_only: [
+      "POST /coordinators",
+      "/accounts/*",
+      "POST /volunteers",
+      "PUT DELETE /volunteers/:id/*",
+      "POST /sites",
+      "PUT /travel-times/*",
+      "POST /shifts",
+      "DELETE /shifts/:id",
+      "PUT /shifts/:id/capacity",
+      "GET /lapses",
+    ],
+    never_changes: [
+      ([person.client], "select * from skill"),
+      ([person.client], "select * from clearance"),
+      ([person.client], "select * from volunteer"),
+    ],
+  }
+}
+
+test "each route keeps volunteers apart, and out of the coordinators' work" {
+  set_time_limit(5m)
+  access_test.run(with_server, set_up_volunteer, read_rows: test_db.rows, [
+    :shared("GET /sites"),
+    :shared("GET /travel-times"),
+    :shared("GET /shifts"),
+    :shared("GET /shifts/:id"),
+    :shared_input("POST /shifts/:id/signups", "id"),
+    :shared_input("POST /shifts/:id/waitlist", "id"),
+  ])
+}
+
+test "no request panics or gets a 500" (seed: request_search.Seed) {
+  set_time_limit(5m)
+  request_search.run(with_server, seed, set_up_volunteer, requests: 120)
+}
+
+test "whatever fails, a place that's given up is handed on exactly once" {
+  set_time_limit(5m)
+  with_server(() => {
+    people = List.filled_by(4, i => enroll("person{i}", if i == 1 { 0 } else { 9 }))
+    shift = Draft { site_id: open_site("Hall") }.publish()
+    for person in people { expect person.join(shift).status() == 201 }
+
+    leaver = people[0].client.with_header("idempotency-key", "k")
+    path = "/shifts/{shift}/signups/{people[0].id}"
+    _ = simulate(() => leaver.delete(path))
+    expect leaver.delete(path).status() == 204
+
+    expect staff_of(shift) == [people[2].id] and passed_over_for(shift) == [people[1].id]
+    expect waiting_for(shift) == [people[1].id, people[3].id]
+  })
+}
