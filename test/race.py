@@ -1,0 +1,62 @@
+#!/usr/bin/env python3
+"""Sends bursts of requests to two copies of the server that share a database."""
+import collections
+import concurrent.futures
+import time
+
+from service import PORT, call, enroll, every_item, must, publish, running
+
+
+def together(requests):
+    """Sends each (method, path, token) at once, half to each copy, and returns the replies."""
+    def send(index):
+        method, path, token = requests[index]
+        return call(method, path, token=token, port=PORT + index % 2)
+
+    began = time.monotonic()
+    with concurrent.futures.ThreadPoolExecutor(len(requests)) as pool:
+        replies = list(pool.map(send, range(len(requests))))
+    print(f"{len(requests)} requests took {time.monotonic() - began:.1f} s")
+    return replies
+
+
+def check_statuses(replies, expected):
+    statuses = collections.Counter(status for status, _ in replies)
+    assert statuses == expected, (statuses, [reply for reply in replies if reply[0] >= 500][:1])
+
+
+def volunteers_in(path):
+    return [item["volunteer_id"] for item in every_item(path)]
+
+
+with running(), running(PORT + 1):
+    site = must("POST", "/sites", {"name": "Hall"})["id"]
+    tokens = dict(enroll(f"person {i}") for i in range(200))
+    shift = publish(site, 9, 12, capacity=20)
+    signups, waitlist = f"/shifts/{shift}/signups", f"/shifts/{shift}/waitlist"
+
+    # Everyone claims a place, and exactly as many get one as there are.
+    replies = together([("POST", signups, token) for token in tokens.values()])
+    check_statuses(replies, {201: 20, 409: 180})
+    placed = [reply["volunteer_id"] for status, reply in replies if status == 201]
+    assert volunteers_in(f"/signups?shift_id={shift}") == placed
+
+    # The rest join the waitlist, and each is told where they really stand.
+    others = [id for id in tokens if id not in placed]
+    replies = together([("POST", waitlist, tokens[id]) for id in others])
+    check_statuses(replies, {201: 180})
+    queue = volunteers_in(f"/waitlist?shift_id={shift}")
+    assert [queue[reply["position"] - 1] for _, reply in replies] == others
+
+    # Every place is given up, while the back of the queue tries to claim them.
+    replies = together(
+        [("DELETE", f"{signups}/{id}", tokens[id]) for id in placed]
+        + [("POST", signups, tokens[id]) for id in queue[-40:]])
+    check_statuses(replies, {204: 20, 409: 40})
+    assert volunteers_in(f"/signups?shift_id={shift}") == sorted(queue[:20])
+    assert volunteers_in(f"/waitlist?shift_id={shift}") == queue[20:]
+
+    # One person claims many shifts at the same hour, and gets one.
+    rivals = [publish(site, 33, 36, capacity=5) for _ in range(30)]
+    replies = together([("POST", f"/shifts/{id}/signups", tokens[queue[0]]) for id in rivals])
+    check_statuses(replies, {201: 1, 409: 29})

@@ -1,0 +1,77 @@
+"""Starts the built program, and calls it. The scripts beside this file share it."""
+import contextlib
+import datetime
+import http.client
+import json
+import os
+import subprocess
+import time
+
+ADMIN = "the-admin-token-for-scripts"
+PORT = int(os.environ["PORT"])
+
+
+def call(method, path, body=None, token=ADMIN, port=PORT):
+    """Returns the reply's status and its JSON."""
+    headers = {"authorization": f"Bearer {token}", "content-type": "application/json"}
+    with contextlib.closing(http.client.HTTPConnection("127.0.0.1", port, timeout=60)) as server:
+        server.request(method, path, None if body is None else json.dumps(body), headers)
+        reply = server.getresponse()
+        return reply.status, json.loads(reply.read() or "null")
+
+
+def must(method, path, body=None, token=ADMIN):
+    status, reply = call(method, path, body, token)
+    assert 200 <= status < 300, (method, path, status, reply)
+    return reply
+
+
+def every_item(path):
+    """Reads all pages of a list. The path has to have a query already."""
+    items, after = [], ""
+    while after is not None:
+        page = must("GET", f"{path}&after={after}")
+        items += page["items"]
+        after = page.get("next")
+    return items
+
+
+@contextlib.contextmanager
+def running(port=PORT):
+    settings = dict(os.environ, PORT=str(port), ADMIN_TOKEN=ADMIN)
+    with open(f"server-{port}.log", "w") as log:
+        server = subprocess.Popen([os.environ["PROGRAM"]], env=settings, stdout=log, stderr=log)
+    try:
+        for _ in range(600):
+            assert server.poll() is None, open(f"server-{port}.log").read()
+            with contextlib.suppress(OSError):
+                if call("GET", "/sites", port=port)[0] == 200:
+                    break
+            time.sleep(0.1)
+        yield
+    finally:
+        server.terminate()
+        server.wait()
+
+
+def at(hours):
+    """Returns the time that's this many hours after the start of a Monday far in the future."""
+    return (datetime.datetime(2100, 1, 4) + datetime.timedelta(hours=hours)).isoformat() + "Z"
+
+
+def enroll(name, cap=40):
+    """Returns a new volunteer's id and token."""
+    id = must("POST", "/volunteers", {"name": name, "weekly_cap_hours": cap})["id"]
+    return id, must("POST", f"/accounts/{id}/token")["token"]
+
+
+def publish(site, start, end, capacity, skills=(), clearances=()):
+    return must("POST", "/shifts", {
+        "title": "Soup kitchen",
+        "site_id": site,
+        "starts_at": at(start),
+        "ends_at": at(end),
+        "capacity": capacity,
+        "required_skills": skills,
+        "required_clearances": clearances,
+    })["id"]
