@@ -1,0 +1,52 @@
+#!/usr/bin/env python3
+"""Runs the largest shift and waitlist that the limits allow through the routes that recheck them."""
+import time
+
+from service import at, call, enroll, every_item, must, publish, running
+
+
+def timed(what, method, path, body=None, **caller):
+    began = time.monotonic()
+    reply = must(method, path, body, **caller)
+    print(f"{what} took {time.monotonic() - began:.2f} s")
+    return reply
+
+
+def count(path):
+    return len(every_item(path))
+
+
+with running():
+    site = must("POST", "/sites", {"name": "Hall"})["id"]
+    people = [enroll(f"person {i}", cap=0) for i in range(1001)]
+    (last, last_token), (_, spare_token) = people[999], people[1000]
+
+    # Both shifts last a week, and the second has every requirement that it can.
+    names = [f"{i:02}" + "x" * 62 for i in range(50)]
+    plain = publish(site, 12, 180, capacity=1)
+    strict = publish(site, 400, 568, capacity=1, skills=names, clearances=names)
+    for shift in [plain, strict]:
+        path = f"/shifts/{shift}/waitlist"
+        for id, token in people[:999]:
+            must("POST", path, token=token)
+        assert timed("the last join", "POST", path, token=last_token)["position"] == 1000
+        assert call("POST", path, token=spare_token)[1]["code"] == "waitlist_full"
+
+    # 999 people are passed over, each for 102 reasons.
+    for name in names:
+        must("PUT", f"/volunteers/{last}/skills/{name}")
+        must("PUT", f"/volunteers/{last}/clearances/{name}", {"expires_at": at(568)})
+    timed("a promotion", "PUT", f"/volunteers/{last}/weekly-cap", {"weekly_cap_hours": 168})
+    pass_overs = every_item(f"/pass-overs?shift_id={strict}")
+    assert [len(each["obstacles"]) for each in pass_overs] == [102] * 999
+
+    # 999 people are promoted at once.
+    for id, _ in people[:999]:
+        must("PUT", f"/volunteers/{id}/weekly-cap", {"weekly_cap_hours": 168})
+    timed("999 promotions", "PUT", f"/shifts/{plain}/capacity", {"capacity": 1000})
+    assert count(f"/signups?shift_id={plain}") == 1000
+    assert count(f"/waitlist?shift_id={strict}") == 999
+
+    must("DELETE", f"/volunteers/{last}/clearances/{names[0]}")
+    assert count("/lapses?limit=200") == 1
+    timed("calling off a full shift", "DELETE", f"/shifts/{plain}")
