@@ -17,7 +17,7 @@ fn Found.volunteer(self, id: Int) -> edit Volunteer {
 
 // A place that's further than this from a shift shares no week with it, and leaves time for the
 // longest trip.
-const reach = 24h * 7
+pub const reach = 24h * 7
 
 // Returns the volunteers in the order of `ids`, each with just the facts that bear on this shift.
 pub fn volunteers(edit tx: Tx, ids: [Int], shift: Demands) -> List<Volunteer> {

@@ -104,7 +104,7 @@ pub fn claim_place(edit tx: Tx, shift_id: Int, volunteer_id: Int) -> Turn? {
   _ = ids.push_unique(volunteer_id)
   turns = shift.offer(edit tx, ids)
   own = try turns.first_where(turn => turn.volunteer_id == volunteer_id)
-  if own.gets_place() { recheck_volunteers(edit tx, shift.save(edit tx, turns)) }
+  if own.gets_place() { shift.recheck_nearby(edit tx, shift.save(edit tx, turns)) }
   own
 }
 
@@ -114,7 +114,7 @@ pub fn fill_opened(edit tx: Tx, shift_id: Int, left_by: [Int] = []) {
   shift = find(edit tx, shift_id)
   turns = shift.offer(edit tx, shift.waiting(edit tx))
   promoted = shift.save(edit tx, turns)
-  recheck_volunteers(edit tx, promoted + left_by)
+  shift.recheck_nearby(edit tx, promoted + left_by)
 }
 
 // ## Rechecks
@@ -123,8 +123,11 @@ pub fn fill_opened(edit tx: Tx, shift_id: Int, left_by: [Int] = []) {
 
 pub fn recheck_shift(edit tx: Tx, id: Int) { recheck(edit tx, "shift.id = {id}") }
 
-pub fn recheck_volunteers(edit tx: Tx, ids: [Int]) {
-  if not ids.is_empty() { recheck(edit tx, awaited_by(ids)) }
+pub fn recheck_volunteer(edit tx: Tx, id: Int) { recheck(edit tx, "entry.volunteer_id = {id}") }
+
+// This is for volunteers who have gained or lost a place on the shift.
+pub fn Shift.recheck_nearby(self, edit tx: Tx, ids: [Int]) {
+  if not ids.is_empty() { recheck(edit tx, @nearby_awaited_by(ids)) }
 }
 
 pub fn recheck_trip(edit tx: Tx, from_site_id: Int, to_site_id: Int) {
@@ -134,11 +137,17 @@ pub fn recheck_trip(edit tx: Tx, from_site_id: Int, to_site_id: Int) {
 // A condition on a shift and an entry in its waitlist.
 type Awaited {}
 
-fn awaited_by(ids: [Int]) -> sql.Fragment<Awaited> { "entry.volunteer_id = any({ids})" }
+fn Shift.nearby_awaited_by(self, ids: [Int]) -> sql.Fragment<Awaited> {
+  """
+    entry.volunteer_id = any({ids})
+      and shift.ends_at > {@slot.starts_at - facts.reach}
+      and shift.starts_at < {@slot.ends_at + facts.reach}
+    """
+}
 
 // Offers the matching shifts' free places again, soonest shift first, and records nothing unless
-// somebody is promoted. A new place changes a person's neighboring shifts, so their other waitlists
-// are then rechecked too. That ends, since each promotion shortens a waitlist.
+// somebody is promoted. A new place changes a person's neighboring shifts, so their nearby
+// waitlists are then rechecked too. That ends, since each promotion shortens a waitlist.
 fn recheck(edit tx: Tx, condition: sql.Fragment<Awaited>) {
   var pending = free_shifts(edit tx, condition)
   while pending.find_min_by(free => (free.starts_at, free.id)) is some(soonest) {
@@ -146,8 +155,8 @@ fn recheck(edit tx: Tx, condition: sql.Fragment<Awaited>) {
     turns = shift.offer(edit tx, shift.waiting(edit tx))
     if not turns.any(turn => turn.gets_place()) { continue }
 
-    promoted = shift.save(edit tx, turns)
-    for free in free_shifts(edit tx, awaited_by(promoted)) { _ = pending.push_unique(free) }
+    nearby = shift.nearby_awaited_by(shift.save(edit tx, turns))
+    for free in free_shifts(edit tx, nearby) { _ = pending.push_unique(free) }
   }
 }
 

@@ -117,3 +117,16 @@ test "a shift that comes within reach partway through a recheck still goes befor
     expect [first, between, last].map(shift => staff_of(shift).size) == [1, 1, 0]
   })
 }
+
+test "giving up a place frees its hours for the other end of the week" {
+  with_server(() => {
+    (ann, site_id) = (enroll("ann", weekly_cap_hours: 1), open_site("Hall"))
+    monday = Draft { site_id, from: 168h, until: 169h }.publish()
+    sunday = Draft { site_id, from: 335h, until: 336h }.publish()
+    (held, wanted) = each((monday, sunday), (sunday, monday))
+    expect ann.claim(held).status() == 201
+    ann.wait_for(wanted)
+    ann.give_up(held)
+    expect staff_of(wanted) == [ann.id]
+  })
+}

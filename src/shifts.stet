@@ -103,8 +103,9 @@ fn set_capacity(coordinator: Coordinator, edit tx: Tx, id: Int, new: NewCapacity
 
 // The shift's signups, waitlist and pass-overs are deleted with it.
 fn call_off(coordinator: Coordinator, edit tx: Tx, id: Int) {
-  roster.find(edit tx, id).check_not_started()
+  shift = roster.find(edit tx, id)
+  shift.check_not_started()
   freed = tx.all<Int>("select volunteer_id from {access.all_signups()} where shift_id = {id}")
   tx.execute("delete from {access.shifts(coordinator)} where id = {id}")
-  roster.recheck_volunteers(edit tx, freed)
+  shift.recheck_nearby(edit tx, freed)
 }

@@ -79,7 +79,7 @@ fn set_cap(coordinator: Coordinator, edit tx: Tx, id: Int, new: NewCap) {
     update {access.volunteers(coordinator)} set weekly_cap_hours = {new.weekly_cap_hours}
     where id = {id}
     """)
-  roster.recheck_volunteers(edit tx, [id])
+  roster.recheck_volunteer(edit tx, id)
 }
 
 fn check_exists(coordinator: Coordinator, edit tx: Tx, id: Int) {
@@ -92,7 +92,7 @@ fn record_skill(coordinator: Coordinator, edit tx: Tx, id: Int, skill: Qualifica
     insert into {access.skills(coordinator)} (volunteer_id, name) values ({id}, {skill})
     on conflict (volunteer_id, name) do nothing
     """)
-  roster.recheck_volunteers(edit tx, [id])
+  roster.recheck_volunteer(edit tx, id)
 }
 
 fn withdraw_skill(coordinator: Coordinator, edit tx: Tx, id: Int, skill: Qualification) {
@@ -117,7 +117,7 @@ fn record_clearance(
     values ({id}, {clearance}, {new.expires_at})
     on conflict (volunteer_id, name) do update set expires_at = excluded.expires_at
     """)
-  roster.recheck_volunteers(edit tx, [id])
+  roster.recheck_volunteer(edit tx, id)
 }
 
 fn withdraw_clearance(coordinator: Coordinator, edit tx: Tx, id: Int, clearance: Qualification) {

@@ -4,6 +4,7 @@ import json { Json }
 import sql { Row }
 import server/db { Page, Tx }
 import server/http { Created }
+import server/row
 import server/verbs { Verbs }
 import ./access { AsVolunteer, Paging, User }
 import ./roster
@@ -16,7 +17,9 @@ pub fn add_routes(edit router: http.Router<Text>) {
   router.read("GET /pass-overs", list_pass_overs)
 }
 
+// These bound the work of a recheck, which reads all of each waitlist that a volunteer is on.
 const max_waiting = 1000
+const max_waitlists_each = 100
 
 type Status = waiting | promoted
 data Joined is Json { status: Status, position: Int? }
@@ -34,6 +37,15 @@ fn join(volunteer: AsVolunteer, edit tx: Tx, id: Int) -> Created<Joined> {
 
   if ahead.size >= max_waiting {
     fail error.conflict("That waitlist is full.", code: "waitlist_full")
+  }
+
+  joined = row.required(tx.one<Int>("""
+    select count(*) from {access.own_waitlist(volunteer)} entry
+      join {access.visible_shifts()} on shift.id = entry.shift_id
+    where shift.starts_at > {Clock.now()}
+    """))
+  if joined >= max_waitlists_each {
+    fail error.conflict("You're already on {joined} waitlists.", code: "too_many_waitlists")
   }
 
   tx.execute("""

@@ -50,3 +50,14 @@ with running():
     must("DELETE", f"/volunteers/{last}/clearances/{names[0]}")
     assert count("/lapses?limit=200") == 1
     timed("calling off a full shift", "DELETE", f"/shifts/{plain}")
+
+    # One person is on as many waitlists as they may be, all in one week. Each promotion to a later
+    # shift has the earlier ones, which they can't take, rechecked.
+    busy, busy_token = enroll("busy", cap=0)
+    for hour in range(100):
+        shift = publish(site, 840 + hour, 841 + hour, 1, skills=["juggling"] if hour < 50 else [])
+        must("POST", f"/shifts/{shift}/waitlist", token=busy_token)
+    refusal = call("POST", f"/shifts/{strict}/waitlist", token=busy_token)[1]
+    assert refusal["code"] == "too_many_waitlists"
+    timed("100 waitlists", "PUT", f"/volunteers/{busy}/weekly-cap", {"weekly_cap_hours": 168})
+    assert count(f"/signups?volunteer_id={busy}") == 50
