@@ -22,3 +22,38 @@ The spec leaves these open. Each has the answer that the program gives today.
    keeps their position, and has the reasons recorded.
 6. Only coordinators record skills and clearances, and a volunteer never sees another's records.
 7. The lapse report misses nobody who is on an upcoming shift without a clearance that it requires.
+
+## Other rules
+Eligibility
+- A shift that runs past the end of a week counts toward each week for the part that's in it. Places
+  count toward the cap, including past ones. Travel and waitlists don't.
+- A clearance that expires at the very moment when a shift ends covers it. Recording one again
+  replaces its expiry, whether that's later or sooner.
+- A travel time is for one direction. Shifts at one site need none, and may be back to back.
+- Only the shift just before and the one just after are checked for travel. Giving up the shift
+  between two others is never refused, whatever the direct trip between those takes.
+- Coordinators take no shifts, so nobody records their own clearances.
+
+Waitlists
+- A volunteer may join whether or not they're eligible or the shift is full. If they can have a free
+  place, they're promoted at once. Leaving and rejoining puts them at the back.
+- A place that nobody waiting can take stays free, and anyone eligible may claim it. If someone
+  waiting becomes eligible first, they're promoted in the same request that made them so.
+- If someone could be promoted to several shifts, the one whose place just opened comes first, and
+  then the soonest.
+- Pass-overs are recorded whenever a place opens, and whenever a free one is given to someone.
+- A promotion needs no acceptance, and sends no message. It shows in `GET /signups`.
+
+Shifts
+- Once a shift starts, nobody claims, joins or is promoted, and it can't be resized or called off.
+  Only a coordinator can then take someone off it.
+- A shift's time, site and requirements never change. Calling it off deletes its signups, waitlist
+  and pass-overs. Its capacity can't go below the places that are taken.
+- The lapse report includes shifts that are under way, and clearances that were withdrawn.
+
+Accounts and sizes
+- Accounts are never deleted. To shut someone out, issue them a new token and don't hand it over.
+- A cap is 0 to 168 whole hours. A name or a title has up to 200 characters. A skill's or a
+  clearance's name is 1 to 64 lower-case letters, digits and hyphens.
+- A shift lasts up to 7 days, has up to 1,000 places and 1,000 people waiting, and requires up to 50
+  skills and 50 clearances. A volunteer may be on 100 waitlists for shifts that haven't started.

@@ -1,3 +1,78 @@
 # Volunteer shifts
 
-An HTTP service on Postgres that signs volunteers up for a charity's shifts. SPEC.md describes it.
+An HTTP service on Postgres that signs volunteers up for a charity's shifts. It checks skills,
+clearances, travel time and weekly hours, and promotes people from waitlists in order. NOTES.md has
+the choices made where SPEC.md is silent.
+
+## Running it
+Build it with `stet build`, which writes tmp/main. It needs Postgres 14 or later, and creates its own
+tables. Any number of copies can share a database.
+
+    export ADMIN_TOKEN=$(openssl rand -hex 16)   # the first coordinator's token
+    kit/bin/with-database tmp/main &             # uses DATABASE_URL, or else a development database
+
+It listens on 127.0.0.1:8080, unless you set HOST or PORT. On a new database:
+
+    api() { curl -s "127.0.0.1:8080$3" -X "$2" -H "Authorization: Bearer $1" ${4:+--json} ${4:+"$4"}; }
+    api $ADMIN_TOKEN POST /sites '{"name": "Hall"}'                                # {"id":1}
+    api $ADMIN_TOKEN POST /volunteers '{"name": "Ann", "weekly_cap_hours": 8}'     # {"id":2}
+    ANN=$(api $ADMIN_TOKEN POST /accounts/2/token | cut -d'"' -f4)
+    api $ADMIN_TOKEN POST /shifts '{"title": "Youth club", "site_id": 1, "capacity": 2,
+      "starts_at": "2040-05-01T17:00:00Z", "ends_at": "2040-05-01T20:00:00Z",
+      "required_skills": [], "required_clearances": ["dbs"]}'                      # {"id":1}
+    api $ANN POST /shifts/1/signups      # 409, with the obstacle "missing_clearance"
+    api $ANN POST /shifts/1/waitlist     # {"status":"waiting","position":1}
+    api $ADMIN_TOKEN PUT /volunteers/2/clearances/dbs '{"expires_at": "2041-01-01T00:00:00Z"}'
+    api $ANN GET /signups                # Ann has been promoted.
+    api $ADMIN_TOKEN DELETE /volunteers/2/clearances/dbs
+    api $ADMIN_TOKEN GET /lapses         # The youth club, with Ann's clearance.
+
+## Routes
+C is a coordinator, and V is a volunteer. "Own" means that a volunteer reaches only their own rows.
+
+| Route | Who | Body, or what it does |
+|-|-|-|
+| `POST /coordinators` | C | `name` |
+| `POST /volunteers` | C | `name`, `weekly_cap_hours` |
+| `POST /accounts/:id/token` | C | Returns a new `token` for either kind, and ends the last one |
+| `GET /volunteers`, `GET /volunteers/:id` | C, own | The second has their skills and clearances |
+| `PUT /volunteers/:id/weekly-cap` | C | `weekly_cap_hours` |
+| `PUT`, `DELETE /volunteers/:id/skills/:skill` | C | |
+| `PUT`, `DELETE /volunteers/:id/clearances/:clearance` | C | `expires_at`, for a `PUT` |
+| `POST /sites` | C | `name` |
+| `PUT /travel-times/:from/:to` | C | `minutes`, from one site's id to another's |
+| `POST /shifts` | C | As above |
+| `PUT /shifts/:id/capacity` | C | `capacity` |
+| `DELETE /shifts/:id` | C | Calls the shift off |
+| `GET /sites`, `/travel-times`, `/shifts`, `/shifts/:id` | C, V | `/shifts` lists those that haven't ended |
+| `POST /shifts/:id/signups` | V | Claims a place |
+| `POST /shifts/:id/waitlist` | V | Joins the waitlist |
+| `DELETE /shifts/:id/signups/:volunteer_id` | C, own | Gives up a place |
+| `DELETE /shifts/:id/waitlist/:volunteer_id` | C, own | Leaves the waitlist |
+| `GET /signups`, `/waitlist`, `/pass-overs` | C, own | Filter by `?shift_id=` and `?volunteer_id=` |
+| `GET /lapses` | C | Each shift, person and required clearance that won't last |
+| `GET /healthz` | Anyone | |
+
+A list is `{"items": […], "next": …}`. For the next page, send `next` as `?after=`. A write that's
+repeated with the same `idempotency-key` header is done once, apart from issuing a token.
+
+An error has an `error` message, and a 409 has a `code`. A `not_eligible` claim and a pass-over both
+list their `obstacles`. Each has a `reason`, with details: `missing_skill`, `missing_clearance`,
+`clearance_lapses`, `overlap`, `too_little_travel_time`, `travel_time_unknown` or `over_weekly_cap`.
+
+## What's checked
+**Proved,** for any facts that the two deciding modules are given (src/eligibility.stet and
+src/queue.stet):
+- Someone is found eligible exactly when they have every required skill, stay cleared through the
+  shift's end, have no overlapping place, can travel from the shift before and to the shift after,
+  and stay within their cap in each week that the shift touches.
+- An offer of free places chooses only eligible people, and no more of them than there are places.
+- An eligible person in the queue goes without only if every place went to someone ahead. Each person
+  who's passed over is ineligible, and has at least one reason.
+
+**Checked by the database at every commit:** a shift never has more people than places.
+
+**Only tested:** reading those facts and the queue from the database, saving the decisions, which
+reasons are given, when waitlists are rechecked, the lapse report, and who may see or change what.
+So are requests that arrive together, which serializable transactions keep apart. The tests compare
+the server with a plain model, inject faults, and race two real copies of it.
