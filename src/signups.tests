@@ -107,3 +107,17 @@ test "the database itself refuses to overfill a shift" {
     expect staff_of(shift) == [ann.id]
   })
 }
+
+test "a repeated claim gets its first reply, unless that was a refusal" {
+  with_server(() => {
+    ann = enroll("ann")
+    shift = Draft { site_id: open_site("Hall"), clearances: ["dbs"] }.publish()
+    sender = ann.client.with_header("idempotency-key", "k")
+    expect sender.post("/shifts/{shift}/signups", "").text_at("code") == "not_eligible"
+
+    ann.clear("dbs", at(36h))
+    for _ in 0..2 {
+      expect sender.post("/shifts/{shift}/signups", "").int_at("shift_id") == shift
+    }
+  })
+}
