@@ -1,6 +1,6 @@
 import keys
 import tasks
-import server/scenarios { wait }
+import server/scenarios { move_clock, wait }
 import server/test_db
 import ./scenes { Draft, admin, at, enroll, open_site, set_trip, staff_of, test_keys, with_server }
 
@@ -52,6 +52,34 @@ test "places at opposite ends of a week count toward one cap" {
       expect ann.claim(second).text_at("obstacles.0.week_of") == "2027-03-08"
       ann.give_up(first)
     }
+  })
+}
+
+test "a shift that has ended still counts toward its week's cap" {
+  with_server(() => {
+    (ann, site_id) = (enroll("ann", weekly_cap_hours: 3), open_site("Hall"))
+    expect ann.claim(Draft { site_id, from: 10h, until: 12h }.publish()).status() == 201
+    move_clock(24h * 6)
+
+    too_long = Draft { site_id, from: 166h, until: 167h + 1s }.publish()
+    expect ann.claim(too_long).json_at("obstacles")
+      == `[{"reason":"over_weekly_cap","week_of":"2027-03-01"}]`
+    expect ann.claim(Draft { site_id, from: 166h, until: 167h }.publish()).status() == 201
+    expect ann.claim(Draft { site_id, from: 168h, until: 171h }.publish()).status() == 201
+  })
+}
+
+test "the trip from a shift still counts while it's under way, and once it has ended" {
+  with_server(() => {
+    (ann, hall, depot) = (enroll("ann"), open_site("Hall"), open_site("Depot"))
+    set_trip(depot, hall, 90)
+    expect ann.claim(Draft { site_id: depot, from: 10h, until: 12h }.publish()).status() == 201
+    move_clock(each(2h, 4h))
+
+    too_soon = Draft { site_id: hall, from: 13h + 29m, until: 15h }.publish()
+    expect ann.claim(too_soon).json_at("obstacles")
+      == `[{"reason":"too_little_travel_time","from_shift_id":1,"to_shift_id":2,"minutes_needed":90}]`
+    expect ann.claim(Draft { site_id: hall, from: 13h + 30m, until: 15h }.publish()).status() == 201
   })
 }
 

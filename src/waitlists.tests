@@ -1,6 +1,6 @@
 import keys
 import tasks
-import server/scenarios { wait }
+import server/scenarios { move_clock, wait }
 import ./scenes {
   Draft, admin, at, enroll, open_site, passed_over_for, staff_of, test_keys, waiting_for,
   with_server,
@@ -72,6 +72,23 @@ test "nobody joins or is promoted once the shift has started" {
     expect admin().delete("/shifts/{shift}/signups/{ann.id}").status() == 204
     expect staff_of(shift).is_empty() and passed_over_for(shift).is_empty()
     expect ann.join(shift).text_at("code") == "shift_started"
+  })
+}
+
+test "the limit of 100 waitlists counts only one's own, for shifts that haven't started" {
+  with_server(() => {
+    (ann, bo) = (enroll("ann"), enroll("bo"))
+    later = Draft { site_id: open_site("Hall"), skills: ["juggling"] }
+    expect ann.join(Draft { ..later, from: 10h, until: 12h }.publish()).status() == 201
+    for _ in 0..99 { expect ann.join(later.publish()).status() == 201 }
+
+    (wanted, another) = (later.publish(), later.publish())
+    expect ann.join(wanted).text_at("code") == "too_many_waitlists"
+    expect bo.join(wanted).status() == 201
+
+    move_clock(1h)  // The first shift is now under way.
+    expect ann.join(wanted).status() == 201
+    expect ann.join(another).text_at("code") == "too_many_waitlists"
   })
 }
 
