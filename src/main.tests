@@ -1,8 +1,11 @@
 // Tests that go through every route, including any that are added later.
+import sql { Sql }
 import server/access_test { Customer }
+import server/db { Schema }
 import server/request_search
 import server/scenarios
 import server/test_db
+import ./database
 import ./scenes {
   Draft, admin, at, enroll, open_site, passed_over_for, set_trip, staff_of, test_keys, waiting_for,
   with_server,
@@ -28,6 +31,11 @@ fn set_up_volunteer(name: Str) -> Customer {
   spare = Draft { site_id, skills: ["juggling"] }.publish()
   expect person.join(spare).status() == 201
   expect person.client.delete("/shifts/{spare}/waitlist/{person.id}").status() == 204
+
+  // This place is left free, so that the claim works again when the request search replays it.
+  free = Draft { site_id, from: 72h, until: 74h, capacity: 2 }.publish()
+  expect person.claim(free).status() == 201
+  person.give_up(free)
 
   for list in ["/signups", "/waitlist", "/pass-overs", "/travel-times"] {
     _ = person.client.get("{list}?after={person.client.get("{list}?limit=1").text_at("next")}")
@@ -68,9 +76,21 @@ test "each route keeps volunteers apart, and out of the coordinators' work" {
   ])
 }
 
+// The search replays `POST /accounts/:id/token`, but its clients go on sending the token that this
+// ends. So its database keeps each volunteer's first one, or all that they sent next would get 401.
+const keep_first_tokens: Sql = """
+  create function keep_row() returns trigger language plpgsql as 'begin return old; end';
+  create trigger keep_first_token before update of token_hash on account for each row
+    when (old.role = 'volunteer' and old.token_hash is not null) execute function keep_row()
+  """
+
+fn with_lasting_tokens(scene: fn()) {
+  test_db.run(main, database.Migrations.steps, inserts: [keep_first_tokens], scene)
+}
+
 test "no request panics or gets a 500" (seed: request_search.Seed) {
   set_time_limit(5m)
-  request_search.run(with_server, seed, set_up_volunteer, requests: 120)
+  request_search.run(with_lasting_tokens, seed, set_up_volunteer, requests: 120)
 }
 
 test "whatever fails, a place that's given up is handed on exactly once" {
