@@ -30,6 +30,8 @@ type Actions = List<Action> where it.size <= 30
 // The hours count from the first Monday, so the next week begins at 168.
 data Plan { site: Site, from: Int, until: Int, needs_skill: Bool, needs_clearance: Bool }
 
+fn Plan.hours(self) -> List<Int> { List.filled_by(@until - @from, i => @from + i) }
+
 // In order of their start.
 const plans: List<Plan> = [
   Plan { site: 0, from: 160, until: 162, needs_skill: false, needs_clearance: false },
@@ -39,45 +41,76 @@ const plans: List<Plan> = [
   Plan { site: 2, from: 170, until: 172, needs_skill: false, needs_clearance: false },
 ]
 
+// Each reason is in JSON. They're sorted, since the API promises no order.
+data PassOver { shift: Int, who: Int, reasons: List<Text> }
+
 type Model {
   has_skill: List<Bool> = [true, false, true],
   cleared_until: List<Int> = [170, 170, 165],
   caps: List<Int> = [6, 4, 4],
   travel: Map<(Int, Int), Int> = Map.of_pairs([((0, 1), 1), ((1, 2), 1)]),
   capacities: List<Int> = [1, 1, 1, 1, 1],
-  places: List<(Int, Int)> = [],       // Each of these three holds (shift, volunteer).
-  waiting: List<(Int, Int)> = [],      // In order of joining.
-  passed_over: List<(Int, Int)> = [],  // In order of happening.
+  places: List<(Int, Int)> = [],     // Each of these two holds (shift, volunteer).
+  waiting: List<(Int, Int)> = [],    // In order of joining.
+  passed_over: List<PassOver> = [],  // In order of happening.
 }
 
-fn Model.is_eligible(self, who: Int, which: Int) -> Bool {
-  plan = plans[which]
-  if plan.needs_skill and not @has_skill[who] { return false }
-  if plan.needs_clearance and @cleared_until[who] < plan.until { return false }
+fn reason(name: Str) -> json.Writer { json.object().put("reason", name) }
 
-  // Lay out their hours with the new shift among them.
-  var hours = Map<Int, Int>()
-  for (shift, holder) in @places + [(which, who)] {
-    if holder != who { continue }
-    for hour in plans[shift].from..plans[shift].until {
-      if hours.has(hour) { return false }
-      hours[hour] = shift
+// Returns the reason, if someone can't get from one shift to the other.
+fn Model.trip_problem(self, first: Int, second: Int) -> Text? {
+  (from, to) = (plans[first].site, plans[second].site)
+  hours = @travel.get((from, to))
+  if from == to or plans[first].until + (hours else 24) <= plans[second].from { return none }
+  match hours {
+    none =>
+      reason("travel_time_unknown").put("from_site_id", from + 1).put("to_site_id", to + 1).finish()
+    some(needed) => reason("too_little_travel_time")
+      .put("from_shift_id", first + 1)
+      .put("to_shift_id", second + 1)
+      .put("minutes_needed", needed * 60)
+      .finish()
+  }
+}
+
+fn Model.reasons(self, who: Int, which: Int) -> List<Text> {
+  plan = plans[which]
+  var found = List<Text>()
+  if plan.needs_skill and not @has_skill[who] {
+    found.push(reason("missing_skill").put("skill", "cooking").finish())
+  }
+
+  if plan.needs_clearance and @cleared_until[who] < plan.until {
+    expires_at = at(1h * @cleared_until[who])
+    found.push(
+      reason("clearance_lapses").put("clearance", "dbs").put("expires_at", expires_at).finish()
+    )
+  }
+
+  // Lay out every hour that they'd work, with the new shift's among them.
+  var hours = plan.hours(), before: Int? = none, after: Int? = none
+  held = @places.filter(place => place.1 == who).map(place => place.0)
+  for other in held.sorted_by(shift => plans[shift].from) {
+    hours.append(plans[other].hours())
+    if plans[other].hours().any(hour => plan.from <= hour < plan.until) {
+      found.push(reason("overlap").put("shift_id", other + 1).finish())
+    } else if plans[other].from < plan.from {
+      before = other
+    } else if after is none {
+      after = other
     }
   }
 
-  busy = hours.keys().sorted()
-  for hour in plan.from..plan.until {
-    if busy.count(other => other / 168 == hour / 168) > @caps[who] { return false }
+  if before is some(other) and @trip_problem(other, which) is some(why) { found.push(why) }
+  if after is some(other) and @trip_problem(which, other) is some(why) { found.push(why) }
+
+  for week in Set.of(plan.hours().map(hour => hour / 168)) {
+    if hours.count(hour => hour / 168 == week) > @caps[who] {
+      found.push(reason("over_weekly_cap").put("week_of", at(168h * week).cut('T').0).finish())
+    }
   }
 
-  for i in 1..busy.size {
-    (before, after) = (hours.get(busy[i - 1]), hours.get(busy[i]))
-    if before != some(which) and after != some(which) { continue }
-    (from, to) = (plans[before else panic("busy")].site, plans[after else panic("busy")].site)
-    if from != to and busy[i] - busy[i - 1] - 1 < (@travel.get((from, to)) else 24) { return false }
-  }
-
-  true
+  found.sorted()
 }
 
 fn Model.has_room(self, which: Int) -> Bool {
@@ -87,11 +120,12 @@ fn Model.has_room(self, which: Int) -> Bool {
 fn Model.offer(edit self, which: Int) {
   for entry in copy @waiting {
     if entry.0 != which or not @has_room(which) { continue }
-    if @is_eligible(entry.1, which) {
+    reasons = @reasons(entry.1, which)
+    if reasons.is_empty() {
       @places.push(entry)
       @waiting.retain(other => other != entry)
     } else {
-      @passed_over.push(entry)
+      @passed_over.push(PassOver { shift: which, who: entry.1, reasons })
     }
   }
 }
@@ -99,16 +133,53 @@ fn Model.offer(edit self, which: Int) {
 // No place stays free while someone who's waiting for it could take it.
 fn Model.settle(edit self) {
   loop {
-    takers = @waiting.filter(entry => @has_room(entry.0) and @is_eligible(entry.1, entry.0))
+    takers = @waiting.filter(entry => @has_room(entry.0) and @reasons(entry.1, entry.0).is_empty())
     @offer(takers.map(entry => entry.0).min() else return)
   }
 }
 
+// Returns a 409's code, and any other reply's status.
+fn outcome(reply: Reply) -> Text {
+  if reply.status() == 409 { reply.text_at("code") } else { "{reply.status()}" }
+}
+
+fn reasons_at(reply: Reply, path: Str) -> List<Text> {
+  List.filled_by(reply.int_at("{path}.size"), i => reply.json_at("{path}.{i}")).sorted()
+}
+
+fn Model.claim_place(edit self, person: Person, who: Int, which: Int) {
+  (reply, reasons) = (person.claim(which + 1), @reasons(who, which))
+  if @places.has((which, who)) {
+    expect outcome(reply) == "already_signed_up"
+  } else if not @has_room(which) {
+    expect outcome(reply) == "shift_full"
+  } else if not reasons.is_empty() {
+    expect outcome(reply) == "not_eligible" and reasons_at(reply, "obstacles") == reasons
+  } else {
+    expect outcome(reply) == "201"
+    @waiting.push((which, who))
+    @offer(which)
+  }
+}
+
 fn Model.join(edit self, person: Person, who: Int, which: Int) {
-  is_new = not @places.has((which, who)) and not @waiting.has((which, who))
-  expect person.join(which + 1).status() == if is_new { 201 } else { 409 }
-  if is_new { @waiting.push((which, who)) }
-  @settle()
+  reply = person.join(which + 1)
+  if @places.has((which, who)) {
+    expect outcome(reply) == "already_signed_up"
+  } else if @waiting.has((which, who)) {
+    expect outcome(reply) == "already_waiting"
+  } else {
+    expect outcome(reply) == "201"
+    @waiting.push((which, who))
+    @settle()
+    expect reply.body
+      == if @places.has((which, who)) {
+        `{"status":"promoted"}`
+      } else {
+        position = @waiting.count(entry => entry.0 == which)
+        json.object().put("status", "waiting").put("position", position).finish()
+      }
+  }
 }
 
 fn put_number(path: Str, field: Str, value: Int) -> Int {
@@ -118,14 +189,7 @@ fn put_number(path: Str, field: Str, value: Int) -> Int {
 // Sends the action to the server, and applies it to the model. The server's ids start at 1.
 fn Model.apply(edit self, people: [Person], action: Action) {
   match action {
-    :claim_place(who, which) => {
-      is_granted = @has_room(which) and @is_eligible(who, which)
-      expect people[who].claim(which + 1).status() == if is_granted { 201 } else { 409 }
-      if is_granted {
-        @waiting.push((which, who))
-        @offer(which)
-      }
-    }
+    :claim_place(who, which) => @claim_place(people[who], who, which)
     :join(who, which) => @join(people[who], who, which)
     :everyone_joins(which) => for who, person in people { @join(person, who, which) }
     :give_up(who, which) => {
@@ -197,11 +261,21 @@ fn Model.set_up(self) -> List<Person> {
   })
 }
 
-// Returns a list's items as the model's (shift, volunteer). The admin has the first account.
-fn listed(path: Str) -> List<(Int, Int)> {
-  list = admin().get(path)
+// Returns a list's items, each made from its (shift, volunteer) in the model's numbers, the reply
+// and its path there. The admin has the first account.
+fn listed<T: Owned>(path: Str, item: fn((Int, Int), Reply, Str) -> T) -> List<T> {
+  list = admin().get("{path}?limit=200")
   List.filled_by(list.int_at("items.size"), i => {
-    (list.int_at("items.{i}.shift_id") - 1, list.int_at("items.{i}.volunteer_id") - 2)
+    pair = (list.int_at("items.{i}.shift_id") - 1, list.int_at("items.{i}.volunteer_id") - 2)
+    item(pair, list, "items.{i}")
+  })
+}
+
+fn pairs_in(path: Str) -> List<(Int, Int)> { listed(path, (pair, _, _) => pair) }
+
+fn pass_overs() -> List<PassOver> {
+  listed("/pass-overs", ((shift, who), list, item) => {
+    PassOver { shift, who, reasons: reasons_at(list, "{item}.obstacles") }
   })
 }
 
@@ -211,10 +285,10 @@ fn compare(actions: [Action]) {
     people = model.set_up()
     for action in actions {
       model.apply(people, action)
-      expect listed("/signups") == model.places.sorted()
-      expect listed("/waitlist") == model.waiting.sorted_by(entry => entry.0)
-      expect listed("/pass-overs") == model.passed_over
-      expect listed("/lapses") == model.places.sorted().filter(((which, who)) => {
+      expect pairs_in("/signups") == model.places.sorted()
+      expect pairs_in("/waitlist") == model.waiting.sorted_by(entry => entry.0)
+      expect pass_overs() == model.passed_over
+      expect pairs_in("/lapses") == model.places.sorted().filter(((which, who)) => {
         plans[which].needs_clearance and model.cleared_until[who] < plans[which].until
       })
     }
