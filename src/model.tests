@@ -2,7 +2,7 @@
 // model is written from SPEC.md and NOTES.md, counts in whole hours, and calls none of the program.
 import json
 import keys
-import server/scenarios { Reply }
+import server/scenarios { Reply, move_clock }
 import ./scenes { Draft, Person, admin, at, enroll, open_site, set_trip, test_keys, with_server }
 
 with scenarios, Keys, keys.KeyChecks = test_keys()
@@ -17,13 +17,17 @@ type Action =
   | join(Who, Which)
   | everyone_joins(Which)
   | give_up(Who, Which)
-  | empty_shift(Which)  // A random `give_up` seldom names a place that's held.
+  | empty_shift(Which)  // By a coordinator. A random `give_up` seldom names a place that's held.
   | leave(Who, Which)
   | toggle_skill(Who)
   | set_clearance(Who, Few)
+  | withdraw_clearance(Who)
   | set_cap(Who, Few)
   | set_travel(Site, Site, Few)
   | set_capacity(Which, Few)
+  | call_off(Which)
+  | go_to_next_start
+  | go_to_next_end
 
 type Actions = List<Action> where it.size <= 30
 
@@ -45,11 +49,13 @@ const plans: List<Plan> = [
 data PassOver { shift: Int, who: Int, reasons: List<Text> }
 
 type Model {
+  now: Int = 9,  // The server's clock is just after this hour.
   has_skill: List<Bool> = [true, false, true],
-  cleared_until: List<Int> = [170, 170, 165],
+  cleared_until: List<Int?> = [170, 170, 165],
   caps: List<Int> = [6, 4, 4],
   travel: Map<(Int, Int), Int> = Map.of_pairs([((0, 1), 1), ((1, 2), 1)]),
   capacities: List<Int> = [1, 1, 1, 1, 1],
+  called_off: List<Int> = [],
   places: List<(Int, Int)> = [],     // Each of these two holds (shift, volunteer).
   waiting: List<(Int, Int)> = [],    // In order of joining.
   passed_over: List<PassOver> = [],  // In order of happening.
@@ -73,6 +79,10 @@ fn Model.trip_problem(self, first: Int, second: Int) -> Text? {
   }
 }
 
+fn Model.lacks_clearance(self, who: Int, which: Int) -> Bool {
+  plans[which].needs_clearance and (@cleared_until[who] else 0) < plans[which].until
+}
+
 fn Model.reasons(self, who: Int, which: Int) -> List<Text> {
   plan = plans[which]
   var found = List<Text>()
@@ -80,11 +90,12 @@ fn Model.reasons(self, who: Int, which: Int) -> List<Text> {
     found.push(reason("missing_skill").put("skill", "cooking").finish())
   }
 
-  if plan.needs_clearance and @cleared_until[who] < plan.until {
-    expires_at = at(1h * @cleared_until[who])
-    found.push(
-      reason("clearance_lapses").put("clearance", "dbs").put("expires_at", expires_at).finish()
-    )
+  if @lacks_clearance(who, which) {
+    found.push(match @cleared_until[who] {
+      none => reason("missing_clearance").put("clearance", "dbs").finish()
+      some(hour) =>
+        reason("clearance_lapses").put("clearance", "dbs").put("expires_at", at(1h * hour)).finish()
+    })
   }
 
   // Lay out every hour that they'd work, with the new shift's among them.
@@ -113,8 +124,16 @@ fn Model.reasons(self, who: Int, which: Int) -> List<Text> {
   found.sorted()
 }
 
+// Returns the outcome of asking for a change to a shift that's no longer open to any.
+fn Model.refusal_for(self, which: Int) -> Text? {
+  if @called_off.has(which) { return "404" }
+  if plans[which].from <= @now { "shift_started" } else { none }
+}
+
+fn Model.taken(self, which: Int) -> Int { @places.count(place => place.0 == which) }
+
 fn Model.has_room(self, which: Int) -> Bool {
-  @places.count(place => place.0 == which) < @capacities[which]
+  @refusal_for(which) is none and @taken(which) < @capacities[which]
 }
 
 fn Model.offer(edit self, which: Int) {
@@ -149,7 +168,9 @@ fn reasons_at(reply: Reply, path: Str) -> List<Text> {
 
 fn Model.claim_place(edit self, person: Person, who: Int, which: Int) {
   (reply, reasons) = (person.claim(which + 1), @reasons(who, which))
-  if @places.has((which, who)) {
+  if @refusal_for(which) is some(refusal) {
+    expect outcome(reply) == refusal
+  } else if @places.has((which, who)) {
     expect outcome(reply) == "already_signed_up"
   } else if not @has_room(which) {
     expect outcome(reply) == "shift_full"
@@ -164,7 +185,9 @@ fn Model.claim_place(edit self, person: Person, who: Int, which: Int) {
 
 fn Model.join(edit self, person: Person, who: Int, which: Int) {
   reply = person.join(which + 1)
-  if @places.has((which, who)) {
+  if @refusal_for(which) is some(refusal) {
+    expect outcome(reply) == refusal
+  } else if @places.has((which, who)) {
     expect outcome(reply) == "already_signed_up"
   } else if @waiting.has((which, who)) {
     expect outcome(reply) == "already_waiting"
@@ -182,8 +205,54 @@ fn Model.join(edit self, person: Person, who: Int, which: Int) {
   }
 }
 
-fn put_number(path: Str, field: Str, value: Int) -> Int {
-  admin().put(path, json.object().put(field, value).finish()).status()
+// A volunteer gives up their place, or a coordinator takes them off it.
+fn Model.remove(edit self, person: Person, who: Int, which: Int, is_own_wish: Bool) {
+  client = if is_own_wish { person.client } else { admin() }
+  reply = client.delete("/shifts/{which + 1}/signups/{person.id}")
+  if is_own_wish and @refusal_for(which) is some(refusal) {
+    expect outcome(reply) == refusal
+  } else if not @places.has((which, who)) {
+    expect outcome(reply) == "404"
+  } else {
+    expect outcome(reply) == "204"
+    @places.retain(place => place != (which, who))
+    @offer(which)
+    @settle()
+  }
+}
+
+fn put_number(path: Str, field: Str, value: Int) -> Text {
+  outcome(admin().put(path, json.object().put(field, value).finish()))
+}
+
+fn Model.resize(edit self, which: Int, capacity: Int) {
+  got = put_number("/shifts/{which + 1}/capacity", "capacity", capacity)
+  if capacity == 0 {
+    expect got == "400"
+  } else if @refusal_for(which) is some(refusal) {
+    expect got == refusal
+  } else if capacity < @taken(which) {
+    expect got == "places_taken"
+  } else {
+    expect got == "204"
+    if replace(edit @capacities[which], capacity) < capacity { @offer(which) }
+  }
+}
+
+fn Model.call_off(edit self, which: Int) {
+  expect outcome(admin().delete("/shifts/{which + 1}")) == (@refusal_for(which) else "204")
+  if @refusal_for(which) is not none { return }
+  @called_off.push(which)
+  @places.retain(place => place.0 != which)
+  @waiting.retain(entry => entry.0 != which)
+  @passed_over.retain(pass_over => pass_over.shift != which)
+}
+
+// Moves both clocks to the first of these hours that's still to come.
+fn Model.go_to_next(edit self, hours: [Int]) {
+  next = hours.filter(hour => hour > @now).min() else return
+  move_clock(1h * (next - @now))
+  @now = next
 }
 
 // Sends the action to the server, and applies it to the model. The server's ids start at 1.
@@ -192,15 +261,9 @@ fn Model.apply(edit self, people: [Person], action: Action) {
     :claim_place(who, which) => @claim_place(people[who], who, which)
     :join(who, which) => @join(people[who], who, which)
     :everyone_joins(which) => for who, person in people { @join(person, who, which) }
-    :give_up(who, which) => {
-      had_place = @places.has((which, who))
-      reply = people[who].client.delete("/shifts/{which + 1}/signups/{people[who].id}")
-      expect reply.status() == if had_place { 204 } else { 404 }
-      @places.retain(place => place != (which, who))
-      if had_place { @offer(which) }
-    }
-    :empty_shift(which) => for (shift, holder) in copy @places {
-      if shift == which { @apply(people, :give_up(holder, which)) }
+    :give_up(who, which) => @remove(people[who], who, which, is_own_wish: true)
+    :empty_shift(which) => for (shift, who) in copy @places {
+      if shift == which { @remove(people[who], who, which, is_own_wish: false) }
     }
     :leave(who, which) => {
       reply = people[who].client.delete("/shifts/{which + 1}/waitlist/{people[who].id}")
@@ -213,24 +276,26 @@ fn Model.apply(edit self, people: [Person], action: Action) {
       @has_skill[who] = not @has_skill[who]
     }
     :set_clearance(who, choice) => {
-      @cleared_until[who] = [164, 165, 169, 170][choice]
-      people[who].clear("dbs", at(1h * @cleared_until[who]))
+      hour = [164, 165, 169, 170][choice]
+      @cleared_until[who] = hour
+      people[who].clear("dbs", at(1h * hour))
+    }
+    :withdraw_clearance(who) => {
+      expected = if @cleared_until[who].take() is none { 404 } else { 204 }
+      expect admin().delete("{people[who].path()}/clearances/dbs").status() == expected
     }
     :set_cap(who, choice) => {
       @caps[who] = [1, 3, 4, 9][choice]
-      expect put_number("{people[who].path()}/weekly-cap", "weekly_cap_hours", @caps[who]) == 204
+      expect put_number("{people[who].path()}/weekly-cap", "weekly_cap_hours", @caps[who]) == "204"
     }
     :set_travel(from, to, hours) => if from != to {
       @travel[(from, to)] = hours
       set_trip(from + 1, to + 1, hours * 60)
     }
-    :set_capacity(which, capacity) => {
-      taken = @places.count(place => place.0 == which)
-      expected = if capacity == 0 { 400 } else if capacity < taken { 409 } else { 204 }
-      expect put_number("/shifts/{which + 1}/capacity", "capacity", capacity) == expected
-      if expected != 204 { return }
-      if replace(edit @capacities[which], capacity) < capacity { @offer(which) }
-    }
+    :set_capacity(which, capacity) => @resize(which, capacity)
+    :call_off(which) => @call_off(which)
+    :go_to_next_start => @go_to_next(plans.map(plan => plan.from))
+    :go_to_next_end => @go_to_next(plans.map(plan => plan.until))
   }
 
   @settle()
@@ -252,7 +317,7 @@ fn Model.set_up(self) -> List<Person> {
 
   List.filled_by(3, who => {
     person = enroll("person{who}", @caps[who])
-    person.clear("dbs", at(1h * @cleared_until[who]))
+    if @cleared_until[who] is some(hour) { person.clear("dbs", at(1h * hour)) }
     if @has_skill[who] {
       expect admin().put("{person.path()}/skills/cooking", "").status() == 204
     }
@@ -289,7 +354,7 @@ fn compare(actions: [Action]) {
       expect pairs_in("/waitlist") == model.waiting.sorted_by(entry => entry.0)
       expect pass_overs() == model.passed_over
       expect pairs_in("/lapses") == model.places.sorted().filter(((which, who)) => {
-        plans[which].needs_clearance and model.cleared_until[who] < plans[which].until
+        model.now < plans[which].until and model.lacks_clearance(who, which)
       })
     }
   })
