@@ -11,6 +11,7 @@ type Who = Int where 0 <= it < 3
 type Which = Int where 0 <= it < 5
 type Site = Int where 0 <= it < 3
 type Few = Int where 0 <= it <= 3
+type Choice = Int where 0 <= it < 5
 
 type Action =
   | claim_place(Who, Which)
@@ -20,9 +21,9 @@ type Action =
   | empty_shift(Which)  // By a coordinator. A random `give_up` seldom names a place that's held.
   | leave(Who, Which)
   | toggle_skill(Who)
-  | set_clearance(Who, Few)
+  | set_clearance(Who, Which, Bool)  // To that shift's end, or an hour short of it.
   | withdraw_clearance(Who)
-  | set_cap(Who, Few)
+  | set_cap(Who, Choice)
   | set_travel(Site, Site, Few)
   | set_capacity(Which, Few)
   | call_off(Which)
@@ -36,8 +37,8 @@ data Plan { site: Site, from: Int, until: Int, needs_skill: Bool, needs_clearanc
 
 fn Plan.hours(self) -> List<Int> { List.filled_by(@until - @from, i => @from + i) }
 
-// In order of their start.
-const plans: List<Plan> = [
+// These are close enough that each gets in the way of the others.
+const crowded_plans: List<Plan> = [
   Plan { site: 0, from: 160, until: 162, needs_skill: false, needs_clearance: false },
   Plan { site: 0, from: 161, until: 163, needs_skill: true, needs_clearance: false },
   Plan { site: 1, from: 164, until: 165, needs_skill: false, needs_clearance: true },
@@ -45,10 +46,33 @@ const plans: List<Plan> = [
   Plan { site: 2, from: 170, until: 172, needs_skill: false, needs_clearance: false },
 ]
 
+// A generated shift. It starts within a few hours of one of five times: the scene's first morning,
+// the end of its week, a day to either side of that, and the end of the next week.
+data Sketch {
+  site: Site,
+  around: Choice,
+  delay: Choice,
+  length: Choice,
+  needs_skill: Bool,
+  needs_clearance: Bool,
+}
+
+fn Sketch.plan(self) -> Plan {
+  from = [165, 140, 190, 10, 333][@around] + @delay
+  Plan {
+    site: @site,
+    from,
+    until: from + [1, 2, 3, 24, 168][@length],
+    needs_skill: @needs_skill,
+    needs_clearance: @needs_clearance,
+  }
+}
+
 // Each reason is in JSON. They're sorted, since the API promises no order.
 data PassOver { shift: Int, who: Int, reasons: List<Text> }
 
 type Model {
+  plans: List<Plan> = crowded_plans,
   now: Int = 9,  // The server's clock is just after this hour.
   has_skill: List<Bool> = [true, false, true],
   cleared_until: List<Int?> = [170, 170, 165],
@@ -65,9 +89,9 @@ fn reason(name: Str) -> json.Writer { json.object().put("reason", name) }
 
 // Returns the reason, if someone can't get from one shift to the other.
 fn Model.trip_problem(self, first: Int, second: Int) -> Text? {
-  (from, to) = (plans[first].site, plans[second].site)
+  (from, to) = (@plans[first].site, @plans[second].site)
   hours = @travel.get((from, to))
-  if from == to or plans[first].until + (hours else 24) <= plans[second].from { return none }
+  if from == to or @plans[first].until + (hours else 24) <= @plans[second].from { return none }
   match hours {
     none =>
       reason("travel_time_unknown").put("from_site_id", from + 1).put("to_site_id", to + 1).finish()
@@ -80,11 +104,11 @@ fn Model.trip_problem(self, first: Int, second: Int) -> Text? {
 }
 
 fn Model.lacks_clearance(self, who: Int, which: Int) -> Bool {
-  plans[which].needs_clearance and (@cleared_until[who] else 0) < plans[which].until
+  @plans[which].needs_clearance and (@cleared_until[who] else 0) < @plans[which].until
 }
 
 fn Model.reasons(self, who: Int, which: Int) -> List<Text> {
-  plan = plans[which]
+  plan = @plans[which]
   var found = List<Text>()
   if plan.needs_skill and not @has_skill[who] {
     found.push(reason("missing_skill").put("skill", "cooking").finish())
@@ -101,11 +125,11 @@ fn Model.reasons(self, who: Int, which: Int) -> List<Text> {
   // Lay out every hour that they'd work, with the new shift's among them.
   var hours = plan.hours(), before: Int? = none, after: Int? = none
   held = @places.filter(place => place.1 == who).map(place => place.0)
-  for other in held.sorted_by(shift => plans[shift].from) {
-    hours.append(plans[other].hours())
-    if plans[other].hours().any(hour => plan.from <= hour < plan.until) {
+  for other in held.sorted_by(shift => @plans[shift].from) {
+    hours.append(@plans[other].hours())
+    if @plans[other].hours().any(hour => plan.from <= hour < plan.until) {
       found.push(reason("overlap").put("shift_id", other + 1).finish())
-    } else if plans[other].from < plan.from {
+    } else if @plans[other].from < plan.from {
       before = other
     } else if after is none {
       after = other
@@ -127,7 +151,7 @@ fn Model.reasons(self, who: Int, which: Int) -> List<Text> {
 // Returns the outcome of asking for a change to a shift that's no longer open to any.
 fn Model.refusal_for(self, which: Int) -> Text? {
   if @called_off.has(which) { return "404" }
-  if plans[which].from <= @now { "shift_started" } else { none }
+  if @plans[which].from <= @now { "shift_started" } else { none }
 }
 
 fn Model.taken(self, which: Int) -> Int { @places.count(place => place.0 == which) }
@@ -153,8 +177,15 @@ fn Model.offer(edit self, which: Int) {
 fn Model.settle(edit self) {
   loop {
     takers = @waiting.filter(entry => @has_room(entry.0) and @reasons(entry.1, entry.0).is_empty())
-    @offer(takers.map(entry => entry.0).min() else return)
+    (_, soonest) = takers.map(entry => (@plans[entry.0].from, entry.0)).min() else return
+    @offer(soonest)
   }
+}
+
+fn Model.lapses(self) -> List<(Int, Int)> {
+  @places
+    .filter(((which, who)) => @now < @plans[which].until and @lacks_clearance(who, which))
+    .sorted_by(place => (@plans[place.0].from, place))
 }
 
 // Returns a 409's code, and any other reply's status.
@@ -275,8 +306,8 @@ fn Model.apply(edit self, people: [Person], action: Action) {
       expect admin().call(method, "{people[who].path()}/skills/cooking", "").status() == 204
       @has_skill[who] = not @has_skill[who]
     }
-    :set_clearance(who, choice) => {
-      hour = [164, 165, 169, 170][choice]
+    :set_clearance(who, which, lasts) => {
+      hour = @plans[which].until - if lasts { 0 } else { 1 }
       @cleared_until[who] = hour
       people[who].clear("dbs", at(1h * hour))
     }
@@ -285,7 +316,7 @@ fn Model.apply(edit self, people: [Person], action: Action) {
       expect admin().delete("{people[who].path()}/clearances/dbs").status() == expected
     }
     :set_cap(who, choice) => {
-      @caps[who] = [1, 3, 4, 9][choice]
+      @caps[who] = [1, 3, 4, 9, 168][choice]
       expect put_number("{people[who].path()}/weekly-cap", "weekly_cap_hours", @caps[who]) == "204"
     }
     :set_travel(from, to, hours) => if from != to {
@@ -294,8 +325,8 @@ fn Model.apply(edit self, people: [Person], action: Action) {
     }
     :set_capacity(which, capacity) => @resize(which, capacity)
     :call_off(which) => @call_off(which)
-    :go_to_next_start => @go_to_next(plans.map(plan => plan.from))
-    :go_to_next_end => @go_to_next(plans.map(plan => plan.until))
+    :go_to_next_start => @go_to_next(@plans.map(plan => plan.from))
+    :go_to_next_end => @go_to_next(@plans.map(plan => plan.until))
   }
 
   @settle()
@@ -305,7 +336,7 @@ fn Model.apply(edit self, people: [Person], action: Action) {
 fn Model.set_up(self) -> List<Person> {
   for name in ["Hall", "Depot", "Farm"] { _ = open_site(name) }
   for (from, to), hours in @travel { set_trip(from + 1, to + 1, hours * 60) }
-  for plan in plans {
+  for plan in @plans {
     _ = Draft {
       site_id: plan.site + 1,
       from: 1h * plan.from,
@@ -344,28 +375,42 @@ fn pass_overs() -> List<PassOver> {
   })
 }
 
-fn compare(actions: [Action]) {
+fn compare(start: Model, actions: [Action]) {
   with_server(() => {
-    var model = Model {}
+    var model = copy start
     people = model.set_up()
     for action in actions {
       model.apply(people, action)
       expect pairs_in("/signups") == model.places.sorted()
       expect pairs_in("/waitlist") == model.waiting.sorted_by(entry => entry.0)
       expect pass_overs() == model.passed_over
-      expect pairs_in("/lapses") == model.places.sorted().filter(((which, who)) => {
-        model.now < plans[which].until and model.lacks_clearance(who, which)
-      })
+      expect pairs_in("/lapses") == model.lapses()
     }
   })
 }
 
 test "the server agrees with the model" (actions: Actions) {
   set_time_limit(120s)
-  compare(actions)
+  compare(Model {}, actions)
 }
+
+fn queues() -> List<Action> { [2, 1, 3, 0, 4].map(which => Action.everyone_joins(which)) }
 
 test "the server agrees with the model when every shift has a queue" (actions: Actions) {
   set_time_limit(120s)
-  compare([2, 1, 3, 0, 4].map(which => Action.everyone_joins(which)) + actions)
+  compare(Model {}, queues() + actions)
+}
+
+test "the server agrees with the model on generated shifts" (
+  sketches: [Sketch; 5],
+  actions: Actions,
+) {
+  set_time_limit(120s)
+  start = Model {
+    plans: sketches.map(sketch => sketch.plan()),
+    cleared_until: [999, 170, 335],
+    caps: [4, 27, 168],
+  }
+
+  compare(start, queues() + actions)
 }
