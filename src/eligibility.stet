@@ -59,9 +59,27 @@ pub spec fn is_eligible(volunteer: Volunteer, shift: Demands, travel: TravelTime
     and stays_within_cap(volunteer, shift.slot)
 }
 
+// Whether this is a true reason to keep the volunteer off the shift, in every detail.
+pub spec fn applies(
+  obstacle: Obstacle,
+  volunteer: Volunteer,
+  shift: Demands,
+  travel: TravelTimes,
+) -> Bool {
+  names_missing_skill(obstacle, volunteer, shift)
+    or names_bad_clearance(obstacle, volunteer, shift)
+    or names_overlap(obstacle, volunteer.schedule, shift.slot)
+    or names_trip_there(obstacle, volunteer.schedule, shift.slot, travel)
+    or names_trip_on(obstacle, volunteer.schedule, shift.slot, travel)
+    or names_full_week(obstacle, volunteer, shift.slot)
+}
+
 // Lists everything that keeps the volunteer off the shift.
 pub fn obstacles(volunteer: Volunteer, shift: Demands, travel: TravelTimes) -> List<Obstacle> {
   claim result.is_empty() == is_eligible(volunteer, shift, travel)
+  claim every obstacle: Obstacle {
+    result.has(obstacle) == applies(obstacle, volunteer, shift, travel)
+  }
 
   // Nobody is expected in two places at once.
   claim every held in volunteer.schedule {
@@ -94,8 +112,17 @@ spec fn has_skills(volunteer: Volunteer, shift: Demands) -> Bool {
   every skill in shift.skills { volunteer.skills.has(skill) }
 }
 
+spec fn names_missing_skill(obstacle: Obstacle, volunteer: Volunteer, shift: Demands) -> Bool {
+  obstacle is :missing_skill(named)
+    and shift.skills.has(named.skill)
+    and not volunteer.skills.has(named.skill)
+}
+
 fn skill_obstacles(volunteer: Volunteer, shift: Demands) -> List<Obstacle> {
   claim result.is_empty() == has_skills(volunteer, shift)
+  claim every obstacle: Obstacle {
+    result.has(obstacle) == names_missing_skill(obstacle, volunteer, shift)
+  }
 
   var found = List<Obstacle>()
   for skill in shift.skills {
@@ -111,8 +138,22 @@ spec fn stays_cleared(volunteer: Volunteer, shift: Demands) -> Bool {
   }
 }
 
+spec fn names_bad_clearance(obstacle: Obstacle, volunteer: Volunteer, shift: Demands) -> Bool {
+  match obstacle {
+    :missing_clearance(named) =>
+      shift.clearances.has(named.clearance) and not volunteer.cleared_until.has(named.clearance)
+    :clearance_lapses(named) => shift.clearances.has(named.clearance)
+      and volunteer.cleared_until.get(named.clearance) == some(named.expires_at)
+      and named.expires_at < shift.slot.ends_at
+    else => false
+  }
+}
+
 fn clearance_obstacles(volunteer: Volunteer, shift: Demands) -> List<Obstacle> {
   claim result.is_empty() == stays_cleared(volunteer, shift)
+  claim every obstacle: Obstacle {
+    result.has(obstacle) == names_bad_clearance(obstacle, volunteer, shift)
+  }
 
   var found = List<Obstacle>()
   for clearance in shift.clearances {
@@ -135,8 +176,18 @@ spec fn is_free(schedule: [Slot], slot: Slot) -> Bool {
   }
 }
 
+spec fn names_overlap(obstacle: Obstacle, schedule: [Slot], slot: Slot) -> Bool {
+  obstacle is :overlap(named) and any held in schedule {
+    held.shift_id == named.shift_id
+      and not (held.ends_at <= slot.starts_at or slot.ends_at <= held.starts_at)
+  }
+}
+
 fn overlaps(schedule: [Slot], slot: Slot) -> List<Obstacle> {
   claim result.is_empty() == is_free(schedule, slot)
+  claim every obstacle: Obstacle {
+    result.has(obstacle) == names_overlap(obstacle, schedule, slot)
+  }
 
   schedule
     .filter(held => held.starts_at < slot.ends_at and slot.starts_at < held.ends_at)
@@ -149,8 +200,25 @@ spec fn trip_fits(first: Slot, second: Slot, travel: TravelTimes) -> Bool {
     or first.ends_at.micros() + minutes * 60_000_000 <= second.starts_at.micros()
 }
 
+spec fn names_trip(obstacle: Obstacle, first: Slot, second: Slot, travel: TravelTimes) -> Bool {
+  recorded = travel.get((first.site_id, second.site_id))
+  not trip_fits(first, second, travel) and match obstacle {
+    :too_little_travel_time(named) => named.from_shift_id == first.shift_id
+      and named.to_shift_id == second.shift_id
+      and recorded is some(minutes)
+      and named.minutes_needed == minutes
+    :travel_time_unknown(named) => named.from_site_id == first.site_id
+      and named.to_site_id == second.site_id
+      and recorded is none
+    else => false
+  }
+}
+
 fn trip_obstacle(first: Slot, second: Slot, travel: TravelTimes) -> Obstacle? {
   claim (result is none) == trip_fits(first, second, travel)
+  claim every obstacle: Obstacle {
+    (result == some(obstacle)) == names_trip(obstacle, first, second, travel)
+  }
 
   if first.site_id == second.site_id { return none }
   gap = second.starts_at - first.ends_at
@@ -178,8 +246,22 @@ spec fn can_arrive(schedule: [Slot], slot: Slot, travel: TravelTimes) -> Bool {
   }
 }
 
+spec fn names_trip_there(
+  obstacle: Obstacle,
+  schedule: [Slot],
+  slot: Slot,
+  travel: TravelTimes,
+) -> Bool {
+  any held in schedule {
+    is_just_before(held, slot, schedule) and names_trip(obstacle, held, slot, travel)
+  }
+}
+
 fn arrival_obstacles(schedule: [Slot], slot: Slot, travel: TravelTimes) -> List<Obstacle> {
   claim result.is_empty() == can_arrive(schedule, slot, travel)
+  claim every obstacle: Obstacle {
+    result.has(obstacle) == names_trip_there(obstacle, schedule, slot, travel)
+  }
 
   earlier = schedule.filter(held => held.ends_at <= slot.starts_at)
   latest = earlier.max_by(held => held.ends_at) else return []
@@ -199,8 +281,22 @@ spec fn can_go_on(schedule: [Slot], slot: Slot, travel: TravelTimes) -> Bool {
   }
 }
 
+spec fn names_trip_on(
+  obstacle: Obstacle,
+  schedule: [Slot],
+  slot: Slot,
+  travel: TravelTimes,
+) -> Bool {
+  any held in schedule {
+    is_just_after(held, slot, schedule) and names_trip(obstacle, slot, held, travel)
+  }
+}
+
 fn departure_obstacles(schedule: [Slot], slot: Slot, travel: TravelTimes) -> List<Obstacle> {
   claim result.is_empty() == can_go_on(schedule, slot, travel)
+  claim every obstacle: Obstacle {
+    result.has(obstacle) == names_trip_on(obstacle, schedule, slot, travel)
+  }
 
   later = schedule.filter(held => slot.ends_at <= held.starts_at)
   soonest = later.min_by(held => held.starts_at) else return []
@@ -234,6 +330,18 @@ spec fn stays_within_cap(volunteer: Volunteer, slot: Slot) -> Bool {
   }
 }
 
+spec fn names_week(obstacle: Obstacle, week: Int) -> Bool {
+  obstacle is :over_weekly_cap(named) and named.week_of == time.date_of_epoch_day(4 + 7 * week)
+}
+
+spec fn names_full_week(obstacle: Obstacle, volunteer: Volunteer, slot: Slot) -> Bool {
+  any week: Int {
+    part_in_week(slot, week) > 0
+      and not fits_in_week(volunteer, slot, week)
+      and names_week(obstacle, week)
+  }
+}
+
 const hour_micros = 1h.micros()
 const week_micros = hours_in_week * hour_micros
 const first_monday = 4 * 24 * hour_micros
@@ -258,17 +366,31 @@ fn is_over_cap(volunteer: Volunteer, slot: Slot, week: Int) -> Bool {
   total > volunteer.weekly_cap_hours * hour_micros
 }
 
+fn over_cap_in(week: Int) -> Obstacle {
+  claim every obstacle: Obstacle { (result == obstacle) == names_week(obstacle, week) }
+
+  monday = Moment.epoch() + 1us * week_start(week)
+  :over_weekly_cap(Week { week_of: time.date(monday) })
+}
+
 fn cap_obstacles(volunteer: Volunteer, slot: Slot) -> List<Obstacle> {
   claim result.is_empty() == stays_within_cap(volunteer, slot)
+  claim every obstacle: Obstacle {
+    result.has(obstacle) == names_full_week(obstacle, volunteer, slot)
+  }
 
   var found = List<Obstacle>()
   first = week_at(slot.starts_at.micros())
   last = week_at(slot.ends_at.micros() - 1)
+  prove every week: Int { (part_in_week(slot, week) > 0) == (first <= week <= last) }
   for week in first..last + 1 {
-    if is_over_cap(volunteer, slot, week) {
-      monday = Moment.epoch() + 1us * week_start(week)
-      found.push(:over_weekly_cap(Week { week_of: time.date(monday) }))
+    invariant every obstacle: Obstacle {
+      found.has(obstacle) == any earlier in first..week {
+        not fits_in_week(volunteer, slot, earlier) and names_week(obstacle, earlier)
+      }
     }
+
+    if is_over_cap(volunteer, slot, week) { found.push(over_cap_in(week)) }
   }
 
   found
