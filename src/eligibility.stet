@@ -1,6 +1,8 @@
 // Whether a volunteer may have a place on a shift, and if not, why. Each rule is written twice: as
 // a `spec fn` in the spec's words, and as code that lists what stands in the way. Claims tie the
 // two together, so they mustn't share helpers.
+part reach
+
 import json { Json }
 import sql { Row }
 import time { Date }

@@ -15,10 +15,6 @@ fn Found.volunteer(self, id: Int) -> edit Volunteer {
   @by_id.get(id) else panic("foreign keys give every such id a volunteer")
 }
 
-// A place that's further than this from a shift shares no week with it, and leaves time for the
-// longest trip.
-pub const reach = 24h * 7
-
 // Returns the volunteers in the order of `ids`, each with just the facts that bear on this shift.
 pub fn volunteers(edit tx: Tx, ids: [Int], shift: Demands) -> List<Volunteer> {
   caps =
@@ -31,12 +27,12 @@ pub fn volunteers(edit tx: Tx, ids: [Int], shift: Demands) -> List<Volunteer> {
     select volunteer_id, name, expires_at from {access.all_clearances()}
     where volunteer_id = any({ids}) and name = any({shift.clearances})
     """)
+  near = shift.slot.reach()
   places = tx.all<HeldPlace>("""
     select signup.volunteer_id, signup.shift_id, shift.site_id, shift.starts_at, shift.ends_at
     from {access.all_signups()} join {access.visible_shifts()} on shift.id = signup.shift_id
     where signup.volunteer_id = any({ids})
-      and shift.ends_at > {shift.slot.starts_at - reach}
-      and shift.starts_at < {shift.slot.ends_at + reach}
+      and shift.ends_at > {near.from} and shift.starts_at < {near.until}
     order by shift.starts_at
     """)
 

@@ -1,5 +1,8 @@
 // Who gets a shift's free places, out of those who want one.
-import ./eligibility { Demands, Obstacle, TravelTimes, Volunteer, is_eligible, obstacles }
+import ./eligibility {
+  Demands, Obstacle, TravelTimes, Volunteer, is_eligible, obstacles, records_agree, same_verdict,
+  trips_agree,
+}
 
 // Someone whose turn came. They get a place unless there are obstacles.
 pub data Turn { volunteer_id: Int, obstacles: List<Obstacle> }
@@ -18,6 +21,9 @@ pub fn offer(free: Size, shift: Demands, queue: [Volunteer], travel: TravelTimes
 
   // Nobody has a turn, and so nobody is passed over, once the places are gone.
   claim every i in 0..result.size { places_given(result[..i]) < free }
+
+  // Everyone has a turn while a place is left, so nobody is skipped without a reason.
+  claim result.size == queue.size or places_given(result) == free
 
   // The shift isn't overfilled, and only eligible people get a place.
   claim places_given(result) <= free
@@ -39,4 +45,45 @@ pub fn offer(free: Size, shift: Demands, queue: [Volunteer], travel: TravelTimes
   }
 
   turns
+}
+
+// An offer on just the facts that bear on the shift chooses and passes over the same people as one
+// on all of the facts, for the same reasons.
+pub proof fn same_offer(
+  free: Size,
+  shift: Demands,
+  known: [Volunteer],
+  whole: [Volunteer],
+  known_trips: TravelTimes,
+  all_trips: TravelTimes,
+) {
+  require known.size == whole.size,
+    every i in 0..known.size { records_agree(known[i], whole[i], shift) }
+  require trips_agree(known_trips, all_trips, shift.slot)
+
+  claim are_alike(offer(free, shift, known, known_trips), offer(free, shift, whole, all_trips))
+
+  (ours, theirs) = (offer(free, shift, known, known_trips), offer(free, shift, whole, all_trips))
+  prove every i in 0..min(ours.size, theirs.size) { is_alike(ours[i], theirs[i]) } by {
+    same_verdict(shift, known[i], whole[i], known_trips, all_trips)
+  }
+
+  both = min(ours.size, theirs.size)
+  same_count(ours[..both], theirs[..both])
+  prove ours.size == theirs.size
+}
+
+spec fn is_alike(one: Turn, other: Turn) -> Bool {
+  one.volunteer_id == other.volunteer_id
+    and one.obstacles.is_empty() == other.obstacles.is_empty()
+    and every obstacle: Obstacle { one.obstacles.has(obstacle) == other.obstacles.has(obstacle) }
+}
+
+spec fn are_alike(ours: [Turn], theirs: [Turn]) -> Bool {
+  ours.size == theirs.size and every i in 0..ours.size { is_alike(ours[i], theirs[i]) }
+}
+
+proof fn same_count(ours: [Turn], theirs: [Turn]) {
+  require are_alike(ours, theirs)
+  claim places_given(ours) == places_given(theirs)
 }

@@ -138,10 +138,10 @@ pub fn recheck_trip(edit tx: Tx, from_site_id: Int, to_site_id: Int) {
 type Awaited {}
 
 fn Shift.nearby_awaited_by(self, ids: [Int]) -> sql.Fragment<Awaited> {
+  near = @slot.reach()
   """
     entry.volunteer_id = any({ids})
-      and shift.ends_at > {@slot.starts_at - facts.reach}
-      and shift.starts_at < {@slot.ends_at + facts.reach}
+      and shift.ends_at > {near.from} and shift.starts_at < {near.until}
     """
 }
 

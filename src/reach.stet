@@ -1,0 +1,133 @@
+// Which facts bear on a shift. facts.stet reads only those, and roster.stet rechecks a waitlist
+// only when one of them changes. The lemmas here prove that the rest make no difference.
+part of eligibility
+
+pub data Window { from: Moment, until: Moment }
+
+// A place that lies outside this shares no week with the shift, and leaves time for any trip.
+pub fn Slot.reach(self) -> Window {
+  Window { from: @starts_at - 24h * 7, until: @ends_at + 24h * 7 }
+}
+
+spec fn is_near(other: Slot, slot: Slot) -> Bool {
+  other.ends_at > slot.reach().from and other.starts_at < slot.reach().until
+}
+
+// Whether two schedules have the same places near the shift, in any order.
+spec fn places_agree(known: [Slot], whole: [Slot], slot: Slot) -> Bool {
+  is_permutation(
+    known.filter(held => is_near(held, slot)),
+    whole.filter(held => is_near(held, slot)),
+  )
+}
+
+// Whether two records of a volunteer agree on their cap, on the skills and clearances that the
+// shift requires, and on the places near it.
+pub spec fn records_agree(known: Volunteer, whole: Volunteer, shift: Demands) -> Bool {
+  known.id == whole.id
+    and known.weekly_cap_hours == whole.weekly_cap_hours
+    and (every skill in shift.skills { known.skills.has(skill) == whole.skills.has(skill) })
+    and (every name in shift.clearances {
+      known.cleared_until.get(name) == whole.cleared_until.get(name)
+    })
+    and places_agree(known.schedule, whole.schedule, shift.slot)
+}
+
+// Whether two sets of travel times agree on the trips to and from the shift's site.
+pub spec fn trips_agree(known: TravelTimes, whole: TravelTimes, slot: Slot) -> Bool {
+  every other: Int {
+    known.get((slot.site_id, other)) == whole.get((slot.site_id, other))
+      and known.get((other, slot.site_id)) == whole.get((other, slot.site_id))
+  }
+}
+
+// The facts that bear on a shift give the same verdict as all of the facts, for the same reasons.
+pub proof fn same_verdict(
+  shift: Demands,
+  known: Volunteer,
+  whole: Volunteer,
+  known_trips: TravelTimes,
+  all_trips: TravelTimes,
+) {
+  require records_agree(known, whole, shift), trips_agree(known_trips, all_trips, shift.slot)
+
+  claim is_eligible(known, shift, known_trips) == is_eligible(whole, shift, all_trips)
+  claim every obstacle: Obstacle {
+    applies(obstacle, known, shift, known_trips) == applies(obstacle, whole, shift, all_trips)
+  }
+
+  clashes_carry_over(shift.slot, known.schedule, whole.schedule, known_trips, all_trips)
+  clashes_carry_over(shift.slot, whole.schedule, known.schedule, all_trips, known_trips)
+  same_weeks(shift.slot, known, whole)
+}
+
+proof fn has_near_places(slot: Slot, one: [Slot], other: [Slot]) {
+  require places_agree(one, other, slot)
+  claim every held in one {
+    if is_near(held, slot) { other.has(held) }
+  }
+
+  claim every held in other {
+    if is_near(held, slot) { one.has(held) }
+  }
+}
+
+// An overlap or a trip that's in the way in one schedule is in the way in the other.
+proof fn clashes_carry_over(
+  slot: Slot,
+  one: [Slot],
+  other: [Slot],
+  trips: TravelTimes,
+  other_trips: TravelTimes,
+) {
+  require places_agree(one, other, slot), trips_agree(trips, other_trips, slot)
+
+  claim if is_free(other, slot) { is_free(one, slot) }
+  claim if can_arrive(other, slot, other_trips) { can_arrive(one, slot, trips) }
+  claim if can_go_on(other, slot, other_trips) { can_go_on(one, slot, trips) }
+  claim every obstacle: Obstacle {
+    if names_overlap(obstacle, one, slot) { names_overlap(obstacle, other, slot) }
+  }
+
+  claim every obstacle: Obstacle {
+    if names_trip_there(obstacle, one, slot, trips) {
+      names_trip_there(obstacle, other, slot, other_trips)
+    }
+  }
+
+  claim every obstacle: Obstacle {
+    if names_trip_on(obstacle, one, slot, trips) {
+      names_trip_on(obstacle, other, slot, other_trips)
+    }
+  }
+
+  has_near_places(slot, one, other)
+  prove every held in one {
+    if is_just_before(held, slot, one) and not trip_fits(held, slot, trips) {
+      is_near(held, slot) and is_just_before(held, slot, other)
+    }
+  }
+
+  prove every held in one {
+    if is_just_after(held, slot, one) and not trip_fits(slot, held, trips) {
+      is_near(held, slot) and is_just_after(held, slot, other)
+    }
+  }
+}
+
+proof fn only_near_places_count(slot: Slot, schedule: [Slot], week: Int) {
+  require part_in_week(slot, week) > 0
+  claim worked(schedule, week) == worked(schedule.filter(held => is_near(held, slot)), week)
+
+  prove every held in schedule { is_near(held, slot) or part_in_week(held, week) == 0 }
+}
+
+proof fn same_weeks(slot: Slot, known: Volunteer, whole: Volunteer) {
+  require places_agree(known.schedule, whole.schedule, slot)
+  claim every week: Int {
+    if part_in_week(slot, week) > 0 { worked(known.schedule, week) == worked(whole.schedule, week) }
+  } by {
+    only_near_places_count(slot, known.schedule, week)
+    only_near_places_count(slot, whole.schedule, week)
+  }
+}
