@@ -131,3 +131,45 @@ proof fn same_weeks(slot: Slot, known: Volunteer, whole: Volunteer) {
     only_near_places_count(slot, whole.schedule, week)
   }
 }
+
+// ## Changes that need no recheck
+
+// Gaining or losing a place makes no difference to a shift that's outside that place's reach.
+pub proof fn far_place_changes_nothing(
+  place: Slot,
+  shift: Demands,
+  without: Volunteer,
+  holding: Volunteer,
+  travel: TravelTimes,
+) {
+  require not is_near(shift.slot, place)
+  require is_permutation(holding.schedule, without.schedule + [place])
+  require identical(holding, Volunteer { ..without, schedule: holding.schedule })
+
+  claim is_eligible(holding, shift, travel) == is_eligible(without, shift, travel)
+
+  prove not is_near(place, shift.slot)
+
+  permutation_filter(
+    holding.schedule,
+    without.schedule + [place],
+    held => is_near(held, shift.slot),
+  )
+  same_verdict(shift, holding, without, travel, travel)
+}
+
+// Withdrawing skills or clearances never makes anyone eligible.
+pub proof fn withdrawal_helps_nobody(
+  before: Volunteer,
+  after: Volunteer,
+  shift: Demands,
+  travel: TravelTimes,
+) {
+  require after.weekly_cap_hours == before.weekly_cap_hours, after.schedule == before.schedule
+  require every skill in after.skills { before.skills.has(skill) }
+  require every name, expiry in after.cleared_until {
+    before.cleared_until.get(name) == some(expiry)
+  }
+
+  claim if is_eligible(after, shift, travel) { is_eligible(before, shift, travel) }
+}
