@@ -11,12 +11,36 @@ import server/http
 import ./access { Role }
 import ./accounts
 import ./database
+import ./facts
 import ./lapses
+import ./queue
+import ./roster
 import ./shifts
 import ./signups
 import ./sites
 import ./volunteers
 import ./waitlists
+
+// These cover every route, including any that are added later.
+
+// A shift's places go to exactly those whom the transaction's latest offer chose for that shift.
+claim never uses access.signups_to_give except [roster.give_places]
+claim never uses access.waitlists_to_promote except [roster.give_places]
+
+claim before roster.give_places(_, shift_id, ids) inside db.change {
+  last queue.offer(_, shift, _, _) returned turns
+    and shift.slot.shift_id == shift_id
+    and ids == queue.chosen(turns)
+}
+
+// Those who are recorded as passed over are exactly the rest of that offer, with its reasons.
+claim never uses access.pass_overs_to_record except [roster.record_pass_overs]
+
+claim before roster.record_pass_overs(_, shift_id, recorded) inside db.change {
+  last queue.offer(_, shift, _, _) returned turns
+    and shift.slot.shift_id == shift_id
+    and recorded == queue.passed_over(turns)
+}
 
 fn add_routes(edit router: http.Router<Text>) {
   accounts.add_routes(edit router)

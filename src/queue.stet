@@ -11,6 +11,14 @@ pub fn Turn.gets_place(self) -> Bool { @obstacles.is_empty() }
 
 spec fn places_given(turns: [Turn]) -> Int { turns.count(turn => turn.obstacles.is_empty()) }
 
+pub spec fn chosen(turns: [Turn]) -> [Int] {
+  turns.filter(turn => turn.obstacles.is_empty()).map(turn => turn.volunteer_id)
+}
+
+pub spec fn passed_over(turns: [Turn]) -> [Turn] {
+  turns.filter(turn => not turn.obstacles.is_empty())
+}
+
 // Offers the free places to each person in order, until the places or the people run out.
 pub fn offer(free: Size, shift: Demands, queue: [Volunteer], travel: TravelTimes) -> List<Turn> {
   // The turns are those of the front of the queue, in order, each with that person's own reasons.

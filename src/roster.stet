@@ -70,32 +70,50 @@ data PassOver is Row { shift_id: Int, volunteer_id: Int, obstacles: json.AsText<
 // Returns the ids of those who got a place. Those who were passed over stay on the waitlist, where
 // they were.
 fn Shift.save(self, edit tx: Tx, turns: [Turn]) -> List<Int> {
-  shift_id = @slot.shift_id
-  placed = turns.filter(turn => turn.gets_place()).map(turn => turn.volunteer_id)
-  if not placed.is_empty() {
-    tx.execute("""
-      insert into {access.signups_to_give()} (shift_id, volunteer_id)
-      select {shift_id}, unnest({placed}::bigint[])
-      """)
-    tx.execute("""
-      delete from {access.waitlists_to_promote()}
-      where shift_id = {shift_id} and volunteer_id = any({placed})
-      """)
+  // Nobody is left out. The claims in main.stet say what these two calls are given.
+  claim if succeeds {
+    result == queue.chosen(turns)
+      and (result.is_empty() or give_places returned _)
+      and (queue.passed_over(turns).is_empty() or record_pass_overs returned _)
   }
 
-  pass_overs = turns.filter(turn => not turn.gets_place()).map(turn => PassOver {
+  placed = turns.filter(turn => turn.gets_place()).map(turn => turn.volunteer_id)
+  if not placed.is_empty() { give_places(edit tx, @slot.shift_id, placed) }
+
+  passed_over = turns.filter(turn => not turn.gets_place())
+  if not passed_over.is_empty() { record_pass_overs(edit tx, @slot.shift_id, passed_over) }
+  placed
+}
+
+fn give_places(edit tx: Tx, shift_id: Int, ids: [Int]) {
+  tx.execute("""
+    insert into {access.signups_to_give()} (shift_id, volunteer_id)
+    select {shift_id}, unnest({ids}::bigint[])
+    """)
+  tx.execute("""
+    delete from {access.waitlists_to_promote()}
+    where shift_id = {shift_id} and volunteer_id = any({ids})
+    """)
+}
+
+fn record_pass_overs(edit tx: Tx, shift_id: Int, turns: [Turn]) {
+  pass_overs = turns.map(turn => PassOver {
     shift_id,
     volunteer_id: turn.volunteer_id,
     obstacles: json.AsText(Reasons(turn.obstacles)),
   })
 
   _ = tx.insert_all(access.pass_overs_to_record(), pass_overs)
-  placed
 }
 
 // Gives the volunteer a place if they can have one. Returns their turn, or none if no place was
 // left. Their turn comes after the waitlist's, so a claim can't jump the queue.
 pub fn claim_place(edit tx: Tx, shift_id: Int, volunteer_id: Int) -> Turn? {
+  // Nobody is told that they have a place unless it was saved.
+  claim if succeeds and result is some(turn) and turn.gets_place() {
+    any give_places(_, _, placed) returned _ { placed.has(volunteer_id) }
+  }
+
   shift = find(edit tx, shift_id)
   shift.check_not_started()
   shift.check_not_signed_up(edit tx, volunteer_id)
