@@ -17,6 +17,8 @@ fn Found.volunteer(self, id: Int) -> edit Volunteer {
 
 // Returns the volunteers in the order of `ids`, each with just the facts that bear on this shift.
 pub fn volunteers(edit tx: Tx, ids: [Int], shift: Demands) -> List<Volunteer> {
+  claim if succeeds { result.map(volunteer => volunteer.id) == ids }
+
   caps =
     tx.all<Cap>("select id, weekly_cap_hours from {access.all_volunteers()} where id = any({ids})")
   skills = tx.all<HeldSkill>("""

@@ -23,6 +23,18 @@ import ./waitlists
 
 // These cover every route, including any that are added later.
 
+// An offer is of a shift's free places, on its own requirements, to its waitlist in order and then
+// to at most one more person. All of that was read in the same transaction.
+claim never uses queue.offer except [roster.Shift.offer]
+
+claim before roster.Shift.offer(shift, _, ids) inside db.change {
+  (last roster.find(_, _) returned found and found == shift)
+    and (last roster.Shift.waiting(of, _) returned waiting
+      and of == shift
+      and waiting.is_prefix_of(ids)
+      and ids.size <= waiting.size + 1)
+}
+
 // A shift's places go to exactly those whom the transaction's latest offer chose for that shift.
 claim never uses access.signups_to_give except [roster.give_places]
 claim never uses access.waitlists_to_promote except [roster.give_places]

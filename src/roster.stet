@@ -54,6 +54,20 @@ pub fn Shift.waiting(self, edit tx: Tx) -> List<Int> {
 
 // Offers the shift's free places to these volunteers, in order. It saves nothing.
 fn Shift.offer(self, edit tx: Tx, ids: [Int]) -> List<Turn> {
+  claim before queue.offer(places, shift, people, trips) {
+    places == @capacity - @taken
+      and shift.slot == @slot
+      and shift.skills == @required_skills
+      and shift.clearances == @required_clearances
+      and people.map(person => person.id) == ids
+      and (last facts.volunteers(_, _, asked) returned found
+        and asked == shift
+        and identical(found, people))
+      and (last facts.travel_times(_, site_id) returned times
+        and site_id == @slot.site_id
+        and identical(times, trips))
+  }
+
   free = Size.of(@capacity - @taken) else panic("the database keeps a shift within its capacity")
   if free == 0 or ids.is_empty() or @has_started() { return [] }
 
