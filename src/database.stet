@@ -105,5 +105,70 @@ pub Migrations is db.Schema {
         create index pass_over_by_volunteer on pass_over (volunteer_id, id)
         """,
     ),
+
+    // These check each new place again, against every stored row, so that a slip in reading the
+    // facts or saving a decision is rolled back. A place that's already held isn't checked.
+    db_rules.on_insert(
+      "new_place_is_qualified",
+      "signup",
+      """
+        exists (
+          select 1 from shift
+          where shift.id = new.shift_id
+            and shift.required_skills <@ array(
+              select skill.name from skill where skill.volunteer_id = new.volunteer_id)
+            and shift.required_clearances <@ array(
+              select clearance.name from clearance
+              where clearance.volunteer_id = new.volunteer_id
+                and clearance.expires_at >= shift.ends_at))
+        """,
+    ),
+
+    // It overlaps no other place, and there's time for each leg that begins or ends with it.
+    db_rules.on_insert(
+      "new_place_is_reachable",
+      "signup",
+      """
+        not exists (
+          select 1 from shift wanted
+            join signup held on held.volunteer_id = new.volunteer_id and held.shift_id <> wanted.id
+            join shift other on other.id = held.shift_id
+          where wanted.id = new.shift_id
+            and other.starts_at < wanted.ends_at and wanted.starts_at < other.ends_at)
+        and not exists (
+          select 1 from (
+            select shift.id, shift.site_id, shift.starts_at,
+              lag(shift.id) over (order by shift.starts_at) as last_id,
+              lag(shift.site_id) over (order by shift.starts_at) as last_site_id,
+              lag(shift.ends_at) over (order by shift.starts_at) as last_ends_at
+            from signup join shift on shift.id = signup.shift_id
+            where signup.volunteer_id = new.volunteer_id) leg
+          where new.shift_id in (leg.last_id, leg.id) and leg.last_site_id <> leg.site_id
+            and leg.starts_at < leg.last_ends_at + interval '1 minute' * coalesce((
+              select trip.minutes from travel_time trip
+              where trip.from_site_id = leg.last_site_id and trip.to_site_id = leg.site_id), 1440))
+        """,
+    ),
+    db_rules.on_insert(
+      "new_place_is_within_cap",
+      "signup",
+      """
+        not exists (
+          select 1 from shift wanted
+            cross join generate_series(
+              date_trunc('week', wanted.starts_at, 'UTC'),
+              wanted.ends_at - interval '1 microsecond',
+              interval '168 hours') as week (begins)
+            join volunteer on volunteer.id = new.volunteer_id
+          where wanted.id = new.shift_id and interval '1 hour' * volunteer.weekly_cap_hours < (
+            select sum(
+              least(shift.ends_at, week.begins + interval '168 hours')
+                - greatest(shift.starts_at, week.begins))
+            from signup join shift on shift.id = signup.shift_id
+            where signup.volunteer_id = new.volunteer_id
+              and shift.ends_at > week.begins
+              and shift.starts_at < week.begins + interval '168 hours'))
+        """,
+    ),
   ]
 }
