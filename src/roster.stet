@@ -16,21 +16,21 @@ pub data Shift is Row {
   required_clearances: List<Text>,
   capacity: Int,
   taken: Int,
+  has_started: Bool,
 }
 
 // Fails with 404 if there's no such shift.
 pub fn find(edit tx: Tx, id: Int) -> Shift {
   error.found(tx.one<Shift>("""
     select id as shift_id, site_id, starts_at, ends_at, required_skills, required_clearances,
-      capacity, (select count(*) from {access.all_signups()} where shift_id = shift.id) as taken
+      capacity, (select count(*) from {access.all_signups()} where shift_id = shift.id) as taken,
+      starts_at <= {Clock.now()} as has_started
     from {access.visible_shifts()} where id = {id}
     """))
 }
 
-fn Shift.has_started(self) -> Bool { @slot.starts_at <= Clock.now() }
-
 pub fn Shift.check_not_started(self) {
-  if @has_started() {
+  if @has_started {
     fail error.conflict("That shift has started.", code: "shift_started")
   }
 }
@@ -55,7 +55,8 @@ pub fn Shift.waiting(self, edit tx: Tx) -> List<Int> {
 // Offers the shift's free places to these volunteers, in order. It saves nothing.
 fn Shift.offer(self, edit tx: Tx, ids: [Int]) -> List<Turn> {
   claim before queue.offer(places, shift, people, trips) {
-    places == @capacity - @taken
+    not @has_started
+      and places == @capacity - @taken
       and shift.slot == @slot
       and shift.skills == @required_skills
       and shift.clearances == @required_clearances
@@ -69,7 +70,7 @@ fn Shift.offer(self, edit tx: Tx, ids: [Int]) -> List<Turn> {
   }
 
   free = Size.of(@capacity - @taken) else panic("the database keeps a shift within its capacity")
-  if free == 0 or ids.is_empty() or @has_started() { return [] }
+  if free == 0 or ids.is_empty() or @has_started { return [] }
 
   demands = Demands { slot: @slot, skills: @required_skills, clearances: @required_clearances }
   volunteers = facts.volunteers(edit tx, ids, demands)

@@ -53,10 +53,11 @@ pub fn set_trip(from: Int, to: Int, minutes: Int) {
 }
 
 // Returns the time that's this long after the midnight that began the scene's Monday.
-pub fn at(offset: Duration) -> Text {
-  monday = time.parse("2027-03-01T00:00:00Z") else panic("the date is valid")
-  time.format(monday + offset)
+pub fn moment(offset: Duration) -> Moment {
+  (time.parse("2027-03-01T00:00:00Z") else panic("the date is valid")) + offset
 }
+
+pub fn at(offset: Duration) -> Text { time.format(moment(offset)) }
 
 // A shift to publish, whose times are as for `at`. By default it's on Tuesday from 9:00 to 12:00.
 pub data Draft {

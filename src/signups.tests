@@ -1,8 +1,10 @@
 import keys
 import tasks
-import server/scenarios { move_clock, wait }
+import server/scenarios { move_clock, set_peer, wait }
 import server/test_db
-import ./scenes { Draft, admin, at, enroll, open_site, set_trip, staff_of, test_keys, with_server }
+import ./scenes {
+  Draft, admin, at, enroll, moment, open_site, set_trip, staff_of, test_keys, with_server,
+}
 
 with scenarios, Keys, keys.KeyChecks = test_keys()
 
@@ -99,6 +101,25 @@ test "once a shift starts, only a coordinator can take someone off it" {
     expect bo.claim(shift).text_at("code") == "shift_started"
     expect ann.client.delete("/shifts/{shift}/signups/{ann.id}").text_at("code") == "shift_started"
     expect admin().delete("/shifts/{shift}/signups/{ann.id}").status() == 204
+  })
+}
+
+test "a shift that starts while a claim is being decided isn't called full" {
+  with_server(() => {
+    (ann, site_id) = (enroll("ann"), open_site("Hall"))
+    var outcomes = Set<Text>()
+    for lead in 1..20 {
+      // The claim is sent this many of the database's replies before the start.
+      draft = Draft { site_id, from: 24h * lead, until: 24h * lead + 1h }
+      shift = draft.publish()
+      move_clock(moment(draft.from) - 100ms * lead - Clock.now())
+      set_peer("sql", :slow(100ms))
+      reply = ann.claim(shift)
+      set_peer("sql", :ok)
+      _ = outcomes.add(if reply.status() == 201 { "granted" } else { reply.text_at("code") })
+    }
+
+    expect outcomes.keys() == ["shift_started", "granted"]
   })
 }
 
