@@ -48,6 +48,28 @@ test "the report has each required clearance that's been shortened or withdrawn"
   })
 }
 
+test "no page of the report skips someone who ties with the last" {
+  with_server(() => {
+    (ann, bo, cy) = (enroll("ann"), enroll("bo"), enroll("cy"))
+    draft = Draft { site_id: open_site("Hall"), capacity: 2, clearances: ["food", "dbs"] }
+    (first, second) = (draft.publish(), draft.publish())
+    for (person, shift) in [(ann, second), (bo, first), (cy, first)] {
+      for clearance in draft.clearances { person.clear(clearance, at(36h)) }
+      expect person.claim(shift).status() == 201
+      for clearance in draft.clearances { person.clear(clearance, at(36h - 1us)) }
+    }
+
+    expect report() == [
+      (first, "bo", "dbs"),
+      (first, "bo", "food"),
+      (first, "cy", "dbs"),
+      (first, "cy", "food"),
+      (second, "ann", "dbs"),
+      (second, "ann", "food"),
+    ]
+  })
+}
+
 test "a shift stays in the report until it ends" {
   with_server(() => {
     ann = enroll("ann")
