@@ -359,20 +359,51 @@ fn Model.set_up(self) -> List<Person> {
 
 // Returns a list's items, each made from its (shift, volunteer) in the model's numbers, the reply
 // and its path there. The admin has the first account.
-fn listed<T: Owned>(path: Str, item: fn((Int, Int), Reply, Str) -> T) -> List<T> {
-  list = admin().get("{path}?limit=200")
+fn listed<T: Owned>(path: Str, filter: Str, item: fn((Int, Int), Reply, Str) -> T) -> List<T> {
+  list = admin().get("{path}?limit=200&{filter}")
   List.filled_by(list.int_at("items.size"), i => {
     pair = (list.int_at("items.{i}.shift_id") - 1, list.int_at("items.{i}.volunteer_id") - 2)
     item(pair, list, "items.{i}")
   })
 }
 
-fn pairs_in(path: Str) -> List<(Int, Int)> { listed(path, (pair, _, _) => pair) }
+fn pairs_in(path: Str, filter: Str = "") -> List<(Int, Int)> {
+  listed(path, filter, (pair, _, _) => pair)
+}
 
 fn pass_overs() -> List<PassOver> {
-  listed("/pass-overs", ((shift, who), list, item) => {
+  listed("/pass-overs", "", ((shift, who), list, item) => {
     PassOver { shift, who, reasons: reasons_at(list, "{item}.obstacles") }
   })
+}
+
+// Checks the lists' filters and counts, which follow from the rows that are compared at each step.
+fn Model.check_views(self, people: [Person]) {
+  passed_over = @passed_over.map(pass_over => (pass_over.shift, pass_over.who))
+  entries = @waiting.sorted_by(entry => entry.0)
+  for (path, pairs) in [
+    ("/signups", @places.sorted()),
+    ("/waitlist", entries),
+    ("/pass-overs", passed_over),
+  ] {
+    expect pairs_in(path, "shift_id=3") == pairs.filter(pair => pair.0 == 2)
+    expect pairs_in(path, "volunteer_id={people[1].id}") == pairs.filter(pair => pair.1 == 1)
+  }
+
+  positions = listed("/waitlist", "", (_, list, item) => list.int_at("{item}.position"))
+  for i, entry in entries {
+    expect positions[i] == entries[..i + 1].count(ahead => ahead.0 == entry.0)
+  }
+
+  shifts = admin().get("/shifts")
+  upcoming = [0, 1, 2, 3, 4]
+    .filter(which => not @called_off.has(which) and @now < @plans[which].until)
+    .sorted_by(which => @plans[which].from)
+  expect shifts.int_at("items.size") == upcoming.size
+  for i, which in upcoming {
+    expect ["id", "capacity", "taken", "waiting"].map(field => shifts.int_at("items.{i}.{field}"))
+      == [which + 1, @capacities[which], @taken(which), @waiting.count(entry => entry.0 == which)]
+  }
 }
 
 fn compare(start: Model, actions: [Action]) {
@@ -386,6 +417,8 @@ fn compare(start: Model, actions: [Action]) {
       expect pass_overs() == model.passed_over
       expect pairs_in("/lapses") == model.lapses()
     }
+
+    model.check_views(people)
   })
 }
 
