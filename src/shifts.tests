@@ -30,15 +30,29 @@ test "only a coordinator publishes a shift, and it has to make sense" {
     expect enroll("ann").client.post("/shifts", good.body()).status() == 403
     expect admin().post("/shifts", good.body()).status() == 201
 
+    too_many = List.filled_by(51, i => "name-{i}")
     for bad in [
       Draft { ..good, from: 8h, until: 12h },
       Draft { ..good, until: 10h },
       Draft { ..good, until: 178h + 1s },
       Draft { ..good, site_id: 99 },
       Draft { ..good, capacity: 0 },
+      Draft { ..good, capacity: 1001 },
+      Draft { ..good, skills: too_many },
+      Draft { ..good, clearances: too_many },
+      Draft { ..good, skills: ["x".repeat(65)] },
       Draft { ..good, clearances: ["Not a name"] },
     ] {
       expect admin().post("/shifts", bad.body()).status() == 400
+    }
+  })
+}
+
+test "a shift whose requirements are left out isn't opened to everyone" {
+  with_server(() => {
+    body = Draft { site_id: open_site("Hall") }.body()
+    for field in [`,"required_skills":[]`, `,"required_clearances":[]`] {
+      expect admin().post("/shifts", body.replace(field, "")).status() == 400
     }
   })
 }

@@ -1,6 +1,6 @@
 import keys
 import server/scenarios
-import ./scenes { enroll, admin, test_keys, with_server }
+import ./scenes { admin, at, enroll, test_keys, with_server }
 
 with scenarios, Keys, keys.KeyChecks = test_keys()
 
@@ -29,6 +29,29 @@ test "a coordinator records and withdraws skills and clearances" {
 
     emptied = admin().get(ann.path())
     expect emptied.int_at("skills.size") == 0 and emptied.int_at("clearances.size") == 0
+  })
+}
+
+test "a change to one record leaves the person's others alone, and everyone else's" {
+  with_server(() => {
+    (ann, bo) = (enroll("ann"), enroll("bo"))
+    for person in [ann, bo] {
+      for name in ["a", "b"] {
+        expect admin().put("{person.path()}/skills/{name}", "").status() == 204
+        person.clear(name, at(100h))
+      }
+    }
+
+    before = admin().get(bo.path()).body
+    expect admin().delete("{ann.path()}/skills/a").status() == 204
+    expect admin().delete("{ann.path()}/clearances/b").status() == 204
+    expect admin().put("{ann.path()}/weekly-cap", `{"weekly_cap_hours":6}`).status() == 204
+    ann.clear("a", at(24h))
+
+    profile = admin().get(ann.path())
+    expect profile.json_at("skills") == `["b"]`
+    expect profile.json_at("clearances") == `[{"name":"a","expires_at":"2027-03-02T00:00:00.000Z"}]`
+    expect admin().get(bo.path()).body == before
   })
 }
 
