@@ -1,7 +1,8 @@
 // A place that the whole waitlist was passed over for stays free. These test that each change which
 // can make someone eligible hands it to them.
 import keys
-import server/scenarios
+import tasks
+import server/scenarios { set_peer }
 import ./scenes {
   Draft, Person, admin, at, enroll, open_site, passed_over_for, set_trip, staff_of, test_keys,
   with_server,
@@ -128,5 +129,30 @@ test "giving up a place frees its hours for the other end of the week" {
     ann.wait_for(wanted)
     ann.give_up(held)
     expect staff_of(wanted) == [ann.id]
+  })
+}
+
+// Each request alone finds nothing to do, so one has to see what the other did.
+test "someone is promoted when the last two things in their way are removed together" {
+  with_server(() => {
+    (ann, bo, site_id) = (enroll("ann"), enroll("bo"), open_site("Hall"))
+    set_peer("sql", :slow(100ms))
+
+    // The second request is sent this many of the database's replies after the first.
+    for lag in 0..16 {
+      (skill, from) = ("skill-{lag}", 100h + 1h * lag)
+      shift = Draft { site_id, from, until: from + 1h, skills: [skill] }.publish()
+      expect admin().put("{ann.path()}/skills/{skill}", "").status() == 204
+      expect ann.claim(shift).status() == 201
+      bo.wait_for(shift)
+
+      _ = tasks.map_index(2, i => {
+        if i == 0 { return ann.give_up(shift) }
+        _ = Timer.sleep(100ms * lag)
+        expect admin().put("{bo.path()}/skills/{skill}", "").status() == 204
+      })
+
+      expect staff_of(shift) == [bo.id]
+    }
   })
 }
