@@ -1,5 +1,6 @@
 #!/usr/bin/env python3
 """Runs the largest shift and waitlist that the limits allow through the routes that recheck them."""
+import concurrent.futures
 import time
 
 from service import at, call, enroll, every_item, must, publish, running
@@ -25,12 +26,16 @@ with running():
     names = [f"{i:02}" + "x" * 62 for i in range(50)]
     plain = publish(site, 12, 180, capacity=1)
     strict = publish(site, 400, 568, capacity=1, skills=names, clearances=names)
-    for shift in [plain, strict]:
+
+    def fill_waitlist(shift):
         path = f"/shifts/{shift}/waitlist"
         for id, token in people[:999]:
             must("POST", path, token=token)
         assert timed("the last join", "POST", path, token=last_token)["position"] == 1000
         assert call("POST", path, token=spare_token)[1]["code"] == "waitlist_full"
+
+    with concurrent.futures.ThreadPoolExecutor(2) as pool:
+        list(pool.map(fill_waitlist, [plain, strict]))
 
     # 999 people are passed over, each for 102 reasons.
     for name in names:
