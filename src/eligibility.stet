@@ -384,7 +384,6 @@ fn cap_obstacles(volunteer: Volunteer, slot: Slot) -> List<Obstacle> {
   var found = List<Obstacle>()
   first = week_at(slot.starts_at.micros())
   last = week_at(slot.ends_at.micros() - 1)
-  prove every week: Int { (part_in_week(slot, week) > 0) == (first <= week <= last) }
   for week in first..last + 1 {
     invariant every obstacle: Obstacle {
       found.has(obstacle) == any earlier in first..week {

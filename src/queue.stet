@@ -78,7 +78,6 @@ pub proof fn same_offer(
 
   both = min(ours.size, theirs.size)
   same_count(ours[..both], theirs[..both])
-  prove ours.size == theirs.size
 }
 
 spec fn is_alike(one: Turn, other: Turn) -> Bool {

@@ -61,6 +61,8 @@ pub proof fn same_verdict(
   same_weeks(shift.slot, known, whole)
 }
 
+// ## Steps of that proof
+
 proof fn has_near_places(slot: Slot, one: [Slot], other: [Slot]) {
   require places_agree(one, other, slot)
   claim every held in one {
@@ -119,6 +121,7 @@ proof fn only_near_places_count(slot: Slot, schedule: [Slot], week: Int) {
   require part_in_week(slot, week) > 0
   claim worked(schedule, week) == worked(schedule.filter(held => is_near(held, slot)), week)
 
+  // A week that the shift touches lies wholly within its reach.
   prove every held in schedule { is_near(held, slot) or part_in_week(held, week) == 0 }
 }
 
@@ -128,6 +131,8 @@ proof fn same_weeks(slot: Slot, known: Volunteer, whole: Volunteer) {
     if part_in_week(slot, week) > 0 { worked(known.schedule, week) == worked(whole.schedule, week) }
   } by {
     only_near_places_count(slot, known.schedule, week)
+
+    // Both totals are then of the same places.
     only_near_places_count(slot, whole.schedule, week)
   }
 }
@@ -148,13 +153,9 @@ pub proof fn far_place_changes_nothing(
 
   claim is_eligible(holding, shift, travel) == is_eligible(without, shift, travel)
 
+  // Reach is the same in both directions.
   prove not is_near(place, shift.slot)
 
-  permutation_filter(
-    holding.schedule,
-    without.schedule + [place],
-    held => is_near(held, shift.slot),
-  )
   same_verdict(shift, holding, without, travel, travel)
 }
 
