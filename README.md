@@ -61,18 +61,43 @@ list their `obstacles`. Each has a `reason`, with details: `missing_skill`, `mis
 `clearance_lapses`, `overlap`, `too_little_travel_time`, `travel_time_unknown` or `over_weekly_cap`.
 
 ## What's checked
-**Proved,** for any facts that the two deciding modules are given (src/eligibility.stet and
-src/queue.stet):
+**Proved,** for any facts (src/eligibility.stet and src/queue.stet):
 - Someone is found eligible exactly when they have every required skill, stay cleared through the
   shift's end, have no overlapping place, can travel from the shift before and to the shift after,
   and stay within their cap in each week that the shift touches.
+- Each reason that's given is true in every detail, and no true reason is left out.
 - An offer of free places chooses only eligible people, and no more of them than there are places.
 - An eligible person in the queue goes without only if every place went to someone ahead. Each person
   who's passed over is ineligible, and has at least one reason.
 
-**Checked by the database at every commit:** a shift never has more people than places.
+**Proved,** about the facts that aren't read (src/reach.stet and src/queue.stet):
+- An offer chooses and passes over the same people, for the same reasons, whether it has all of the
+  facts or just these: each person's cap, their places within 7 days of the shift, the skills and
+  clearances that it requires, and the trips to and from its site.
+- Gaining or losing a place more than 7 days from a shift doesn't change who's eligible for it, and
+  withdrawing a skill or a clearance makes nobody eligible. So neither needs a recheck.
 
-**Only tested:** reading those facts and the queue from the database, saving the decisions, which
-reasons are given, when waitlists are rechecked, the lapse report, and who may see or change what.
-So are requests that arrive together, which serializable transactions keep apart. The tests compare
-the server with a plain model, inject faults, and race two real copies of it.
+**Proved,** for every route (src/main.stet, src/roster.stet and src/facts.stet):
+- An offer is made on a shift, a waitlist and facts that were read in the same transaction, and only
+  if the shift hadn't started when it was read. The waitlist keeps the order that it was read in, and
+  a claimant who isn't on it comes last.
+- The function that adds places is given exactly the people whom that transaction's latest offer
+  chose, for that offer's shift. The one that records pass-overs is given exactly those whom it passed
+  over, with their reasons. A claim isn't granted unless the first has been called for the claimant.
+
+The proofs stop at the SQL. They know which functions are called and with what, but not which rows a
+statement returns or changes. Nor do they say that an offer is made, or saved, whenever it should be.
+
+**Checked by the database at every commit,** from the stored rows (src/database.stet):
+- A shift never has more people than places.
+- A new place has the required skills and clearances, overlaps no other, leaves time to travel, and
+  is within the cap.
+
+**Only tested:**
+- What each statement reads and writes, including the order of a waitlist, when waitlists are
+  rechecked, the lapse report, the limits, and how replies are written. A plain model is compared with
+  the server on generated shifts and requests, as the clock moves and shifts are called off.
+- Who may see or change what. Every route is tried as a volunteer, and one scene is played with and
+  without a volunteer's records, to see that nothing which is sent to another differs.
+- Requests that arrive together, which serializable transactions keep apart, and failures partway
+  through one. The tests inject faults into giving up a place, and race two real copies of the server.

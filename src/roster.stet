@@ -1,5 +1,6 @@
 // Gives out places. No other module can add a signup, and this one adds only those that
-// `queue.offer` chose, from facts that were read in the same transaction.
+// `queue.offer` chose, from facts that were read in the same transaction. The claims in main.stet
+// prove that.
 import error
 import json { Json }
 import sql { Row }
