@@ -77,7 +77,7 @@ list their `obstacles`. Each has a `reason`, with details: `missing_skill`, `mis
 - Gaining or losing a place more than 7 days from a shift doesn't change who's eligible for it, and
   withdrawing a skill or a clearance makes nobody eligible. So neither needs a recheck.
 
-**Proved,** for every route (src/main.stet, src/roster.stet and src/facts.stet):
+**Proved,** for every route (src/main.stet, with the functions that it names and src/signups.stet):
 - An offer is made on a shift, a waitlist and facts that were read in the same transaction, and only
   if the shift hadn't started when it was read. The waitlist keeps the order that it was read in, and
   a claimant who isn't on it comes last.

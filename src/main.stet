@@ -23,8 +23,8 @@ import ./waitlists
 
 // These cover every route, including any that are added later.
 
-// An offer is of a shift's free places, on its own requirements, to its waitlist in order and then
-// to at most one more person. All of that was read in the same transaction.
+// An offer is made to a shift's waitlist in order, and then to at most one more person. Both were
+// read in the same transaction. The claim on `Shift.offer` covers the rest of what it's given.
 claim never uses queue.offer except [roster.Shift.offer]
 
 claim before roster.Shift.offer(shift, _, ids) inside db.change {

@@ -37,6 +37,10 @@ Claimed is http.Reply {
 }
 
 fn claim_place(volunteer: AsVolunteer, edit tx: Tx, id: Int) -> Claimed {
+  claim if succeeds and result is :granted(_) {
+    any roster.give_places(_, _, placed) returned _ { placed.has(volunteer.id) }
+  }
+
   turn = roster.claim_place(edit tx, id, volunteer.id)
     else fail error.conflict("That shift is full. You can join its waitlist.", code: "shift_full")
   if turn.gets_place() {
