@@ -1,5 +1,6 @@
 import keys
-import server/scenarios { anonymous }
+import tasks
+import server/scenarios { TestClient, anonymous }
 import ./scenes { Draft, Person, admin, enroll, open_site, test_keys, with_new_token, with_server }
 
 with scenarios, Keys, keys.KeyChecks = test_keys()
@@ -25,5 +26,26 @@ test "a volunteer's claim gets 401 once they've been issued a new token, until t
     renewed = Person { id: ann.id, client: with_new_token("ann", ann.id) }
     expect ann.claim(shift).status() == 401
     expect renewed.claim(shift).status() == 201
+  })
+}
+
+// Has the account's token replaced while this request's body is still arriving, and returns the
+// request's status.
+fn shut_out_during(account_id: Int, method: Str, path: Str) -> Int {
+  client = with_new_token("leaver", account_id).with_slow_body(2s)
+  statuses = tasks.map_index(2, i => {
+    if i == 0 { return client.call(method, path, `{        }`).status() }
+    _ = Timer.sleep(1s)
+    admin().post("/accounts/{account_id}/token", "").status()
+  })
+
+  expect statuses[1] == 201
+  statuses[0]
+}
+
+test "a coordinator who's shut out can't get back in by a request that they'd kept open" {
+  with_server(() => {
+    id = admin().post("/coordinators", `{"name":"Cy"}`).int_at("id")
+    expect shut_out_during(id, "POST", "/accounts/{id}/token") == 401
   })
 }
