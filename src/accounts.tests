@@ -1,6 +1,6 @@
 import keys
 import tasks
-import server/scenarios { TestClient, anonymous }
+import server/scenarios { anonymous, fill_in_path, served_routes }
 import ./scenes { Draft, Person, admin, enroll, open_site, test_keys, with_new_token, with_server }
 
 with scenarios, Keys, keys.KeyChecks = test_keys()
@@ -47,5 +47,18 @@ test "a coordinator who's shut out can't get back in by a request that they'd ke
   with_server(() => {
     id = admin().post("/coordinators", `{"name":"Cy"}`).int_at("id")
     expect shut_out_during(id, "POST", "/accounts/{id}/token") == 401
+  })
+}
+
+test "no route takes a write from someone who was shut out while it was arriving" {
+  with_server(() => {
+    (ann, cy) = (enroll("ann").id, admin().post("/coordinators", `{"name":"Cy"}`).int_at("id"))
+    for (method, pattern) in served_routes().filter(route => route.0 != "GET") {
+      path = fill_in_path(pattern, ["99"])[0]
+      for id in [ann, cy] {
+        may_call = with_new_token("caller", id).call(method, path, "").status() != 403
+        expect shut_out_during(id, method, path) == if may_call { 401 } else { 403 }
+      }
+    }
   })
 }
