@@ -9,6 +9,9 @@ limits src/main.stet
   only src/access may use server/tables
   nobody may use db.unchecked
 
+  // A route takes one of src/access's callers, which check that its token is still current.
+  nobody may use http.SignedIn.admit, http.Staff.admit, http.MaybeStaff.admit, verbs.HasRole.admit
+
   // These reach every volunteer's rows, whoever is calling.
   only src/facts may use src/access.all_volunteers, src/access.all_skills, src/access.all_clearances
   only src/facts, src/lapses, src/roster, src/shifts may use src/access.all_signups

@@ -6,7 +6,8 @@ import json { Json }
 import keys
 import sql { Everyone, Row, Rows, Writable }
 import server/auth
-import server/http { MaybeStaff, SignedIn, Staff }
+import server/db { Tx }
+import server/http { SignedIn, Staff }
 import server/owned
 import server/tables
 import server/verbs
@@ -18,54 +19,83 @@ pub type Role = volunteer | coordinator
 pub Role is Json
 pub Role is Row
 
-pub type Coordinator = Staff<Text>
-
-// A coordinator or a volunteer.
-pub type User = MaybeStaff<Text>
-
 // Reads a list's `after` and `limit` from the query string.
 pub type Paging = owned.Wanted<200>
 
 // The first migration adds this account, which is a coordinator's.
-const admin_id: Str = "1"
+const admin_id = 1
+
+// The admin's token is a setting. Every other is stored, as its hash.
+pub type Identity { id: Int, role: Role, token_hash: [u8; 32]? }
 
 data TokenOwner is Row { id: Int, role: Role }
 
-// The admin's token is a setting. Every other is stored, as its hash.
-pub fn sign_in(request: http.SignInRequest, admin_token: keys.Key) -> auth.SignIn<Text> {
+pub fn sign_in(request: http.SignInRequest, admin_token: keys.Key) -> auth.SignIn<Identity> {
   proof = auth.verify_key("ADMIN_TOKEN", request.bearer(), admin_token) catch e {
     return auth.key_unavailable(e)
   }
 
   if proof is not none {
-    return auth.by_proof_lookup(proof, _ => :found(copy admin_id, Int(Role.coordinator)))
+    admin = Identity { id: admin_id, role: :coordinator, token_hash: none }
+    return auth.by_proof_lookup_with_id(proof, _ => :found(admin, Int(admin.role)), account_id)
   }
 
-  auth.by_hash(request.bearer(), hash => {
+  auth.by_hash_with_id(request.bearer(), hash => {
     owner = Accounts.whole().find_by_token<TokenOwner>("token_hash", hash) else return :unknown
-    :found("{owner.id}", Int(owner.role))
-  })
+    :found(Identity { id: owner.id, role: owner.role, token_hash: hash }, Int(owner.role))
+  }, account_id)
 }
 
-fn account_id(caller: SignedIn<Text>) -> Int {
-  caller.id.to_int() else panic("sign_in names each caller by their account's id")
+fn account_id(caller: Identity) -> Text { "{caller.id}" }
+
+// A token can be replaced after `sign_in` has accepted it, as while the request's body is arriving.
+// So each kind of caller is checked again, in the request's own transaction.
+fn Identity.check_token(self, edit tx: Tx) {
+  hash = @token_hash else return
+  if tx.one<Int>("select id from {Accounts.rows()} where token_hash = {hash}") is none {
+    fail error.new(401, code: "token_replaced")
+  }
+}
+
+pub check Coordinator {}
+
+pub Coordinator is verbs.Caller<Identity> {
+  checks = ["current token"]
+
+  fn admit(take by: Staff<Identity>, _given: (), edit tx: Tx) -> Coordinator {
+    by.id.check_token(edit tx)
+    Coordinator {}
+  }
+}
+
+// A coordinator or a volunteer.
+pub check User { id: Int, pub role: Role }
+
+pub User is verbs.Caller<Identity> {
+  checks = ["current token"]
+
+  fn admit(take by: SignedIn<Identity>, _given: (), edit tx: Tx) -> User {
+    by.id.check_token(edit tx)
+    User { id: by.id.id, role: by.id.role }
+  }
 }
 
 // A coordinator takes no shifts, since they could record their own clearances.
 pub check AsVolunteer { pub id: Int }
 
-pub AsVolunteer is verbs.Caller<Text> {
-  checks = ["volunteer"]
+pub AsVolunteer is verbs.Caller<Identity> {
+  checks = ["volunteer", "current token"]
 
-  fn admit(take by: SignedIn<Text>, _given: (), edit _tx: verbs.NoDatabase) -> AsVolunteer {
-    if by.role != Int(Role.volunteer) { fail error.forbidden("Only volunteers take shifts.") }
-    AsVolunteer { id: account_id(by) }
+  fn admit(take by: SignedIn<Identity>, _given: (), edit tx: Tx) -> AsVolunteer {
+    if by.id.role is not :volunteer { fail error.forbidden("Only volunteers take shifts.") }
+    by.id.check_token(edit tx)
+    AsVolunteer { id: by.id.id }
   }
 }
 
 // A volunteer reaches only their own rows. This is none for a coordinator, who reaches everyone's.
 fn limited_to(user: User) -> Int? {
-  if user.staff is none { account_id(user.caller) } else { none }
+  if user.role is :coordinator { none } else { user.id }
 }
 
 // ## People

@@ -7,7 +7,7 @@ import server/row
 import server/verbs { Verbs }
 import ./access { Coordinator, Role }
 
-pub fn add_routes(edit router: http.Router<Text>) {
+pub fn add_routes(edit router: http.Router<access.Identity>) {
   router.change("POST /coordinators", add_coordinator)
 
   // A token is never stored, so a retry can't be sent the same one. It gets a new one.

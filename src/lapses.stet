@@ -7,7 +7,9 @@ import server/http
 import server/verbs { Verbs }
 import ./access { Coordinator, Paging }
 
-pub fn add_routes(edit router: http.Router<Text>) { router.read("GET /lapses", list_lapses) }
+pub fn add_routes(edit router: http.Router<access.Identity>) {
+  router.read("GET /lapses", list_lapses)
+}
 
 data Lapse is Row {
   shift_id: Int,

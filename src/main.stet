@@ -54,7 +54,7 @@ claim before roster.record_pass_overs(_, shift_id, recorded) inside db.change {
     and recorded == queue.passed_over(turns)
 }
 
-fn add_routes(edit router: http.Router<Text>) {
+fn add_routes(edit router: http.Router<access.Identity>) {
   accounts.add_routes(edit router)
   volunteers.add_routes(edit router)
   sites.add_routes(edit router)

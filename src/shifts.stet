@@ -12,7 +12,7 @@ import ./roster
 import ./sites
 import ./volunteers { Qualification }
 
-pub fn add_routes(edit router: http.Router<Text>) {
+pub fn add_routes(edit router: http.Router<access.Identity>) {
   router.change("POST /shifts", publish)
   router.read("GET /shifts", list_upcoming)
   router.read("GET /shifts/:id", show_shift)

@@ -10,7 +10,7 @@ import ./access { AsVolunteer, Paging, User }
 import ./eligibility { Obstacle }
 import ./roster
 
-pub fn add_routes(edit router: http.Router<Text>) {
+pub fn add_routes(edit router: http.Router<access.Identity>) {
   router.change("POST /shifts/:id/signups", claim_place)
   router.change("DELETE /shifts/:id/signups/:volunteer_id", give_up_place)
   router.read("GET /signups", list_signups)
@@ -57,7 +57,7 @@ fn claim_place(volunteer: AsVolunteer, edit tx: Tx, id: Int) -> Claimed {
 // Once a shift has started its hours count, so only a coordinator can take someone off it.
 fn give_up_place(user: User, edit tx: Tx, id: Int, volunteer_id: Int) {
   shift = roster.find(edit tx, id)
-  if user.staff is none { shift.check_not_started() }
+  if user.role is :volunteer { shift.check_not_started() }
   tx.must_change(
     "delete from {access.visible_signups(user)} where shift_id = {id} and volunteer_id = {volunteer_id}"
   )

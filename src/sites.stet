@@ -10,7 +10,7 @@ import ./accounts { Added, Name }
 import ./eligibility { TripMinutes }
 import ./roster
 
-pub fn add_routes(edit router: http.Router<Text>) {
+pub fn add_routes(edit router: http.Router<access.Identity>) {
   router.change("POST /sites", add_site)
   router.read("GET /sites", list_sites)
   router.change("PUT /travel-times/:from/:to", set_travel_time)

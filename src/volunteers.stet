@@ -10,7 +10,7 @@ import ./accounts { Added, Name }
 import ./eligibility { CapHours }
 import ./roster
 
-pub fn add_routes(edit router: http.Router<Text>) {
+pub fn add_routes(edit router: http.Router<access.Identity>) {
   router.change("POST /volunteers", add_volunteer)
   router.read("GET /volunteers", list_volunteers)
   router.query("GET /volunteers/:id", show_volunteer)

@@ -10,7 +10,7 @@ import ./access { AsVolunteer, Paging, User }
 import ./roster
 import ./signups { Filter }
 
-pub fn add_routes(edit router: http.Router<Text>) {
+pub fn add_routes(edit router: http.Router<access.Identity>) {
   router.change("POST /shifts/:id/waitlist", join)
   router.change("DELETE /shifts/:id/waitlist/:volunteer_id", leave)
   router.read("GET /waitlist", list_entries)
