@@ -62,3 +62,13 @@ test "no route takes a write from someone who was shut out while it was arriving
     }
   })
 }
+
+test "nobody is told that they've replaced the admin's token, which is a setting" {
+  with_server(() => {
+    cy = with_new_token("cy", admin().post("/coordinators", `{"name":"Cy"}`).int_at("id"))
+    for client in [cy, admin()] {
+      reply = client.post("/accounts/1/token", "")
+      expect reply.status() == 409 and reply.text_at("code") == "token_is_a_setting"
+    }
+  })
+}
