@@ -170,5 +170,15 @@ pub Migrations is db.Schema {
               and shift.starts_at < week.begins + interval '168 hours'))
         """,
     ),
+
+    // The first account's only token is ADMIN_TOKEN, so changing that shuts out whoever had it.
+    db.step(
+      "admin_has_no_stored_token",
+      """
+        update account set token_hash = null where id = 1;
+        alter table account add constraint admin_has_no_stored_token
+          check (id <> 1 or token_hash is null)
+        """,
+    ),
   ]
 }
