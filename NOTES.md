@@ -55,6 +55,8 @@ Shifts
 
 Accounts and sizes
 - Accounts are never deleted. To shut someone out, issue them a new token and don't hand it over.
+  That also refuses their requests that are still arriving, but not one whose transaction has begun.
+  The first coordinator's token is replaced only by changing ADMIN_TOKEN and restarting.
 - A cap is 0 to 168 whole hours. A name or a title has up to 200 characters. A skill's or a
   clearance's name is 1 to 64 lower-case letters, digits and hyphens.
 - A shift lasts up to 7 days, has up to 1,000 places and 1,000 people waiting, and requires up to 50

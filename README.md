@@ -34,7 +34,7 @@ C is a coordinator, and V is a volunteer. "Own" means that a volunteer reaches o
 |-|-|-|
 | `POST /coordinators` | C | `name` |
 | `POST /volunteers` | C | `name`, `weekly_cap_hours` |
-| `POST /accounts/:id/token` | C | Returns a new `token` for either kind, and ends the last one |
+| `POST /accounts/:id/token` | C | Returns a new `token` for either kind, and ends the last one. Account 1's is always ADMIN_TOKEN |
 | `GET /volunteers`, `GET /volunteers/:id` | C, own | The second has their skills and clearances |
 | `PUT /volunteers/:id/weekly-cap` | C | `weekly_cap_hours` |
 | `PUT`, `DELETE /volunteers/:id/skills/:skill` | C | |

@@ -23,7 +23,7 @@ pub Role is Row
 pub type Paging = owned.Wanted<200>
 
 // The first migration adds this account, which is a coordinator's.
-const admin_id = 1
+pub const admin_id = 1
 
 // The admin's token is a setting. Every other is stored, as its hash.
 pub type Identity { id: Int, role: Role, token_hash: [u8; 32]? }

@@ -1,4 +1,5 @@
 // Coordinators add accounts, and hand out their tokens.
+import error
 import json { Json }
 import server/auth
 import server/db { Tx }
@@ -34,6 +35,10 @@ fn add_coordinator(coordinator: Coordinator, edit tx: Tx, new: NewCoordinator) -
 
 // The account's last token stops working.
 fn replace_token(coordinator: Coordinator, edit tx: Tx, id: Int) -> http.Response {
+  if id == access.admin_id {
+    fail error.conflict("To replace that token, change ADMIN_TOKEN.", code: "token_is_a_setting")
+  }
+
   token = auth.new_token()
   tx.must_change(
     "update {access.accounts(coordinator)} set token_hash = {token.hash} where id = {id}"
