@@ -63,6 +63,25 @@ test "a place that nobody waiting can take stays open to claims" {
   })
 }
 
+test "taking a place and giving it up over and over doesn't pile up records" {
+  with_server(() => {
+    (ann, bo, cy) = (enroll("ann"), enroll("bo", 0), enroll("cy", 0))
+    shift = Draft { site_id: open_site("Hall") }.publish()
+    expect bo.join(shift).status() == 201 and cy.join(shift).status() == 201
+    for _ in 0..5 {
+      move_clock(1h)
+      expect ann.claim(shift).status() == 201
+      ann.give_up(shift)
+    }
+
+    expect passed_over_for(shift) == [bo.id, cy.id]
+    own = bo.client.get("/pass-overs")
+    expect own.int_at("items.0.times") == 10
+    expect own.text_at("items.0.passed_over_at").starts_with("2027-03-01T10:")
+    expect own.text_at("items.0.last_repeated_at").starts_with("2027-03-01T14:")
+  })
+}
+
 test "nobody joins or is promoted once the shift has started" {
   with_server(() => {
     (ann, bo) = (enroll("ann"), enroll("bo"))
