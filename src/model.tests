@@ -160,6 +160,13 @@ fn Model.has_room(self, which: Int) -> Bool {
   @refusal_for(which) is none and @taken(which) < @capacities[which]
 }
 
+// A person's record for a shift grows only when their reasons change.
+fn Model.pass_over(edit self, which: Int, who: Int, reasons: [Text]) {
+  latest = @passed_over.find_last_where(earlier => earlier.shift == which and earlier.who == who)
+  if latest is some(i) and @passed_over[i].reasons == reasons { return }
+  @passed_over.push(PassOver { shift: which, who, reasons })
+}
+
 fn Model.offer(edit self, which: Int) {
   for entry in copy @waiting {
     if entry.0 != which or not @has_room(which) { continue }
@@ -168,7 +175,7 @@ fn Model.offer(edit self, which: Int) {
       @places.push(entry)
       @waiting.retain(other => other != entry)
     } else {
-      @passed_over.push(PassOver { shift: which, who: entry.1, reasons })
+      @pass_over(which, entry.1, reasons)
     }
   }
 }
