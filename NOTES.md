@@ -42,6 +42,8 @@ Waitlists
 - If someone could be promoted to several shifts, the one whose place just opened comes first, and
   then the soonest.
 - Pass-overs are recorded whenever a place opens, and whenever a free one is given to someone.
+  One with the same reasons as that person's last for the shift adds no record. It raises that one's
+  `times`, and sets its `last_repeated_at`.
 - A volunteer sees their own position, and how many are on each shift and waitlist. Those, and gaps
   in ids, can show that someone was promoted or passed over, but not who or why.
 - A promotion needs no acceptance, and sends no message. It shows in `GET /signups`.

@@ -180,5 +180,13 @@ pub Migrations is db.Schema {
           check (id <> 1 or token_hash is null)
         """,
     ),
+    db.step(
+      "count_repeated_pass_overs",
+      """
+        alter table pass_over
+          add column times bigint not null default 1,
+          add column last_repeated_at timestamptz
+        """,
+    ).ignorable(),
   ]
 }

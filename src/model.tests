@@ -69,7 +69,7 @@ fn Sketch.plan(self) -> Plan {
 }
 
 // Each reason is in JSON. They're sorted, since the API promises no order.
-data PassOver { shift: Int, who: Int, reasons: List<Text> }
+data PassOver { shift: Int, who: Int, reasons: List<Text>, times: Int = 1 }
 
 type Model {
   plans: List<Plan> = crowded_plans,
@@ -163,8 +163,11 @@ fn Model.has_room(self, which: Int) -> Bool {
 // A person's record for a shift grows only when their reasons change.
 fn Model.pass_over(edit self, which: Int, who: Int, reasons: [Text]) {
   latest = @passed_over.find_last_where(earlier => earlier.shift == which and earlier.who == who)
-  if latest is some(i) and @passed_over[i].reasons == reasons { return }
-  @passed_over.push(PassOver { shift: which, who, reasons })
+  if latest is some(i) and @passed_over[i].reasons == reasons {
+    @passed_over[i].times += 1
+  } else {
+    @passed_over.push(PassOver { shift: which, who, reasons })
+  }
 }
 
 fn Model.offer(edit self, which: Int) {
@@ -380,7 +383,8 @@ fn pairs_in(path: Str, filter: Str = "") -> List<(Int, Int)> {
 
 fn pass_overs() -> List<PassOver> {
   listed("/pass-overs", "", ((shift, who), list, item) => {
-    PassOver { shift, who, reasons: reasons_at(list, "{item}.obstacles") }
+    reasons = reasons_at(list, "{item}.obstacles")
+    PassOver { shift, who, reasons, times: list.int_at("{item}.times") }
   })
 }
 

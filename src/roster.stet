@@ -112,8 +112,22 @@ fn give_places(edit tx: Tx, shift_id: Int, ids: [Int]) {
     """)
 }
 
+// If someone's latest record for the shift has the same reasons, it counts this time too. Otherwise
+// anyone could add a row for everyone waiting, as often as they took a place and gave it up.
 fn record_pass_overs(edit tx: Tx, shift_id: Int, turns: [Turn]) {
-  pass_overs = turns.map(turn => PassOver {
+  ids = turns.map(turn => turn.volunteer_id)
+  reasons = turns.map(turn => json.encode(Reasons(turn.obstacles)))
+  repeated = Set.of(tx.execute_all<Int>("""
+    update {access.pass_overs_to_record()} set times = times + 1, last_repeated_at = now()
+    where id in (
+        select max(earlier.id) from {access.pass_overs_to_record()} earlier
+        where earlier.shift_id = {shift_id} group by earlier.volunteer_id)
+      and (volunteer_id, obstacles) in (
+        select turn.id, turn.reasons::jsonb
+        from unnest({ids}::bigint[], {reasons}::text[]) as turn (id, reasons))
+    returning volunteer_id
+    """))
+  pass_overs = turns.filter(turn => not repeated.has(turn.volunteer_id)).map(turn => PassOver {
     shift_id,
     volunteer_id: turn.volunteer_id,
     obstacles: json.AsText(Reasons(turn.obstacles)),

@@ -93,6 +93,8 @@ data PassOver is Json, Row {
   volunteer_id: Int,
   obstacles: json.AsText<roster.Reasons>,
   passed_over_at: Moment,
+  times: Int,
+  last_repeated_at: Moment?,
 }
 
 fn list_pass_overs(user: User, filter: Filter, paging: Paging) -> Page<PassOver> {

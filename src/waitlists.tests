@@ -59,7 +59,8 @@ test "a place that nobody waiting can take stays open to claims" {
 
     expect bo.claim(shift).text_at("obstacles.0.reason") == "over_weekly_cap"
     expect cy.claim(shift).status() == 201
-    expect passed_over_for(shift) == [bo.id, bo.id] and waiting_for(shift) == [bo.id]
+    expect passed_over_for(shift) == [bo.id] and waiting_for(shift) == [bo.id]
+    expect bo.client.get("/pass-overs").int_at("items.0.times") == 2
   })
 }
 

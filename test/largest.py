@@ -44,6 +44,8 @@ with running():
     timed("a promotion", "PUT", f"/volunteers/{last}/weekly-cap", {"weekly_cap_hours": 168})
     pass_overs = every_item(f"/pass-overs?shift_id={strict}")
     assert [len(each["obstacles"]) for each in pass_overs] == [102] * 999
+    timed("999 repeated pass-overs", "PUT", f"/shifts/{strict}/capacity", {"capacity": 2})
+    assert [each["times"] for each in every_item(f"/pass-overs?shift_id={strict}")] == [2] * 999
 
     # 999 people are promoted at once.
     for id, _ in people[:999]:
