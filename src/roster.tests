@@ -1,8 +1,13 @@
 // A place that the whole waitlist was passed over for stays free. These test that each change which
 // can make someone eligible hands it to them.
 import keys
+import sql { Sql }
 import tasks
+import server/db { Schema }
 import server/scenarios { set_peer }
+import server/test_db
+import ./database
+import ./main
 import ./scenes {
   Draft, Person, admin, at, enroll, open_site, passed_over_for, set_trip, staff_of, test_keys,
   with_server,
@@ -154,5 +159,50 @@ test "someone is promoted when the last two things in their way are removed toge
 
       expect staff_of(shift) == [bo.id]
     }
+  })
+}
+
+// ## The cost of a recheck
+
+test "someone on 100 waitlists can have their cap raised, when the database is 5 ms away" {
+  set_time_limit(120s)
+  with_server(() => {
+    (ann, site_id) = (enroll("ann", weekly_cap_hours: 0), open_site("Hall"))
+    for i in 0..100 {
+      from = 24h + 1h * i
+      skills: List<Text> = if i < 50 { ["juggling"] } else { [] }
+      ann.wait_for(Draft { site_id, from, until: from + 1h, skills }.publish())
+    }
+
+    set_peer("sql", :slow(5ms))
+    expect admin().put("{ann.path()}/weekly-cap", `{"weekly_cap_hours":168}`).status() == 204
+    expect admin().get("/signups?limit=200").int_at("items.size") == 50
+  })
+}
+
+// Volunteers 2 to 121 each wait for 20 shifts at the hall, for which they lack the skill. Each also
+// waits for one that they could take, if they could get there from their place at the depot.
+const busy_hall: Sql = """
+  insert into site (name) values ('Hall'), ('Depot');
+  insert into account (name, role) select 'someone', 'volunteer' from generate_series(2, 121);
+  insert into volunteer select id, 40 from account where role = 'volunteer';
+  insert into shift
+    select id, 'Show', 1, '2027-03-09 09:00Z', '2027-03-09 10:00Z', 1, array['juggling'], array[]::text[]
+    from generate_series(1, 2400) as id;
+  insert into shift
+    select id, 'Lunch', 1, '2027-03-02 11:00Z', '2027-03-02 12:00Z', 1, array[]::text[], array[]::text[]
+    from generate_series(2401, 2520) as id;
+  insert into waitlist_entry (shift_id, volunteer_id) select id, 2 + id % 120 from shift;
+  insert into shift values
+    (3000, 'Packing', 2, '2027-03-02 09:00Z', '2027-03-02 10:00Z', 120, array[]::text[], array[]::text[]);
+  insert into signup (shift_id, volunteer_id) select 3000, id from volunteer
+  """
+
+test "a trip to a site with 2,500 waitlists can be recorded, when the database is 5 ms away" {
+  set_time_limit(120s)
+  test_db.run(main.main, database.Migrations.steps, inserts: [busy_hall], () => {
+    set_peer("sql", :slow(5ms))
+    set_trip(2, 1, 60)
+    expect test_db.rows("select count(*) from signup where shift_id <> 3000") == [["120"]]
   })
 }
