@@ -10,7 +10,7 @@ import ./database
 import ./main
 import ./scenes {
   Draft, Person, admin, at, enroll, open_site, passed_over_for, set_trip, staff_of, test_keys,
-  with_server,
+  volunteers_in, with_server,
 }
 
 with scenarios, Keys, keys.KeyChecks = test_keys()
@@ -204,5 +204,55 @@ test "a trip to a site with 2,500 waitlists can be recorded, when the database i
     set_peer("sql", :slow(5ms))
     set_trip(2, 1, 60)
     expect test_db.rows("select count(*) from signup where shift_id <> 3000") == [["120"]]
+  })
+}
+
+// What keeps someone off every shift that they wait for, and so which request frees them.
+type Hindrance = skill | clearance | cap | trip | place_to_give_up | shift_to_call_off
+
+// Returns how long the request took.
+fn Person.time_freeing(self, hindrance: Hindrance, held: Int) -> Duration {
+  began = Clock.now()
+  match hindrance {
+    :skill => expect admin().put("{@path()}/skills/cooking", "").status() == 204
+    :clearance => @clear("dbs", at(100h))
+    :cap => expect admin().put("{@path()}/weekly-cap", `{"weekly_cap_hours":40}`).status() == 204
+    :trip => set_trip(2, 1, 0)
+    :place_to_give_up => @give_up(held)
+    :shift_to_call_off => expect admin().delete("/shifts/{held}").status() == 204
+  }
+
+  Clock.now() - began
+}
+
+test "a request's calls to the database grow with its promotions, and not with its waitlists" (
+  hindrance: Hindrance,
+  can_take: [Bool; 16],
+) {
+  set_time_limit(120s)
+  with_server(() => {
+    ann = enroll("ann", weekly_cap_hours: if hindrance is :cap { 1 } else { 40 })
+    (hall, depot) = (open_site("Hall"), open_site("Depot"))
+    held = Draft {
+      site_id: if hindrance is :trip { depot } else { hall },
+      from: 23h,
+      until: if hindrance is :place_to_give_up | :shift_to_call_off { 40h } else { 24h },
+    }.publish()
+
+    expect ann.claim(held).status() == 201
+
+    for i, is_possible in can_take {
+      var draft = Draft { site_id: hall, from: 24h + 1h * i, until: 25h + 1h * i }
+      if hindrance is :skill { draft.skills.push("cooking") }
+      if hindrance is :clearance { draft.clearances.push("dbs") }
+      if not is_possible { draft.skills.push("juggling") }
+      ann.wait_for(draft.publish())
+    }
+
+    // A request takes about 22 of the database's replies, and each promotion takes 23 more.
+    promotions = can_take.count(is_possible => is_possible)
+    set_peer("sql", :slow(10ms))
+    expect ann.time_freeing(hindrance, held) <= 10ms * (30 + 25 * promotions)
+    expect volunteers_in("/waitlist").size == 16 - promotions
   })
 }
