@@ -15,21 +15,29 @@ fn Found.volunteer(self, id: Int) -> edit Volunteer {
   @by_id.get(id) else panic("foreign keys give every such id a volunteer")
 }
 
-// Returns the volunteers in the order of `ids`, each with just the facts that bear on this shift.
-pub fn volunteers(edit tx: Tx, ids: [Int], shift: Demands) -> List<Volunteer> {
+// Returns the volunteers in the order of `ids`, each with the facts that bear on these shifts.
+pub fn volunteers(edit tx: Tx, ids: [Int], shifts: [Demands]) -> List<Volunteer> {
+  require not shifts.is_empty()
   claim if succeeds { result.map(volunteer => volunteer.id) == ids }
+
+  skill_names = Set.of(shifts.flat_map(shift => shift.skills)).keys()
+  clearance_names = Set.of(shifts.flat_map(shift => shift.clearances)).keys()
+  var near = shifts[0].slot.reach()
+  for shift in shifts {
+    near.from = min(near.from, shift.slot.reach().from)
+    near.until = max(near.until, shift.slot.reach().until)
+  }
 
   caps =
     tx.all<Cap>("select id, weekly_cap_hours from {access.all_volunteers()} where id = any({ids})")
   skills = tx.all<HeldSkill>("""
     select volunteer_id, name from {access.all_skills()}
-    where volunteer_id = any({ids}) and name = any({shift.skills})
+    where volunteer_id = any({ids}) and name = any({skill_names})
     """)
   clearances = tx.all<HeldClearance>("""
     select volunteer_id, name, expires_at from {access.all_clearances()}
-    where volunteer_id = any({ids}) and name = any({shift.clearances})
+    where volunteer_id = any({ids}) and name = any({clearance_names})
     """)
-  near = shift.slot.reach()
   places = tx.all<HeldPlace>("""
     select signup.volunteer_id, signup.shift_id, shift.site_id, shift.starts_at, shift.ends_at
     from {access.all_signups()} join {access.visible_shifts()} on shift.id = signup.shift_id
@@ -55,11 +63,11 @@ pub fn volunteers(edit tx: Tx, ids: [Int], shift: Demands) -> List<Volunteer> {
 
 data Trip is Row { from_site_id: Int, to_site_id: Int, minutes: TripMinutes }
 
-// Returns the times of the trips to and from this site.
-pub fn travel_times(edit tx: Tx, site_id: Int) -> TravelTimes {
+// Returns the times of the trips to and from these sites.
+pub fn travel_times(edit tx: Tx, site_ids: [Int]) -> TravelTimes {
   trips = tx.all<Trip>("""
     select * from {access.visible_travel_times()}
-    where from_site_id = {site_id} or to_site_id = {site_id}
+    where from_site_id = any({site_ids}) or to_site_id = any({site_ids})
     """)
   Map.of(trips, trip => ((trip.from_site_id, trip.to_site_id), trip.minutes))
 }

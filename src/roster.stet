@@ -6,7 +6,7 @@ import json { Json }
 import sql { Row }
 import server/db { Tx }
 import ./access
-import ./eligibility { Demands, Obstacle, Slot }
+import ./eligibility { Demands, Obstacle, Slot, obstacles }
 import ./facts
 import ./queue { Turn }
 
@@ -63,10 +63,10 @@ fn Shift.offer(self, edit tx: Tx, ids: [Int]) -> List<Turn> {
       and shift.clearances == @required_clearances
       and people.map(person => person.id) == ids
       and (last facts.volunteers(_, _, asked) returned found
-        and asked == shift
+        and asked == [shift]
         and identical(found, people))
-      and (last facts.travel_times(_, site_id) returned times
-        and site_id == @slot.site_id
+      and (last facts.travel_times(_, site_ids) returned times
+        and site_ids == [@slot.site_id]
         and identical(times, trips))
   }
 
@@ -74,8 +74,8 @@ fn Shift.offer(self, edit tx: Tx, ids: [Int]) -> List<Turn> {
   if free == 0 or ids.is_empty() or @has_started { return [] }
 
   demands = Demands { slot: @slot, skills: @required_skills, clearances: @required_clearances }
-  volunteers = facts.volunteers(edit tx, ids, demands)
-  queue.offer(free, demands, volunteers, facts.travel_times(edit tx, @slot.site_id))
+  volunteers = facts.volunteers(edit tx, ids, [demands])
+  queue.offer(free, demands, volunteers, facts.travel_times(edit tx, [@slot.site_id]))
 }
 
 pub type Reasons = distinct List<Obstacle>
@@ -169,7 +169,9 @@ pub fn fill_opened(edit tx: Tx, shift_id: Int, left_by: [Int] = []) {
 // A place stays free if nobody waiting can take it. So each change that might make someone eligible
 // has to end with one of these.
 
-pub fn recheck_shift(edit tx: Tx, id: Int) { recheck(edit tx, "shift.id = {id}") }
+pub fn recheck_entry(edit tx: Tx, shift_id: Int, volunteer_id: Int) {
+  recheck(edit tx, "shift.id = {shift_id} and entry.volunteer_id = {volunteer_id}")
+}
 
 pub fn recheck_volunteer(edit tx: Tx, id: Int) { recheck(edit tx, "entry.volunteer_id = {id}") }
 
@@ -193,30 +195,65 @@ fn Shift.nearby_awaited_by(self, ids: [Int]) -> sql.Fragment<Awaited> {
     """
 }
 
-// Offers the matching shifts' free places again, soonest shift first, and records nothing unless
-// somebody is promoted. A new place changes a person's neighboring shifts, so their nearby
-// waitlists are then rechecked too. That ends, since each promotion shortens a waitlist.
+// Offers each free place that a matching entry could now take to its whole waitlist, soonest shift
+// first, and records nothing unless somebody is promoted. A new place changes a person's
+// neighboring shifts, so their nearby entries are then rechecked too. That ends, since each
+// promotion shortens a waitlist.
 fn recheck(edit tx: Tx, condition: sql.Fragment<Awaited>) {
-  var pending = free_shifts(edit tx, condition)
-  while pending.find_min_by(free => (free.starts_at, free.id)) is some(soonest) {
-    shift = find(edit tx, pending.swap_remove(soonest).id)
+  var pending = shifts_with_takers(edit tx, condition)
+  while pending.find_min_by(slot => (slot.starts_at, slot.shift_id)) is some(soonest) {
+    shift = find(edit tx, pending.swap_remove(soonest).shift_id)
     turns = shift.offer(edit tx, shift.waiting(edit tx))
     if not turns.any(turn => turn.gets_place()) { continue }
 
     nearby = shift.nearby_awaited_by(shift.save(edit tx, turns))
-    for free in free_shifts(edit tx, nearby) { _ = pending.push_unique(free) }
+    for slot in shifts_with_takers(edit tx, nearby) { _ = pending.push_unique(slot) }
   }
 }
 
-data FreeShift is Row { id: Int, starts_at: Moment }
+data Entry is Row { shift_id: Int, volunteer_id: Int }
 
-// Returns the matching shifts that have a free place and haven't started.
-fn free_shifts(edit tx: Tx, condition: sql.Fragment<Awaited>) -> List<FreeShift> {
-  tx.all<FreeShift>("""
-    select id, starts_at from {access.visible_shifts()}
-    where starts_at > {Clock.now()}
-      and exists (
-        select 1 from {access.all_waitlists()} entry where entry.shift_id = shift.id and {condition})
-      and capacity > (select count(*) from {access.all_signups()} where shift_id = shift.id)
+// This many entries are judged at a time, which is as many as an offer to the longest waitlist has.
+const batch_size = 1000
+
+// Returns the shifts that haven't started, and have a free place for which someone with a matching
+// entry is eligible. It reads nothing about the others who are waiting.
+fn shifts_with_takers(edit tx: Tx, condition: sql.Fragment<Awaited>) -> List<Slot> {
+  // They're grouped so that each shift's signups are counted only once.
+  entries = tx.all<Entry>("""
+    select shift_id, unnest(volunteer_ids) as volunteer_id from (
+      select entry.shift_id, shift.capacity, array_agg(entry.volunteer_id) as volunteer_ids
+      from {access.all_waitlists()} entry join {access.visible_shifts()} on shift.id = entry.shift_id
+      where shift.starts_at > {Clock.now()} and {condition}
+      group by entry.shift_id, shift.capacity) awaited
+    where capacity > (select count(*) from {access.all_signups()} where shift_id = awaited.shift_id)
+    order by volunteer_id
     """)
+
+  var found = List<Slot>()
+  for batch in entries.chunks(batch_size) {
+    for slot in takeable(edit tx, batch) { _ = found.push_unique(slot) }
+  }
+
+  found
+}
+
+// Returns the shift of each entry whose volunteer is eligible for it.
+fn takeable(edit tx: Tx, entries: [Entry]) -> List<Slot> {
+  shifts = tx.all<Demands>("""
+    select id as shift_id, site_id, starts_at, ends_at, required_skills as skills,
+      required_clearances as clearances
+    from {access.visible_shifts()} where id = any({entries.map(entry => entry.shift_id)})
+    """)
+  ids = Set.of(entries.map(entry => entry.volunteer_id)).keys()
+  people = facts.volunteers(edit tx, ids, shifts)
+  trips = facts.travel_times(edit tx, shifts.map(shift => shift.slot.site_id))
+
+  entries.filter_map(entry => {
+    shift = shifts.first_where(one => one.slot.shift_id == entry.shift_id)
+      else panic("a foreign key gives every entry a shift")
+    person = people.first_where(one => one.id == entry.volunteer_id)
+      else panic("there are facts for each id")
+    if obstacles(person, shift, trips).is_empty() { shift.slot } else { none }
+  })
 }

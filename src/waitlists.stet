@@ -17,7 +17,7 @@ pub fn add_routes(edit router: http.Router<access.Identity>) {
   router.read("GET /pass-overs", list_pass_overs)
 }
 
-// These bound the work of a recheck, which reads all of each waitlist that a volunteer is on.
+// These bound the work of an offer, which reads a whole waitlist, and of rechecking a volunteer.
 const max_waiting = 1000
 const max_waitlists_each = 100
 
@@ -52,7 +52,7 @@ fn join(volunteer: AsVolunteer, edit tx: Tx, id: Int) -> Created<Joined> {
     insert into {access.own_waitlist(volunteer)} (shift_id, volunteer_id)
     values ({id}, {volunteer.id})
     """)
-  roster.recheck_shift(edit tx, id)
+  roster.recheck_entry(edit tx, id, volunteer.id)
 
   Created(match shift.waiting(edit tx).find(volunteer.id) {
     some(index) => Joined { status: :waiting, position: index + 1 }
