@@ -22,12 +22,6 @@ pub fn volunteers(edit tx: Tx, ids: [Int], shifts: [Demands]) -> List<Volunteer>
 
   skill_names = Set.of(shifts.flat_map(shift => shift.skills)).keys()
   clearance_names = Set.of(shifts.flat_map(shift => shift.clearances)).keys()
-  var near = shifts[0].slot.reach()
-  for shift in shifts {
-    near.from = min(near.from, shift.slot.reach().from)
-    near.until = max(near.until, shift.slot.reach().until)
-  }
-
   caps =
     tx.all<Cap>("select id, weekly_cap_hours from {access.all_volunteers()} where id = any({ids})")
   skills = tx.all<HeldSkill>("""
@@ -38,6 +32,7 @@ pub fn volunteers(edit tx: Tx, ids: [Int], shifts: [Demands]) -> List<Volunteer>
     select volunteer_id, name, expires_at from {access.all_clearances()}
     where volunteer_id = any({ids}) and name = any({clearance_names})
     """)
+  near = eligibility.reach_of_all(shifts)
   places = tx.all<HeldPlace>("""
     select signup.volunteer_id, signup.shift_id, shift.site_id, shift.starts_at, shift.ends_at
     from {access.all_signups()} join {access.visible_shifts()} on shift.id = signup.shift_id

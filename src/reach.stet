@@ -13,6 +13,22 @@ spec fn is_near(other: Slot, slot: Slot) -> Bool {
   other.ends_at > slot.reach().from and other.starts_at < slot.reach().until
 }
 
+// Returns a window that holds the reach of each of these shifts.
+pub fn reach_of_all(shifts: [Demands]) -> Window {
+  require not shifts.is_empty()
+  claim every shift in shifts {
+    result.from <= shift.slot.reach().from and shift.slot.reach().until <= result.until
+  }
+
+  var window = shifts[0].slot.reach()
+  for shift in shifts {
+    window.from = min(window.from, shift.slot.reach().from)
+    window.until = max(window.until, shift.slot.reach().until)
+  }
+
+  window
+}
+
 // Whether two schedules have the same places near the shift, in any order.
 spec fn places_agree(known: [Slot], whole: [Slot], slot: Slot) -> Bool {
   is_permutation(
