@@ -139,9 +139,13 @@ fn record_pass_overs(edit tx: Tx, shift_id: Int, turns: [Turn]) {
 // Gives the volunteer a place if they can have one. Returns their turn, or none if no place was
 // left. Their turn comes after the waitlist's, so a claim can't jump the queue.
 pub fn claim_place(edit tx: Tx, shift_id: Int, volunteer_id: Int) -> Turn? {
-  // Nobody is told that they have a place unless it was saved.
+  // Nobody is told that they have a place unless it was saved, on the shift that they asked for.
   claim if succeeds and result is some(turn) and turn.gets_place() {
-    any give_places(_, _, placed) returned _ { placed.has(volunteer_id) }
+    any find(_, asked) returned wanted {
+      asked == shift_id and any give_places(_, given, placed) returned _ {
+        given == wanted.slot.shift_id and placed.has(volunteer_id)
+      }
+    }
   }
 
   shift = find(edit tx, shift_id)

@@ -38,7 +38,11 @@ Claimed is http.Reply {
 
 fn claim_place(volunteer: AsVolunteer, edit tx: Tx, id: Int) -> Claimed {
   claim if succeeds and result is :granted(_) {
-    any roster.give_places(_, _, placed) returned _ { placed.has(volunteer.id) }
+    any roster.find(_, asked) returned wanted {
+      asked == id and any roster.give_places(_, given, placed) returned _ {
+        given == wanted.slot.shift_id and placed.has(volunteer.id)
+      }
+    }
   }
 
   turn = roster.claim_place(edit tx, id, volunteer.id)
