@@ -10,6 +10,17 @@ The spec leaves these open. Each has the answer that the program gives today.
 - **Who sets a volunteer's weekly cap?** Only coordinators, since it may be there to protect them.
 - **Is UTC the right clock for weeks?** A week begins on Monday at 00:00 UTC. A charity far from
   Greenwich may want its own midnight.
+- **What if losing a shift leaves a trip that can't be made?** Someone with three shifts in a row
+  keeps the outer two when they give up the middle one or it's called off, even if the direct trip
+  doesn't fit. Nothing reports it. Giving it up could be refused, or coordinators could be told.
+- **Should a volunteer's requests be limited?** They aren't. On the largest waitlist a claim takes
+  about 0.4 s, and each write with an idempotency key is kept for a day.
+- **Are all coordinators fully trusted?** Yes. Each can add coordinators and issue others' tokens.
+  Shutting one out doesn't end the tokens that they issued, and no route lists the coordinators.
+  Those two powers could be kept for the first coordinator.
+- **Must every promotion happen in the request that allows it?** It does. So a change that would
+  promote tens of thousands of people, or onto thousands of shifts, can pass 30 s and be refused
+  whole. A background job would lift that limit, but would leave places free for a while.
 
 ## Rules that must always hold
 1. A shift never has more people than places, even when requests arrive together.
@@ -22,6 +33,7 @@ The spec leaves these open. Each has the answer that the program gives today.
    keeps their position, and has the reasons recorded.
 6. Only coordinators record skills and clearances, and a volunteer never sees another's records.
 7. The lapse report misses nobody who is on an upcoming shift without a clearance that it requires.
+8. No transaction that begins after a token is replaced accepts that token.
 
 ## Other rules
 Eligibility
@@ -30,8 +42,7 @@ Eligibility
 - A clearance that expires at the very moment when a shift ends covers it. Recording one again
   replaces its expiry, whether that's later or sooner.
 - A travel time is for one direction. Shifts at one site need none, and may be back to back.
-- Only the shift just before and the one just after are checked for travel. Giving up the shift
-  between two others is never refused, whatever the direct trip between those takes.
+- Only the shift just before and the one just after are checked for travel.
 - Coordinators take no shifts, so nobody records their own clearances.
 
 Waitlists
@@ -57,7 +68,6 @@ Shifts
 
 Accounts and sizes
 - Accounts are never deleted. To shut someone out, issue them a new token and don't hand it over.
-  That also refuses their requests that are still arriving, but not one whose transaction has begun.
   The first coordinator's token is replaced only by changing ADMIN_TOKEN and restarting.
 - A cap is 0 to 168 whole hours. A name or a title has up to 200 characters. A skill's or a
   clearance's name is 1 to 64 lower-case letters, digits and hyphens.

@@ -74,6 +74,7 @@ list their `obstacles`. Each has a `reason`, with details: `missing_skill`, `mis
 - An offer chooses and passes over the same people, for the same reasons, whether it has all of the
   facts or just these: each person's cap, their places within 7 days of the shift, the skills and
   clearances that it requires, and the trips to and from its site.
+- The span of time that's worked out for several shifts at once covers those 7 days for each.
 - Gaining or losing a place more than 7 days from a shift doesn't change who's eligible for it, and
   withdrawing a skill or a clearance makes nobody eligible. So neither needs a recheck.
 
@@ -83,7 +84,8 @@ list their `obstacles`. Each has a `reason`, with details: `missing_skill`, `mis
   a claimant who isn't on it comes last.
 - The function that adds places is given exactly the people whom that transaction's latest offer
   chose, for that offer's shift. The one that records pass-overs is given exactly those whom it passed
-  over, with their reasons. A claim isn't granted unless the first has been called for the claimant.
+  over, with their reasons. A claim isn't granted unless the first has been called for the claimant,
+  on the shift that was read for the id in their request.
 
 The proofs stop at the SQL. They know which functions are called and with what, but not which rows a
 statement returns or changes. Nor do they say that an offer is made, or saved, whenever it should be.
@@ -97,7 +99,10 @@ statement returns or changes. Nor do they say that an offer is made, or saved, w
 - What each statement reads and writes, including the order of a waitlist, when waitlists are
   rechecked, the lapse report, the limits, and how replies are written. A plain model is compared with
   the server on generated shifts and requests, as the clock moves and shifts are called off.
+- That a recheck's calls to the database grow with the places that it gives, and not with each
+  waitlist that it looks at.
 - Who may see or change what. Every route is tried as a volunteer, and one scene is played with and
-  without a volunteer's records, to see that nothing which is sent to another differs.
+  without a volunteer's records, to see that nothing which is sent to another differs. Every write
+  is tried with a token that's replaced while the request is arriving.
 - Requests that arrive together, which serializable transactions keep apart, and failures partway
   through one. The tests inject faults into giving up a place, and race two real copies of the server.
