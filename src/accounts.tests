@@ -1,7 +1,10 @@
 import keys
 import tasks
 import server/scenarios { anonymous, fill_in_path, served_routes }
-import ./scenes { Draft, Person, admin, enroll, open_site, test_keys, with_new_token, with_server }
+import ./scenes {
+  Draft, Person, admin, appoint, enroll, open_site, test_keys, with_new_token, with_server,
+  with_token,
+}
 
 with scenarios, Keys, keys.KeyChecks = test_keys()
 
@@ -70,5 +73,27 @@ test "nobody is told that they've replaced the admin's token, which is a setting
       reply = client.post("/accounts/1/token", "")
       expect reply.status() == 409 and reply.text_at("code") == "token_is_a_setting"
     }
+  })
+}
+
+test "a second coordinator can't make a spare account or token, and so stays shut out" {
+  with_server(() => {
+    cy = appoint("cy")
+    expect cy.client.post("/coordinators", `{"name":"Spare"}`).status() == 403
+    for id in [cy.id, 1] {
+      expect cy.client.post("/accounts/{id}/token", "").status() == 403
+    }
+
+    expect cy.client.post("/accounts/999/token", "").status() == 404
+
+    added = cy.client.post("/volunteers", `{"name":"Ann","weekly_cap_hours":8}`)
+    issued = cy.client.post("/accounts/{added.int_at("id")}/token", "")
+    expect added.status() == 201 and issued.status() == 201
+
+    // The volunteer's token outlives Cy's, but is no way back in.
+    _ = with_new_token("nobody", cy.id)
+    ann = with_token("ann", issued.text_at("token"))
+    expect cy.client.get("/sites").status() == 401 and ann.get("/sites").status() == 200
+    expect ann.post("/accounts/{cy.id}/token", "").status() == 403
   })
 }

@@ -18,7 +18,7 @@ pub fn test_keys() -> FakeKeys {
 
 pub fn with_server(scene: fn()) { test_db.run(main.main, database.Migrations.steps, scene) }
 
-fn with_token(name: Str, token: Str) -> TestClient {
+pub fn with_token(name: Str, token: Str) -> TestClient {
   as_user(name).with_header("authorization", "Bearer {token}")
 }
 
@@ -33,6 +33,12 @@ pub data Person { id: Int, client: TestClient }
 pub fn enroll(name: Str, weekly_cap_hours: Int = 40) -> Person {
   body = json.object().put("name", name).put("weekly_cap_hours", weekly_cap_hours).finish()
   id = admin().post("/volunteers", body).int_at("id")
+  Person { id, client: with_new_token(name, id) }
+}
+
+// Has the first coordinator add another.
+pub fn appoint(name: Str) -> Person {
+  id = admin().post("/coordinators", json.object().put("name", name).finish()).int_at("id")
   Person { id, client: with_new_token(name, id) }
 }
 
