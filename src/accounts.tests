@@ -1,6 +1,7 @@
 import keys
 import tasks
 import server/scenarios { anonymous, fill_in_path, served_routes }
+import server/test_db
 import ./scenes {
   Draft, Person, admin, appoint, enroll, open_site, test_keys, with_new_token, with_server,
   with_token,
@@ -95,5 +96,32 @@ test "a second coordinator can't make a spare account or token, and so stays shu
     ann = with_token("ann", issued.text_at("token"))
     expect cy.client.get("/sites").status() == 401 and ann.get("/sites").status() == 200
     expect ann.post("/accounts/{cy.id}/token", "").status() == 403
+  })
+}
+
+fn coordinator_rows() -> List<List<Text?>> {
+  test_db.rows("select account::text from account where role = 'coordinator' order by id")
+}
+
+test "on every route, only the first coordinator changes a coordinator's account or gets its token" {
+  set_time_limit(120s)
+  with_server(() => {
+    (ann, cy, di) = (enroll("ann"), appoint("cy"), appoint("di"))
+    ids = [1, ann.id, cy.id, di.id, di.id + 1].map(id => "{id}")
+    before = coordinator_rows()
+    for caller in [ann, cy] {
+      for (method, pattern) in served_routes() {
+        for path in fill_in_path(pattern, ids) {
+          for body in ["", `{"name":"Spare"}`, `{"name":"Spare","weekly_cap_hours":8}`] {
+            reply = caller.client.call(method, path, body)
+            if reply.body.contains(`"token":`) {
+              expect with_token("spare", reply.text_at("token")).get("/lapses").status() == 403
+            }
+          }
+        }
+
+        expect coordinator_rows() == before
+      }
+    }
   })
 }
