@@ -15,9 +15,6 @@ The spec leaves these open. Each has the answer that the program gives today.
   doesn't fit. Nothing reports it. Giving it up could be refused, or coordinators could be told.
 - **Should a volunteer's requests be limited?** They aren't. On the largest waitlist a claim takes
   about 0.4 s, and each write with an idempotency key is kept for a day.
-- **Are all coordinators fully trusted?** Yes. Each can add coordinators and issue others' tokens.
-  Shutting one out doesn't end the tokens that they issued, and no route lists the coordinators.
-  Those two powers could be kept for the first coordinator.
 - **Must every promotion happen in the request that allows it?** It does. So a change that would
   promote tens of thousands of people, or onto thousands of shifts, can pass 30 s and be refused
   whole. A background job would lift that limit, but would leave places free for a while.
@@ -34,6 +31,7 @@ The spec leaves these open. Each has the answer that the program gives today.
 6. Only coordinators record skills and clearances, and a volunteer never sees another's records.
 7. The lapse report misses nobody who is on an upcoming shift without a clearance that it requires.
 8. No transaction that begins after a token is replaced accepts that token.
+9. Nobody but the first coordinator can obtain a new token for a coordinator's account.
 
 ## Other rules
 Eligibility
@@ -67,8 +65,8 @@ Shifts
 - The lapse report includes shifts that are under way, and clearances that were withdrawn.
 
 Accounts and sizes
-- Accounts are never deleted. To shut someone out, issue them a new token and don't hand it over.
-  The first coordinator's token is replaced only by changing ADMIN_TOKEN and restarting.
+- Accounts are never deleted. The first coordinator's token is replaced only by changing ADMIN_TOKEN
+  and restarting.
 - A cap is 0 to 168 whole hours. A name or a title has up to 200 characters. A skill's or a
   clearance's name is 1 to 64 lower-case letters, digits and hyphens.
 - A shift lasts up to 7 days, has up to 1,000 places and 1,000 people waiting, and requires up to 50

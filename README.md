@@ -32,9 +32,9 @@ C is a coordinator, and V is a volunteer. "Own" means that a volunteer reaches o
 
 | Route | Who | Body, or what it does |
 |-|-|-|
-| `POST /coordinators` | C | `name` |
+| `POST /coordinators` | The first C | `name` |
 | `POST /volunteers` | C | `name`, `weekly_cap_hours` |
-| `POST /accounts/:id/token` | C | Returns a new `token` for either kind, and ends the last one. Account 1's is always ADMIN_TOKEN |
+| `POST /accounts/:id/token` | C | Returns a new `token`, and ends the last one. Only the first C may ask for a coordinator's. Account 1's is always ADMIN_TOKEN |
 | `GET /volunteers`, `GET /volunteers/:id` | C, own | The second has their skills and clearances |
 | `PUT /volunteers/:id/weekly-cap` | C | `weekly_cap_hours` |
 | `PUT`, `DELETE /volunteers/:id/skills/:skill` | C | |
@@ -52,6 +52,9 @@ C is a coordinator, and V is a volunteer. "Own" means that a volunteer reaches o
 | `GET /signups`, `/waitlist`, `/pass-overs` | C, own | Filter by `?shift_id=` and `?volunteer_id=` |
 | `GET /lapses` | C | Each shift, person and required clearance that won't last |
 | `GET /healthz` | Anyone | |
+
+To shut someone out, issue them a new token and don't hand it over. A volunteer's token outlives the
+coordinator who issued it, so after shutting out a coordinator, replace any that they may have kept.
 
 A list is `{"items": […], "next": …}`. For the next page, send `next` as `?after=`. A write that's
 repeated with the same `idempotency-key` header is done once, apart from issuing a token.
@@ -103,6 +106,7 @@ statement returns or changes. Nor do they say that an offer is made, or saved, w
   waitlist that it looks at.
 - Who may see or change what. Every route is tried as a volunteer, and one scene is played with and
   without a volunteer's records, to see that nothing which is sent to another differs. Every write
-  is tried with a token that's replaced while the request is arriving.
+  is tried with a token that's replaced while the request is arriving. Every route is tried as a
+  second coordinator, to see that no coordinator's account changes and none of their tokens is sent.
 - Requests that arrive together, which serializable transactions keep apart, and failures partway
   through one. The tests inject faults into giving up a place, and race two real copies of the server.

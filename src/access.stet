@@ -57,14 +57,29 @@ fn Identity.check_token(self, edit tx: Tx) {
   }
 }
 
-pub check Coordinator {}
+pub check Coordinator { pub is_first: Bool }
 
 pub Coordinator is verbs.Caller<Identity> {
   checks = ["current token"]
 
   fn admit(take by: Staff<Identity>, _given: (), edit tx: Tx) -> Coordinator {
     by.id.check_token(edit tx)
-    Coordinator {}
+    Coordinator { is_first: by.id.id == admin_id }
+  }
+}
+
+// The admin. Their token is a setting, so it can't be replaced during a request.
+pub check FirstCoordinator { pub coordinator: Coordinator }
+
+pub FirstCoordinator is verbs.Caller<Identity> {
+  checks = ["first coordinator", "current token"]
+
+  fn admit(take by: Staff<Identity>, _given: (), edit _tx: Tx) -> FirstCoordinator {
+    if by.id.id != admin_id {
+      fail error.forbidden("Only the first coordinator may do that.")
+    }
+
+    FirstCoordinator { coordinator: Coordinator { is_first: true } }
   }
 }
 
@@ -107,7 +122,16 @@ Accounts is tables.Shared {
   fixed = ["role"]
 }
 
-pub fn accounts(_: Coordinator) -> Writable<Accounts, Everyone> { Accounts.rows() }
+// Any coordinator reads every account. Adding or changing a coordinator's fails with 403 for all
+// but the first, or someone could give themselves a way back in before they were shut out.
+pub fn accounts(coordinator: Coordinator) -> Writable<Accounts, Everyone> {
+  rows = Accounts.rows()
+  if coordinator.is_first {
+    rows
+  } else {
+    rows.restrict_to("true", after_write: "role = 'volunteer'")
+  }
+}
 
 pub fn visible_accounts(user: User) -> Rows<Accounts> {
   rows = Accounts.rows().read_only()

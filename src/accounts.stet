@@ -6,7 +6,7 @@ import server/db { Tx }
 import server/http { Created }
 import server/row
 import server/verbs { Verbs }
-import ./access { Coordinator, Role }
+import ./access { Coordinator, FirstCoordinator, Role }
 
 pub fn add_routes(edit router: http.Router<access.Identity>) {
   router.change("POST /coordinators", add_coordinator)
@@ -29,12 +29,18 @@ pub fn add(coordinator: Coordinator, edit tx: Tx, name: Str, role: Role) -> Int 
 data NewCoordinator is Json { name: Name }
 pub data Added is Json { id: Int }
 
-fn add_coordinator(coordinator: Coordinator, edit tx: Tx, new: NewCoordinator) -> Created<Added> {
-  Created(Added { id: add(coordinator, edit tx, new.name, :coordinator) })
+fn add_coordinator(first: FirstCoordinator, edit tx: Tx, new: NewCoordinator) -> Created<Added> {
+  Created(Added { id: add(first.coordinator, edit tx, new.name, :coordinator) })
 }
 
 // The account's last token stops working.
 fn replace_token(coordinator: Coordinator, edit tx: Tx, id: Int) -> http.Response {
+  role =
+    error.found(tx.one<Role>("select role from {access.accounts(coordinator)} where id = {id}"))
+  if role is :coordinator and not coordinator.is_first {
+    fail error.forbidden("Only the first coordinator may issue a coordinator's token.")
+  }
+
   if id == access.admin_id {
     fail error.conflict("To replace that token, change ADMIN_TOKEN.", code: "token_is_a_setting")
   }

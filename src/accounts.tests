@@ -16,7 +16,7 @@ test "a coordinator signs in by token, and a new token ends the last one" {
 
     id = admin().post("/coordinators", body).int_at("id")
     cy = with_new_token("cy", id)
-    expect cy.post("/coordinators", body).status() == 201
+    expect cy.post("/sites", body).status() == 201
 
     _ = with_new_token("cy", id)
     expect cy.post("/coordinators", body).status() == 401
@@ -69,11 +69,9 @@ test "no route takes a write from someone who was shut out while it was arriving
 
 test "nobody is told that they've replaced the admin's token, which is a setting" {
   with_server(() => {
-    cy = with_new_token("cy", admin().post("/coordinators", `{"name":"Cy"}`).int_at("id"))
-    for client in [cy, admin()] {
-      reply = client.post("/accounts/1/token", "")
-      expect reply.status() == 409 and reply.text_at("code") == "token_is_a_setting"
-    }
+    expect appoint("cy").client.post("/accounts/1/token", "").status() == 403
+    reply = admin().post("/accounts/1/token", "")
+    expect reply.status() == 409 and reply.text_at("code") == "token_is_a_setting"
   })
 }
 
