@@ -2,22 +2,9 @@
 
 ## Open questions
 The spec leaves these open. Each has the answer that the program gives today.
-- **What if no travel time is recorded between two sites?** The trip is taken to need 24 hours, the
-  most that can be recorded. So a gap in the data never sends someone on a trip they can't make.
-- **Does someone lose a place when their facts change?** No. Withdrawing a skill or a clearance,
-  lowering a cap or lengthening a trip only affects places given afterward. A lapsed clearance shows
-  in the coordinators' report, and they decide. Nothing reports the other three.
-- **Who sets a volunteer's weekly cap?** Only coordinators, since it may be there to protect them.
-- **Is UTC the right clock for weeks?** A week begins on Monday at 00:00 UTC. A charity far from
-  Greenwich may want its own midnight.
-- **What if losing a shift leaves a trip that can't be made?** Someone with three shifts in a row
-  keeps the outer two when they give up the middle one or it's called off, even if the direct trip
-  doesn't fit. Nothing reports it. Giving it up could be refused, or coordinators could be told.
-- **Should a volunteer's requests be limited?** They aren't. On the largest waitlist a claim takes
-  about 0.4 s, and each write with an idempotency key is kept for a day.
-- **Must every promotion happen in the request that allows it?** It does. So a change that would
-  promote tens of thousands of people, or onto thousands of shifts, can pass 30 s and be refused
-  whole. A background job would lift that limit, but would leave places free for a while.
+- **What about spare accounts from before only the first coordinator could add them?** They keep
+  working, as does any coordinator's token that another coordinator issued. Nothing records who made
+  them, so the first coordinator should go through `GET /coordinators` once, and replace each token.
 
 ## Rules that must always hold
 1. A shift never has more people than places, even when requests arrive together.
@@ -32,16 +19,23 @@ The spec leaves these open. Each has the answer that the program gives today.
 7. The lapse report misses nobody who is on an upcoming shift without a clearance that it requires.
 8. No transaction that begins after a token is replaced accepts that token.
 9. Nobody but the first coordinator can obtain a new token for a coordinator's account.
+10. The conflict report lists exactly the places on unended shifts for which their holders aren't
+    eligible now, each with every true reason and no other.
 
 ## Other rules
 Eligibility
+- A week begins on Monday at 00:00 UTC. Only coordinators set a volunteer's weekly cap.
 - A shift that runs past the end of a week counts toward each week for the part that's in it. Places
   count toward the cap, including past ones. Travel and waitlists don't.
 - A clearance that expires at the very moment when a shift ends covers it. Recording one again
   replaces its expiry, whether that's later or sooner.
 - A travel time is for one direction. Shifts at one site need none, and may be back to back.
+- A trip with no recorded time needs 24 hours, the most that can be recorded.
 - Only the shift just before and the one just after are checked for travel.
 - Coordinators take no shifts, so nobody records their own clearances.
+- Nobody loses a place when their facts change. A skill or a clearance may be withdrawn, a cap lowered,
+  a trip lengthened, or the middle of three shifts given up or called off. The conflict report shows
+  the places that no longer hold, and coordinators decide.
 
 Waitlists
 - A volunteer may join whether or not they're eligible or the shift is full. If they can have a free
@@ -55,6 +49,8 @@ Waitlists
   `times`, and sets its `last_repeated_at`.
 - A volunteer sees their own position, and how many are on each shift and waitlist. Those, and gaps
   in ids, can show that someone was promoted or passed over, but not who or why.
+- Promotions happen in the request that allows them. So a change that would promote tens of thousands
+  of people, or onto thousands of shifts, can pass 30 s and be refused whole.
 - A promotion needs no acceptance, and sends no message. It shows in `GET /signups`.
 
 Shifts
@@ -62,11 +58,19 @@ Shifts
   Only a coordinator can then take someone off it.
 - A shift's time, site and requirements never change. Calling it off deletes its signups, waitlist
   and pass-overs. Its capacity can't go below the places that are taken.
-- The lapse report includes shifts that are under way, and clearances that were withdrawn.
+
+Reports
+- Both reports include shifts that are under way, and clearances that were withdrawn.
+- The conflict report judges each place as a claim, against its holder's other places, past ones
+  included. So a trip that doesn't fit lists both of its ends, and a week over the cap lists each of
+  its places, leaving out any that have ended. A filter never changes how a place is judged.
+- Only the conflict report's last page may be short. Each page is judged on the facts at one moment.
+  With 20,000 upcoming places and no conflict, it answers within 10 seconds.
 
 Accounts and sizes
 - Accounts are never deleted. The first coordinator's token is replaced only by changing ADMIN_TOKEN
   and restarting.
+- Requests aren't rate-limited. Each write with an idempotency key is kept for a day.
 - A cap is 0 to 168 whole hours. A name or a title has up to 200 characters. A skill's or a
   clearance's name is 1 to 64 lower-case letters, digits and hyphens.
 - A shift lasts up to 7 days, has up to 1,000 places and 1,000 people waiting, and requires up to 50
