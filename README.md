@@ -33,6 +33,7 @@ C is a coordinator, and V is a volunteer. "Own" means that a volunteer reaches o
 | Route | Who | Body, or what it does |
 |-|-|-|
 | `POST /coordinators` | The first C | `name` |
+| `GET /coordinators` | C | Each one's `id` and `name` |
 | `POST /volunteers` | C | `name`, `weekly_cap_hours` |
 | `POST /accounts/:id/token` | C | Returns a new `token`, and ends the last one. Only the first C may ask for a coordinator's. Account 1's is always ADMIN_TOKEN |
 | `GET /volunteers`, `GET /volunteers/:id` | C, own | The second has their skills and clearances |

@@ -1,15 +1,17 @@
 // Coordinators add accounts, and hand out their tokens.
 import error
 import json { Json }
+import sql { Row }
 import server/auth
-import server/db { Tx }
+import server/db { Page, Tx }
 import server/http { Created }
 import server/row
 import server/verbs { Verbs }
-import ./access { Coordinator, FirstCoordinator, Role }
+import ./access { Coordinator, FirstCoordinator, Paging, Role }
 
 pub fn add_routes(edit router: http.Router<access.Identity>) {
   router.change("POST /coordinators", add_coordinator)
+  router.read("GET /coordinators", list_coordinators)
 
   // A token is never stored, so a retry can't be sent the same one. It gets a new one.
   router.change("POST /accounts/:id/token", replace_token, key: :ignored)
@@ -31,6 +33,12 @@ pub data Added is Json { id: Int }
 
 fn add_coordinator(first: FirstCoordinator, edit tx: Tx, new: NewCoordinator) -> Created<Added> {
   Created(Added { id: add(first.coordinator, edit tx, new.name, :coordinator) })
+}
+
+data Summary is Json, Row { id: Int, name: Text }
+
+fn list_coordinators(coordinator: Coordinator, paging: Paging) -> Page<Summary> {
+  db.page<Summary>(access.accounts(coordinator).where("role = 'coordinator'"), "id", paging.page())
 }
 
 // The account's last token stops working.

@@ -123,3 +123,18 @@ test "on every route, only the first coordinator changes a coordinator's account
     }
   })
 }
+
+test "any coordinator can list the coordinators, and nobody else can" {
+  with_server(() => {
+    (ann, cy) = (enroll("ann"), appoint("cy"))
+    for client in [admin(), cy.client] {
+      expect client.get("/coordinators").body
+        == `{"items":[{"id":1,"name":"admin"},{"id":3,"name":"cy"}]}`
+      next = client.get("/coordinators?limit=1").text_at("next")
+      expect client.get("/coordinators?after={next}").body == `{"items":[{"id":3,"name":"cy"}]}`
+    }
+
+    expect ann.client.get("/coordinators").status() == 403
+    expect anonymous().get("/coordinators").status() == 401
+  })
+}

@@ -45,7 +45,7 @@ fn set_up_volunteer(name: Str) -> Customer {
     people: [person.client],
     staff: [admin()],
     staff_only: [
-      "POST /coordinators",
+      "/coordinators",
       "/accounts/*",
       "POST /volunteers",
       "PUT DELETE /volunteers/:id/*",
