@@ -52,6 +52,7 @@ C is a coordinator, and V is a volunteer. "Own" means that a volunteer reaches o
 | `DELETE /shifts/:id/waitlist/:volunteer_id` | C, own | Leaves the waitlist |
 | `GET /signups`, `/waitlist`, `/pass-overs` | C, own | Filter by `?shift_id=` and `?volunteer_id=` |
 | `GET /lapses` | C | Each shift, person and required clearance that won't last |
+| `GET /conflicts` | C | Each place whose holder is no longer eligible for it. It has the same filters |
 | `GET /healthz` | Anyone | |
 
 To shut someone out, issue them a new token and don't hand it over. A volunteer's token outlives the
@@ -63,6 +64,10 @@ repeated with the same `idempotency-key` header is done once, apart from issuing
 An error has an `error` message, and a 409 has a `code`. A `not_eligible` claim and a pass-over both
 list their `obstacles`. Each has a `reason`, with details: `missing_skill`, `missing_clearance`,
 `clearance_lapses`, `overlap`, `too_little_travel_time`, `travel_time_unknown` or `over_weekly_cap`.
+
+The conflict report covers every place on a shift that hasn't ended. An item has the `shift_id`,
+`title`, `starts_at`, `ends_at`, `volunteer_id`, `volunteer_name` and all of its `obstacles`. They're
+in order of start, shift and volunteer, and an empty first page means that all is well.
 
 ## What's checked
 **Proved,** for any facts (src/eligibility.stet and src/queue.stet):

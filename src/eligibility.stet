@@ -108,6 +108,17 @@ pub fn obstacles(volunteer: Volunteer, shift: Demands, travel: TravelTimes) -> L
     + cap_obstacles(volunteer, shift.slot)
 }
 
+// Lists everything that would keep the volunteer off a shift that they already have a place on, if
+// they had only their other places and claimed it now.
+pub fn obstacles_to_keeping(
+  holder: Volunteer,
+  shift: Demands,
+  travel: TravelTimes,
+) -> List<Obstacle> {
+  others = holder.schedule.filter(held => held.shift_id != shift.slot.shift_id)
+  obstacles(Volunteer { ..holder, schedule: others }, shift, travel)
+}
+
 // ## Skills and clearances
 
 spec fn has_skills(volunteer: Volunteer, shift: Demands) -> Bool {

@@ -113,3 +113,11 @@ test "a week begins on the calendar's Monday, in any year" (day_number: u16, hou
   wanted = Slot { shift_id: 1, site_id: hall, starts_at, ends_at: starts_at + 1h }
   expect weeks_over(0, [], wanted) == ["{time.date(starts_at).monday()}"]
 }
+
+test "a place that's held doesn't clash with itself, and its hours count once" {
+  shift = Demands { slot: slot(1, hall, 9h, 12h), skills: [], clearances: [] }
+  holder = Volunteer { id: 1, weekly_cap_hours: 4, schedule: [shift.slot, slot(2, hall, 0h, 1h)] }
+  expect obstacles_to_keeping(holder, shift, Map()).is_empty()
+  expect obstacles_to_keeping(Volunteer { ..holder, weekly_cap_hours: 3 }, shift, Map())
+    == [:over_weekly_cap(Week { week_of: time.date(monday()) })]
+}

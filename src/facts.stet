@@ -4,6 +4,15 @@ import server/db { Tx }
 import ./access
 import ./eligibility { CapHours, Demands, Slot, TravelTimes, TripMinutes, Volunteer }
 
+// Returns what each of these shifts demands, once for each shift and in any order.
+pub fn demands(edit tx: Tx, shift_ids: [Int]) -> List<Demands> {
+  tx.all<Demands>("""
+    select id as shift_id, site_id, starts_at, ends_at, required_skills as skills,
+      required_clearances as clearances
+    from {access.visible_shifts()} where id = any({shift_ids})
+    """)
+}
+
 data Cap is Row { id: Int, weekly_cap_hours: CapHours }
 data HeldSkill is Row { volunteer_id: Int, name: Text }
 data HeldClearance is Row { volunteer_id: Int, name: Text, expires_at: Moment }

@@ -10,6 +10,7 @@ import server/db { Db }
 import server/http
 import ./access { Role }
 import ./accounts
+import ./conflicts
 import ./database
 import ./facts
 import ./lapses
@@ -62,6 +63,7 @@ fn add_routes(edit router: http.Router<access.Identity>) {
   signups.add_routes(edit router)
   waitlists.add_routes(edit router)
   lapses.add_routes(edit router)
+  conflicts.add_routes(edit router)
   router.health("/healthz", () => true)
 }
 

@@ -55,6 +55,7 @@ fn set_up_volunteer(name: Str) -> Customer {
       "DELETE /shifts/:id",
       "PUT /shifts/:id/capacity",
       "GET /lapses",
+      "GET /conflicts",
     ],
     never_changes: [
       ([person.client], "select * from skill"),

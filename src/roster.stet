@@ -244,11 +244,7 @@ fn shifts_with_takers(edit tx: Tx, condition: sql.Fragment<Awaited>) -> List<Slo
 
 // Returns the shift of each entry whose volunteer is eligible for it.
 fn takeable(edit tx: Tx, entries: [Entry]) -> List<Slot> {
-  shifts = tx.all<Demands>("""
-    select id as shift_id, site_id, starts_at, ends_at, required_skills as skills,
-      required_clearances as clearances
-    from {access.visible_shifts()} where id = any({entries.map(entry => entry.shift_id)})
-    """)
+  shifts = facts.demands(edit tx, entries.map(entry => entry.shift_id))
   ids = Set.of(entries.map(entry => entry.volunteer_id)).keys()
   people = facts.volunteers(edit tx, ids, shifts)
   trips = facts.travel_times(edit tx, shifts.map(shift => shift.slot.site_id))

@@ -1,0 +1,123 @@
+import keys
+import server/scenarios { anonymous, move_clock }
+import ./scenes {
+  Draft, Person, admin, at, enroll, open_site, set_trip, test_keys, volunteers_in, with_server,
+}
+
+with scenarios, Keys, keys.KeyChecks = test_keys()
+
+// Returns the shift and the obstacles of each item on a page.
+fn report(query: Str = "") -> List<(Int, Text)> {
+  page = admin().get("/conflicts?{query}")
+  List.filled_by(page.int_at("items.size"), i => {
+    (page.int_at("items.{i}.shift_id"), page.json_at("items.{i}.obstacles"))
+  })
+}
+
+// Publishes the shift, has this person claim it, and returns its id.
+fn Person.work(self, draft: Draft) -> Int {
+  shift = draft.publish()
+  expect @claim(shift).status() == 201
+  shift
+}
+
+fn Person.set_can_cook(self, can_cook: Bool) {
+  method = if can_cook { "PUT" } else { "DELETE" }
+  expect admin().call(method, "{@path()}/skills/cook", "").status() == 204
+}
+
+test "only coordinators read the conflict report" {
+  with_server(() => {
+    expect admin().get("/conflicts").body == `{"items":[]}`
+    expect enroll("ann").client.get("/conflicts").status() == 403
+    expect anonymous().get("/conflicts").status() == 401
+  })
+}
+
+test "losing the middle of three shifts lists both ends of a trip that doesn't fit" {
+  is_called_off = each(false, true)
+  with_server(() => {
+    (hall, depot, farm) = (open_site("Hall"), open_site("Depot"), open_site("Farm"))
+    set_trip(hall, depot, 30)
+    set_trip(depot, farm, 30)
+    set_trip(hall, farm, 600)
+    ann = enroll("ann", weekly_cap_hours: 8)
+    a = ann.work(Draft { site_id: hall, from: 33h, until: 34h })
+    b = ann.work(Draft { site_id: depot, from: 35h, until: 36h })
+    c = ann.work(Draft { site_id: farm, from: 37h, until: 38h })
+    expect report().is_empty()
+
+    if is_called_off {
+      expect admin().delete("/shifts/{b}").status() == 204
+    } else {
+      ann.give_up(b)
+    }
+
+    trip: Text =
+      `[{"reason":"too_little_travel_time","from_shift_id":1,"to_shift_id":3,"minutes_needed":600}]`
+    expect report() == [(a, trip), (c, trip)]
+    expect report("shift_id={c}") == [(c, trip)]
+
+    set_trip(hall, farm, 180)
+    expect report().is_empty()
+    set_trip(hall, farm, 181)
+    expect report() == [(a, trip.replace("600", "181")), (c, trip.replace("600", "181"))]
+  })
+}
+
+test "a lowered cap lists each unended place in a week that's over it" {
+  with_server(() => {
+    (ann, site_id) = (enroll("ann", weekly_cap_hours: 8), open_site("Hall"))
+    for from in [177h, 201h, 345h] { _ = ann.work(Draft { site_id, from, until: from + 4h }) }
+    expect report().is_empty()
+
+    expect admin().put("{ann.path()}/weekly-cap", `{"weekly_cap_hours":7}`).status() == 204
+    week: Text = `[{"reason":"over_weekly_cap","week_of":"2027-03-08"}]`
+    expect report() == [(1, week), (2, week)]
+    expect volunteers_in("/signups").size == 3
+
+    move_clock(180h)
+    expect report() == [(2, week)]
+    expect admin().delete("/shifts/2/signups/{ann.id}").status() == 204
+    expect report().is_empty()
+  })
+}
+
+test "a place is one item with all of its obstacles, and someone who's waiting is none" {
+  with_server(() => {
+    (ann, bo, cy, site_id) = (enroll("ann"), enroll("bo"), enroll("cy"), open_site("Hall"))
+    shift = Draft { site_id, capacity: 2, skills: ["cook"], clearances: ["dbs"] }.publish()
+    for person in [ann, bo] {
+      person.set_can_cook(true)
+      person.clear("dbs", at(36h))
+      expect person.claim(shift).status() == 201
+    }
+
+    expect cy.join(shift).status() == 201
+    ann.set_can_cook(false)
+    ann.clear("dbs", at(36h - 1m))
+    expect admin().get("/conflicts").body
+      == [
+        `{"items":[{"shift_id":1,"title":"Soup kitchen","starts_at":"2027-03-02T09:00:00.000Z",`,
+        `"ends_at":"2027-03-02T12:00:00.000Z","volunteer_id":2,"volunteer_name":"ann",`,
+        `"obstacles":[{"reason":"missing_skill","skill":"cook"},`,
+        `{"reason":"clearance_lapses","clearance":"dbs","expires_at":"2027-03-02T11:59:00.000Z"}]}]}`,
+      ].join("")
+    expect volunteers_in("/lapses") == [ann.id] and volunteers_in("/pass-overs").is_empty()
+  })
+}
+
+test "a conflict is listed until its shift ends" {
+  with_server(() => {
+    ann = enroll("ann")
+    ann.set_can_cook(true)
+    shift = ann.work(Draft { site_id: open_site("Hall"), from: 10h, until: 11h, skills: ["cook"] })
+    ann.set_can_cook(false)
+    for step in [90m, 30m] {
+      expect report() == [(shift, `[{"reason":"missing_skill","skill":"cook"}]`)]
+      move_clock(step)
+    }
+
+    expect report().is_empty()
+  })
+}
