@@ -1,5 +1,10 @@
 import keys
+import sql { Sql }
+import server/db { Schema }
 import server/scenarios { anonymous, move_clock }
+import server/test_db
+import ./database
+import ./main
 import ./scenes {
   Draft, Person, admin, at, enroll, open_site, set_trip, test_keys, volunteers_in, with_server,
 }
@@ -119,5 +124,59 @@ test "a conflict is listed until its shift ends" {
     }
 
     expect report().is_empty()
+  })
+}
+
+// ## Paging
+
+// Volunteers 2 to 501 are each on five shifts. Those are a day apart, and shift 5 is the soonest.
+const five_full_shifts: Sql = """
+  insert into site (name) values ('Hall');
+  insert into account (name, role) select 'someone', 'volunteer' from generate_series(2, 501);
+  insert into volunteer select id, 40 from account where role = 'volunteer';
+  insert into skill select id, 'skill-' || day from volunteer, generate_series(1, 5) as day;
+  insert into shift
+    select id, 'Lunch', 1, timestamptz '2027-03-07 11:00Z' - interval '24 hours' * id,
+      timestamptz '2027-03-07 12:00Z' - interval '24 hours' * id, 500, array['skill-' || id],
+      array[]::text[]
+    from generate_series(1, 5) as id;
+  insert into signup (shift_id, volunteer_id) select shift.id, volunteer.id from shift, volunteer
+  """
+
+// Returns the shift and the volunteer of each item, page by page.
+fn pages(limit: Int) -> List<List<(Int, Int)>> {
+  var found = List<List<(Int, Int)>>(), after = ""
+  loop {
+    page = json.parse(admin().get("/conflicts?limit={limit}&after={after}").body)
+    found.push(
+      page.at("items")
+        .items()
+        .map(item => (item.at("shift_id").int(), item.at("volunteer_id").int()))
+    )
+    after = page.at("next").opt_text() else return found
+  }
+}
+
+test "only the last page is short, however many sound places lie among the conflicts" {
+  set_time_limit(120s)
+  cases: List<List<(Int, Int)>> = [
+    [(4, 2), (3, 2), (2, 2)],  // After 500 sound places.
+    [(5, 2), (5, 3)],  // With only sound places after them.
+    [(5, 2), (1, 501)],  // The first and the last, with a whole batch between them.
+    [(4, 500), (4, 501), (3, 2), (3, 3), (2, 501), (1, 2)],  // At the edges of the batches.
+  ]
+
+  test_db.run(main.main, database.Migrations.steps, inserts: [five_full_shifts], () => {
+    expect admin().get("/conflicts?after=nonsense").status() == 400
+    for broken in cases {
+      expect admin().get("/conflicts?limit=1").body == `{"items":[]}`
+      skills = broken.map(((shift, id)) => "/volunteers/{id}/skills/skill-{shift}")
+      for path in skills { expect admin().delete(path).status() == 204 }
+      for limit in [1, 2, 200] {
+        expect pages(limit) == broken.chunks(limit).map(page => copy page)
+      }
+
+      for path in skills { expect admin().put(path, "").status() == 204 }
+    }
   })
 }

@@ -122,9 +122,9 @@ fn Model.reasons(self, who: Int, which: Int) -> List<Text> {
     })
   }
 
-  // Lay out every hour that they'd work, with the new shift's among them.
+  // Lay out every hour that they'd work, with this shift's among them once.
   var hours = plan.hours(), before: Int? = none, after: Int? = none
-  held = @places.filter(place => place.1 == who).map(place => place.0)
+  held = @places.filter(place => place.1 == who and place.0 != which).map(place => place.0)
   for other in held.sorted_by(shift => @plans[shift].from) {
     hours.append(@plans[other].hours())
     if @plans[other].hours().any(hour => plan.from <= hour < plan.until) {
@@ -196,6 +196,14 @@ fn Model.lapses(self) -> List<(Int, Int)> {
   @places
     .filter(((which, who)) => @now < @plans[which].until and @lacks_clearance(who, which))
     .sorted_by(place => (@plans[place.0].from, place))
+}
+
+// Returns each place that no longer holds, with its reasons.
+fn Model.conflicts(self) -> List<((Int, Int), List<Text>)> {
+  @places
+    .filter(((which, who)) => @now < @plans[which].until and not @reasons(who, which).is_empty())
+    .sorted_by(place => (@plans[place.0].from, place))
+    .map(place => (place, @reasons(place.1, place.0)))
 }
 
 // Returns a 409's code, and any other reply's status.
@@ -388,6 +396,10 @@ fn pass_overs() -> List<PassOver> {
   })
 }
 
+fn conflicts(filter: Str = "") -> List<((Int, Int), List<Text>)> {
+  listed("/conflicts", filter, (pair, list, item) => (pair, reasons_at(list, "{item}.obstacles")))
+}
+
 // Checks the lists' filters and counts, which follow from the rows that are compared at each step.
 fn Model.check_views(self, people: [Person]) {
   passed_over = @passed_over.map(pass_over => (pass_over.shift, pass_over.who))
@@ -400,6 +412,10 @@ fn Model.check_views(self, people: [Person]) {
     expect pairs_in(path, "shift_id=3") == pairs.filter(pair => pair.0 == 2)
     expect pairs_in(path, "volunteer_id={people[1].id}") == pairs.filter(pair => pair.1 == 1)
   }
+
+  expect conflicts("shift_id=3") == @conflicts().filter(((place, _)) => place.0 == 2)
+  expect conflicts("volunteer_id={people[1].id}")
+    == @conflicts().filter(((place, _)) => place.1 == 1)
 
   positions = listed("/waitlist", "", (_, list, item) => list.int_at("{item}.position"))
   for i, entry in entries {
@@ -427,6 +443,7 @@ fn compare(start: Model, actions: [Action]) {
       expect pairs_in("/waitlist") == model.waiting.sorted_by(entry => entry.0)
       expect pass_overs() == model.passed_over
       expect pairs_in("/lapses") == model.lapses()
+      expect conflicts() == model.conflicts()
     }
 
     model.check_views(people)
@@ -457,4 +474,28 @@ test "the server agrees with the model on generated shifts" (
   }
 
   compare(start, queues() + actions)
+}
+
+// Few places are given when the facts are tight, so this starts with facts that allow any which
+// don't overlap, and tightens them once the places are held.
+test "the server agrees with the model when places that are held stop fitting" (
+  sketches: [Sketch; 5],
+  caps: [Choice; 3],
+  hours: Few,
+  actions: Actions,
+) {
+  set_time_limit(120s)
+  trips: List<(Site, Site)> = [(0, 1), (0, 2), (1, 0), (1, 2), (2, 0), (2, 1)]
+  start = Model {
+    plans: sketches.map(sketch => sketch.plan()),
+    has_skill: [true, true, true],
+    cleared_until: [999, 999, 999],
+    caps: [168, 168, 168],
+    travel: Map.of(trips, ((from, to)) => ((Int(from), Int(to)), 0)),
+  }
+
+  filling = queues() + [0, 1, 2, 3, 4].map(which => Action.set_capacity(which, 3))
+  tightening = trips.map(((from, to)) => Action.set_travel(from, to, hours))
+    + [0, 1, 2].map(who => Action.set_cap(who, caps[who]))
+  compare(start, filling + tightening + actions)
 }
