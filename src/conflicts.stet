@@ -1,18 +1,24 @@
 // The coordinators' report of places whose holders are no longer eligible for them. Nobody loses a
 // place when their facts change, so this is where such a change shows.
+import error
 import format
 import json { Json }
 import sql { Row }
+import tasks
 import server/db { Page, Tx }
 import server/http
 import server/verbs { Verbs }
 import ./access { Coordinator, Paging }
-import ./eligibility { Obstacle }
+import ./eligibility { Obstacle, TravelTimes }
 import ./facts
 import ./signups { Filter }
 
 pub fn add_routes(edit router: http.Router<access.Identity>) {
-  router.query("GET /conflicts", list_conflicts)
+  // Without a time limit of its own, only two long reports could run on a core at once.
+  router.with(
+    http.Options { time_limit: 30s },
+    group => group.query("GET /conflicts", list_conflicts),
+  )
 }
 
 data Place is Json, Row {
@@ -36,12 +42,17 @@ fn list_conflicts(
   paging: Paging,
 ) -> Page<Conflict> {
   (places, wanted) = (unended_places(coordinator, filter), paging.page())
+  site_ids = tx.all<Int>("""
+    select distinct site_id from {access.shifts(coordinator)}
+    where id in (select place.shift_id from {places} place)
+    """)
+  trips = facts.travel_times(edit tx, site_ids)
 
   // One more than fits on the page shows that there's another.
   var found = List<Conflict>(), after = wanted.after
   while found.size <= wanted.limit {
     batch = page_of(edit tx, places, db.PageRequest { after, limit: batch_size })
-    found.append(conflicts_among(edit tx, batch.items))
+    found.append(conflicts_among(edit tx, batch.items, trips))
     after = batch.next else break
   }
 
@@ -81,15 +92,19 @@ fn cursor_after(edit tx: Tx, places: sql.Rows<Place>, found: [Conflict], limit: 
   page_of(edit tx, theirs, db.PageRequest { limit }).next
 }
 
-fn conflicts_among(edit tx: Tx, places: [Place]) -> List<Conflict> {
+fn conflicts_among(edit tx: Tx, places: [Place], trips: TravelTimes) -> List<Conflict> {
   if places.is_empty() { return [] }
   demands = facts.demands(edit tx, places.map(place => place.shift_id))
   people =
     facts.volunteers(edit tx, Set.of(places.map(place => place.volunteer_id)).keys(), demands)
-  trips = facts.travel_times(edit tx, demands.map(shift => shift.slot.site_id))
 
   var found = List<Conflict>()
   for place in places {
+    // Crowded schedules are slow to judge, and a request that holds its core for long is stopped.
+    if not tasks.yield_now() {
+      fail error.unavailable("The report was canceled or ran out of time.")
+    }
+
     shift = demands.first_where(one => one.slot.shift_id == place.shift_id)
       else panic("a foreign key gives every place a shift")
     holder = people.first_where(one => one.id == place.volunteer_id)
