@@ -75,6 +75,8 @@ in order of start, shift and volunteer, and an empty first page means that all i
   shift's end, have no overlapping place, can travel from the shift before and to the shift after,
   and stay within their cap in each week that the shift touches.
 - Each reason that's given is true in every detail, and no true reason is left out.
+- A place that's already held gets the verdict and the reasons that a claim for it would, if its holder
+  had only their other places. It never overlaps itself, and its hours count once.
 - An offer of free places chooses only eligible people, and no more of them than there are places.
 - An eligible person in the queue goes without only if every place went to someone ahead. Each person
   who's passed over is ineligible, and has at least one reason.
@@ -82,7 +84,8 @@ in order of start, shift and volunteer, and an empty first page means that all i
 **Proved,** about the facts that aren't read (src/reach.stet and src/queue.stet):
 - An offer chooses and passes over the same people, for the same reasons, whether it has all of the
   facts or just these: each person's cap, their places within 7 days of the shift, the skills and
-  clearances that it requires, and the trips to and from its site.
+  clearances that it requires, and the trips to and from its site. A place that's held gets the same
+  reasons either way too.
 - The span of time that's worked out for several shifts at once covers those 7 days for each.
 - Gaining or losing a place more than 7 days from a shift doesn't change who's eligible for it, and
   withdrawing a skill or a clearance makes nobody eligible. So neither needs a recheck.
@@ -108,6 +111,9 @@ statement returns or changes. Nor do they say that an offer is made, or saved, w
 - What each statement reads and writes, including the order of a waitlist, when waitlists are
   rechecked, the lapse report, the limits, and how replies are written. A plain model is compared with
   the server on generated shifts and requests, as the clock moves and shifts are called off.
+- Which places the conflict report judges and lists, the facts that it reads for them, and its order,
+  filters and pages. It's compared with the model too. A script times it on 20,000 places, which it
+  adds with `psql`.
 - That a recheck's calls to the database grow with the places that it gives, and not with each
   waitlist that it looks at.
 - Who may see or change what. Every route is tried as a volunteer, and one scene is played with and

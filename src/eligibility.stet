@@ -108,6 +108,11 @@ pub fn obstacles(volunteer: Volunteer, shift: Demands, travel: TravelTimes) -> L
     + cap_obstacles(volunteer, shift.slot)
 }
 
+// The volunteer as they would be without any place on this shift.
+spec fn apart_from(slot: Slot, holder: Volunteer) -> Volunteer {
+  Volunteer { ..holder, schedule: holder.schedule.filter(held => held.shift_id != slot.shift_id) }
+}
+
 // Lists everything that would keep the volunteer off a shift that they already have a place on, if
 // they had only their other places and claimed it now.
 pub fn obstacles_to_keeping(
@@ -115,6 +120,27 @@ pub fn obstacles_to_keeping(
   shift: Demands,
   travel: TravelTimes,
 ) -> List<Obstacle> {
+  claim result.is_empty() == is_eligible(apart_from(shift.slot, holder), shift, travel)
+  claim every obstacle: Obstacle {
+    result.has(obstacle) == applies(obstacle, apart_from(shift.slot, holder), shift, travel)
+  }
+
+  // A place never clashes with itself.
+  claim not result.has(:overlap(OtherShift { shift_id: shift.slot.shift_id }))
+
+  // Its hours count once, so a week is named exactly when what they'd really work passes their cap.
+  claim if holder.schedule.filter(held => held.shift_id == shift.slot.shift_id) == [shift.slot] {
+    every obstacle: Obstacle {
+      if obstacle is :over_weekly_cap(_) {
+        result.has(obstacle) == any week: Int {
+          part_in_week(shift.slot, week) > 0
+            and worked(holder.schedule, week) > holder.weekly_cap_hours * 3_600_000_000
+            and names_week(obstacle, week)
+        }
+      }
+    }
+  }
+
   others = holder.schedule.filter(held => held.shift_id != shift.slot.shift_id)
   obstacles(Volunteer { ..holder, schedule: others }, shift, travel)
 }

@@ -77,6 +77,30 @@ pub proof fn same_verdict(
   same_weeks(shift.slot, known, whole)
 }
 
+// The same goes for a place that's already held.
+pub proof fn same_verdict_on_keeping(
+  shift: Demands,
+  known: Volunteer,
+  whole: Volunteer,
+  known_trips: TravelTimes,
+  all_trips: TravelTimes,
+) {
+  require records_agree(known, whole, shift), trips_agree(known_trips, all_trips, shift.slot)
+
+  claim every obstacle: Obstacle {
+    obstacles_to_keeping(known, shift, known_trips).has(obstacle)
+      == obstacles_to_keeping(whole, shift, all_trips).has(obstacle)
+  }
+
+  same_verdict(
+    shift,
+    apart_from(shift.slot, known),
+    apart_from(shift.slot, whole),
+    known_trips,
+    all_trips,
+  )
+}
+
 // ## Steps of that proof
 
 proof fn has_near_places(slot: Slot, one: [Slot], other: [Slot]) {
