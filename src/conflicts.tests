@@ -1,7 +1,8 @@
 import keys
 import sql { Sql }
+import tasks
 import server/db { Schema }
-import server/scenarios { anonymous, move_clock }
+import server/scenarios { anonymous, move_clock, set_peer }
 import server/test_db
 import ./database
 import ./main
@@ -124,6 +125,32 @@ test "a conflict is listed until its shift ends" {
     }
 
     expect report().is_empty()
+  })
+}
+
+test "a page shows one moment, when a shift is called off while it's being read" {
+  set_time_limit(120s)
+  with_server(() => {
+    site_id = open_site("Hall")
+    var sizes = Set<Int>()
+    for lag in 0..16 {
+      person = enroll("person{lag}")
+      shifts = [33h, 57h].map(from => person.work(Draft { site_id, from, until: from + 3h }))
+      expect admin().put("{person.path()}/weekly-cap", `{"weekly_cap_hours":3}`).status() == 204
+
+      set_peer("sql", :slow(10ms))
+      seen = tasks.map_index(2, i => {
+        if i == 0 { return admin().delete("/shifts/{shifts[1]}").status() }
+        _ = Timer.sleep(15ms * lag)
+        report().size
+      })
+
+      set_peer("sql", :ok)
+      expect seen[0] == 204
+      _ = sizes.add(seen[1])
+    }
+
+    expect sizes == Set.of([2, 0])
   })
 }
 
