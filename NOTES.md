@@ -2,9 +2,8 @@
 
 ## Open questions
 The spec leaves these open. Each has the answer that the program gives today.
-- **What about spare accounts from before only the first coordinator could add them?** They keep
-  working, as does any coordinator's token that another coordinator issued. Nothing records who made
-  them, so the first coordinator should go through `GET /coordinators` once, and replace each token.
+- **How long are notices kept?** For good, since nothing says when one may go. So the table only
+  grows, by up to 3,000 rows for one shift's move, and by one each time someone is promoted.
 
 ## Rules that must always hold
 1. A shift never has more people than places, even when requests arrive together.
@@ -21,6 +20,11 @@ The spec leaves these open. Each has the answer that the program gives today.
 9. Nobody but the first coordinator can obtain a new token for a coordinator's account.
 10. The conflict report lists exactly the places on unended shifts for which their holders aren't
     eligible now, each with every true reason and no other.
+11. A move leaves nobody on the shift who isn't eligible for it, and takes a place from nobody who
+    is, even when requests arrive together.
+12. Each promotion, move, release, removal and call-off leaves exactly the notices that README.md
+    lists, and a request that fails leaves none. A notice never changes, and outlives its shift.
+13. A volunteer never sees another's notices.
 
 ## Other rules
 Eligibility
@@ -42,8 +46,8 @@ Waitlists
   place, they're promoted at once. Leaving and rejoining puts them at the back.
 - A place that nobody waiting can take stays free, and anyone eligible may claim it. If someone
   waiting becomes eligible first, they're promoted in the same request that made them so.
-- If someone could be promoted to several shifts, the one whose place just opened comes first, and
-  then the soonest.
+- If someone could be promoted to several shifts, the one that just moved or whose place just opened
+  comes first, and then the soonest.
 - Pass-overs are recorded whenever a place opens, and whenever a free one is given to someone.
   One with the same reasons as that person's last for the shift adds no record. It raises that one's
   `times`, and sets its `last_repeated_at`.
@@ -51,13 +55,25 @@ Waitlists
   in ids, can show that someone was promoted or passed over, but not who or why.
 - Promotions happen in the request that allows them. So a change that would promote tens of thousands
   of people, or onto thousands of shifts, can pass 30 s and be refused whole.
-- A promotion needs no acceptance, and sends no message. It shows in `GET /signups`.
+- A promotion needs no acceptance. It leaves a notice, and nothing is sent outside the service.
 
 Shifts
-- Once a shift starts, nobody claims, joins or is promoted, and it can't be resized or called off.
-  Only a coordinator can then take someone off it.
-- A shift's time, site and requirements never change. Calling it off deletes its signups, waitlist
-  and pass-overs. Its capacity can't go below the places that are taken.
+- Once a shift starts, nobody claims, joins or is promoted, and it can't be resized, moved or called
+  off. Only a coordinator can then take someone off it.
+- A shift's title and requirements never change. Calling it off deletes its signups, waitlist and
+  pass-overs. Its capacity can't go below the places that are taken.
+
+Moves
+- Everyone with a place is judged as if claiming the shift at its new time and site, against the other
+  places that they held just before. Every obstacle counts, even one that was there already.
+- A release opens a place, so it records pass-overs. A move that releases nobody records them only if
+  it promotes someone. Those who are released aren't put on the waitlist, but may join it.
+- Moving the middle of three shifts away may leave too long a trip between the other two. That's
+  allowed, and the conflict report shows it.
+- A move to the same time and site is judged like any other. It leaves no `moved` notice, but anyone
+  whom it releases gets `released`.
+- An unknown shift's 404 and a started one's 409 come before the checks on the new times and site.
+- A list that's in order of start can miss or repeat a shift that moves between two of its pages.
 
 Reports
 - Both reports include shifts that are under way, and clearances that were withdrawn.
@@ -70,6 +86,8 @@ Reports
 Accounts and sizes
 - Accounts are never deleted. The first coordinator's token is replaced only by changing ADMIN_TOKEN
   and restarting.
+- Spare coordinators and tokens from before only the first coordinator could add them keep working.
+  Nothing records who made them, so the first coordinator should replace each one's token once.
 - Requests aren't rate-limited. Each write with an idempotency key is kept for a day.
 - A cap is 0 to 168 whole hours. A name or a title has up to 200 characters. A skill's or a
   clearance's name is 1 to 64 lower-case letters, digits and hyphens.
