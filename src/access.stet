@@ -236,6 +236,16 @@ pub fn visible_pass_overs(user: User) -> Rows<PassOvers> {
   if limited_to(user) is some(id) { rows.where("volunteer_id = {id}") } else { rows }
 }
 
+// ## Notices
+
+pub type Notices {}
+Notices is tables.Shared { name = "notice" }
+
+pub fn visible_notices(user: User) -> Rows<Notices> {
+  rows = Notices.rows().read_only()
+  if limited_to(user) is some(id) { rows.where("volunteer_id = {id}") } else { rows }
+}
+
 // ## Everyone's rows
 // One volunteer's request can give another a place, so these take no caller. package.stet says
 // which modules may use them.
@@ -255,3 +265,6 @@ pub fn signups_to_give() -> Writable<Signups, Everyone> { Signups.rows() }
 pub fn waitlists_to_promote() -> Writable<Waitlists, Everyone> { Waitlists.rows() }
 
 pub fn pass_overs_to_record() -> Writable<PassOvers, Everyone> { PassOvers.rows() }
+
+// This can add notices, but reaches none that's there, so it can't read, change or delete one.
+pub fn notices_to_record() -> Writable<Notices, Everyone> { Notices.rows().where("false") }

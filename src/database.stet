@@ -188,5 +188,23 @@ pub Migrations is db.Schema {
           add column last_repeated_at timestamptz
         """,
     ).ignorable(),
+    db.step(
+      "create_notice",
+      """
+        create table notice (
+          id bigserial primary key,
+          created_at timestamptz not null default clock_timestamp(),
+          volunteer_id bigint not null references volunteer,
+          kind text not null,
+          had_place boolean not null,
+          shift_id bigint not null,  -- It has no foreign key, since a notice outlives its shift.
+          title text not null,
+          site_id bigint not null,
+          starts_at timestamptz not null,
+          ends_at timestamptz not null);
+        create index notice_by_shift on notice (shift_id, id);
+        create index notice_by_volunteer on notice (volunteer_id, id)
+        """,
+    ),
   ]
 }

@@ -14,6 +14,7 @@ import ./conflicts
 import ./database
 import ./facts
 import ./lapses
+import ./notices
 import ./queue
 import ./roster
 import ./shifts
@@ -64,6 +65,7 @@ fn add_routes(edit router: http.Router<access.Identity>) {
   waitlists.add_routes(edit router)
   lapses.add_routes(edit router)
   conflicts.add_routes(edit router)
+  notices.add_routes(edit router)
   router.health("/healthz", () => true)
 }
 

@@ -37,7 +37,12 @@ fn set_up_volunteer(name: Str) -> Customer {
   expect person.claim(free).status() == 201
   person.give_up(free)
 
-  for list in ["/signups", "/waitlist", "/pass-overs", "/travel-times"] {
+  // They're promoted to this one at once, and then taken off it.
+  brief = Draft { site_id, from: 96h, until: 98h }.publish()
+  expect person.join(brief).status() == 201
+  expect admin().delete("/shifts/{brief}/signups/{person.id}").status() == 204
+
+  for list in ["/signups", "/waitlist", "/pass-overs", "/notices", "/travel-times"] {
     _ = person.client.get("{list}?after={person.client.get("{list}?limit=1").text_at("next")}")
   }
 

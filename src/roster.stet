@@ -8,6 +8,7 @@ import server/db { Tx }
 import ./access
 import ./eligibility { Demands, Obstacle, Slot, obstacles }
 import ./facts
+import ./notices
 import ./queue { Turn }
 
 // A shift as it stood when it was read.
@@ -44,6 +45,14 @@ pub fn Shift.check_not_signed_up(self, edit tx: Tx, volunteer_id: Int) {
   if signup is not none {
     fail error.conflict("You already have a place on that shift.", code: "already_signed_up")
   }
+}
+
+// Returns the ids of the volunteers who have a place, in order.
+pub fn Shift.staff(self, edit tx: Tx) -> List<Int> {
+  tx.all<Int>("""
+    select volunteer_id from {access.all_signups()}
+    where shift_id = {@slot.shift_id} order by volunteer_id
+    """)
 }
 
 // Returns the ids of the volunteers on the shift's waitlist, from the front.
@@ -102,6 +111,8 @@ fn Shift.save(self, edit tx: Tx, turns: [Turn]) -> List<Int> {
 }
 
 fn give_places(edit tx: Tx, shift_id: Int, ids: [Int]) {
+  // A claimant who wasn't on the waitlist gets no notice.
+  notices.record(edit tx, :promoted, shift_id, ids)
   tx.execute("""
     insert into {access.signups_to_give()} (shift_id, volunteer_id)
     select {shift_id}, unnest({ids}::bigint[])

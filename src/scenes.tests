@@ -108,3 +108,10 @@ pub fn Person.join(self, shift: Int) -> Reply { @client.post("/shifts/{shift}/wa
 pub fn waiting_for(shift: Int) -> List<Int> { volunteers_in("/waitlist?shift_id={shift}") }
 
 pub fn passed_over_for(shift: Int) -> List<Int> { volunteers_in("/pass-overs?shift_id={shift}") }
+
+// Returns the `kind`, `shift_id` and `had_place` of each notice that this person sees.
+pub fn Person.notices(self) -> List<(Text, Int, Bool)> {
+  json.parse(@client.get("/notices").body).at("items").items().map(item => {
+    (item.at("kind").text(), item.at("shift_id").int(), item.at("had_place").bool())
+  })
+}

@@ -8,6 +8,7 @@ import server/row
 import server/verbs { Verbs }
 import ./access { Coordinator, Paging, User }
 import ./accounts { Added, Name }
+import ./notices
 import ./roster
 import ./sites
 import ./volunteers { Qualification }
@@ -105,7 +106,8 @@ fn set_capacity(coordinator: Coordinator, edit tx: Tx, id: Int, new: NewCapacity
 fn call_off(coordinator: Coordinator, edit tx: Tx, id: Int) {
   shift = roster.find(edit tx, id)
   shift.check_not_started()
-  freed = tx.all<Int>("select volunteer_id from {access.all_signups()} where shift_id = {id}")
+  freed = shift.staff(edit tx)
+  notices.record(edit tx, :called_off, id, freed + shift.waiting(edit tx))
   tx.execute("delete from {access.shifts(coordinator)} where id = {id}")
   shift.recheck_nearby(edit tx, freed)
 }

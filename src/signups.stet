@@ -8,6 +8,7 @@ import server/row_ids
 import server/verbs { Verbs }
 import ./access { AsVolunteer, Paging, User }
 import ./eligibility { Obstacle }
+import ./notices
 import ./roster
 
 pub fn add_routes(edit router: http.Router<access.Identity>) {
@@ -61,7 +62,11 @@ fn claim_place(volunteer: AsVolunteer, edit tx: Tx, id: Int) -> Claimed {
 // Once a shift has started its hours count, so only a coordinator can take someone off it.
 fn give_up_place(user: User, edit tx: Tx, id: Int, volunteer_id: Int) {
   shift = roster.find(edit tx, id)
-  if user.role is :volunteer { shift.check_not_started() }
+  match user.role {
+    :volunteer => shift.check_not_started()
+    :coordinator => notices.record(edit tx, :removed, id, [volunteer_id])
+  }
+
   tx.must_change(
     "delete from {access.visible_signups(user)} where shift_id = {id} and volunteer_id = {volunteer_id}"
   )

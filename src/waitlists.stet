@@ -7,6 +7,7 @@ import server/http { Created }
 import server/row
 import server/verbs { Verbs }
 import ./access { AsVolunteer, Paging, User }
+import ./notices
 import ./roster
 import ./signups { Filter }
 
@@ -61,6 +62,7 @@ fn join(volunteer: AsVolunteer, edit tx: Tx, id: Int) -> Created<Joined> {
 }
 
 fn leave(user: User, edit tx: Tx, id: Int, volunteer_id: Int) {
+  if user.role is :coordinator { notices.record(edit tx, :removed, id, [volunteer_id]) }
   tx.must_change("""
     delete from {access.visible_waitlist(user)}
     where shift_id = {id} and volunteer_id = {volunteer_id}
