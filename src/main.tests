@@ -7,8 +7,8 @@ import server/scenarios
 import server/test_db
 import ./database
 import ./scenes {
-  Draft, admin, at, enroll, open_site, passed_over_for, set_trip, staff_of, test_keys, waiting_for,
-  with_server,
+  Draft, admin, at, enroll, open_site, passed_over_for, set_trip, staff_of, test_keys,
+  volunteers_in, waiting_for, with_server,
 }
 
 with scenarios, Keys, keys.KeyChecks = test_keys()
@@ -113,5 +113,6 @@ test "whatever fails, a place that's given up is handed on exactly once" {
 
     expect staff_of(shift) == [people[2].id] and passed_over_for(shift) == [people[1].id]
     expect waiting_for(shift) == [people[1].id, people[3].id]
+    expect volunteers_in("/notices") == [people[2].id, people[0].id]
   })
 }

@@ -19,7 +19,7 @@ type Action =
   | everyone_joins(Which)
   | give_up(Who, Which)
   | empty_shift(Which)  // By a coordinator. A random `give_up` seldom names a place that's held.
-  | leave(Who, Which)
+  | leave(Who, Which, Bool)  // By their own wish, or a coordinator's.
   | toggle_skill(Who)
   | set_clearance(Who, Which, Bool)  // To that shift's end, or an hour short of it.
   | withdraw_clearance(Who)
@@ -71,6 +71,13 @@ fn Sketch.plan(self) -> Plan {
 // Each reason is in JSON. They're sorted, since the API promises no order.
 data PassOver { shift: Int, who: Int, reasons: List<Text>, times: Int = 1 }
 
+// A shift's site, start and end, in JSON.
+fn Plan.setting(self) -> List<Text> {
+  ["{@site + 1}", json.quote(at(1h * @from)), json.quote(at(1h * @until))]
+}
+
+data Notice { shift: Int, who: Int, kind: Text, had_place: Bool, setting: List<Text> }
+
 type Model {
   plans: List<Plan> = crowded_plans,
   now: Int = 9,  // The server's clock is just after this hour.
@@ -82,7 +89,8 @@ type Model {
   called_off: List<Int> = [],
   places: List<(Int, Int)> = [],     // Each of these two holds (shift, volunteer).
   waiting: List<(Int, Int)> = [],    // In order of joining.
-  passed_over: List<PassOver> = [],  // In order of happening.
+  passed_over: List<PassOver> = [],  // These two are in order of happening.
+  notices: List<Notice> = [],
 }
 
 fn reason(name: Str) -> json.Writer { json.object().put("reason", name) }
@@ -170,11 +178,18 @@ fn Model.pass_over(edit self, which: Int, who: Int, reasons: [Text]) {
   }
 }
 
+// Call this before the person gains or loses their place.
+fn Model.tell(edit self, which: Int, who: Int, kind: Str) {
+  (had_place, setting) = (@places.has((which, who)), @plans[which].setting())
+  @notices.push(Notice { shift: which, who, kind, had_place, setting })
+}
+
 fn Model.offer(edit self, which: Int) {
   for entry in copy @waiting {
     if entry.0 != which or not @has_room(which) { continue }
     reasons = @reasons(entry.1, which)
     if reasons.is_empty() {
+      @tell(which, entry.1, "promoted")
       @places.push(entry)
       @waiting.retain(other => other != entry)
     } else {
@@ -227,8 +242,8 @@ fn Model.claim_place(edit self, person: Person, who: Int, which: Int) {
     expect outcome(reply) == "not_eligible" and reasons_at(reply, "obstacles") == reasons
   } else {
     expect outcome(reply) == "201"
-    @waiting.push((which, who))
-    @offer(which)
+    @offer(which)  // Everyone waiting is passed over, or the place wouldn't have been free.
+    @places.push((which, who))
   }
 }
 
@@ -264,10 +279,19 @@ fn Model.remove(edit self, person: Person, who: Int, which: Int, is_own_wish: Bo
     expect outcome(reply) == "404"
   } else {
     expect outcome(reply) == "204"
+    if not is_own_wish { @tell(which, who, "removed") }
     @places.retain(place => place != (which, who))
     @offer(which)
     @settle()
   }
+}
+
+fn Model.leave(edit self, person: Person, who: Int, which: Int, is_own_wish: Bool) {
+  client = if is_own_wish { person.client } else { admin() }
+  reply = client.delete("/shifts/{which + 1}/waitlist/{person.id}")
+  expect reply.status() == if @waiting.has((which, who)) { 204 } else { 404 }
+  if @waiting.has((which, who)) and not is_own_wish { @tell(which, who, "removed") }
+  @waiting.retain(entry => entry != (which, who))
 }
 
 fn put_number(path: Str, field: Str, value: Int) -> Text {
@@ -291,6 +315,10 @@ fn Model.resize(edit self, which: Int, capacity: Int) {
 fn Model.call_off(edit self, which: Int) {
   expect outcome(admin().delete("/shifts/{which + 1}")) == (@refusal_for(which) else "204")
   if @refusal_for(which) is not none { return }
+  for (shift, who) in @places + @waiting {
+    if shift == which { @tell(which, who, "called_off") }
+  }
+
   @called_off.push(which)
   @places.retain(place => place.0 != which)
   @waiting.retain(entry => entry.0 != which)
@@ -314,11 +342,7 @@ fn Model.apply(edit self, people: [Person], action: Action) {
     :empty_shift(which) => for (shift, who) in copy @places {
       if shift == which { @remove(people[who], who, which, is_own_wish: false) }
     }
-    :leave(who, which) => {
-      reply = people[who].client.delete("/shifts/{which + 1}/waitlist/{people[who].id}")
-      expect reply.status() == if @waiting.has((which, who)) { 204 } else { 404 }
-      @waiting.retain(entry => entry != (which, who))
-    }
+    :leave(who, which, is_own_wish) => @leave(people[who], who, which, is_own_wish)
     :toggle_skill(who) => {
       method = if @has_skill[who] { "DELETE" } else { "PUT" }
       expect admin().call(method, "{people[who].path()}/skills/cooking", "").status() == 204
@@ -400,6 +424,34 @@ fn conflicts(filter: Str = "") -> List<((Int, Int), List<Text>)> {
   listed("/conflicts", filter, (pair, list, item) => (pair, reasons_at(list, "{item}.obstacles")))
 }
 
+fn setting_at(reply: Reply, path: Str) -> List<Text> {
+  ["site_id", "starts_at", "ends_at"].map(field => reply.json_at("{path}.{field}"))
+}
+
+// Returns them oldest first.
+fn notices(filter: Str = "") -> List<Notice> {
+  listed("/notices", filter, ((shift, who), list, item) => Notice {
+    shift,
+    who,
+    kind: list.text_at("{item}.kind"),
+    had_place: list.json_at("{item}.had_place") == "true",
+    setting: setting_at(list, item),
+  }).reversed()
+}
+
+// A notice never changes, so they're compared just once, at the end. Those that one request leaves
+// for different people may be in any order.
+fn Model.check_notices(self, people: [Person]) {
+  all = notices()
+  expect all.sorted_by(notice => notice.who) == @notices.sorted_by(notice => notice.who)
+  expect notices("shift_id=3") == all.filter(notice => notice.shift == 2)
+  expect notices("volunteer_id={people[1].id}") == all.filter(notice => notice.who == 1)
+  for who, person in people {
+    own = all.filter(notice => notice.who == who).reversed()
+    expect person.notices() == own.map(notice => (notice.kind, notice.shift + 1, notice.had_place))
+  }
+}
+
 // Checks the lists' filters and counts, which follow from the rows that are compared at each step.
 fn Model.check_views(self, people: [Person]) {
   passed_over = @passed_over.map(pass_over => (pass_over.shift, pass_over.who))
@@ -447,6 +499,7 @@ fn compare(start: Model, actions: [Action]) {
     }
 
     model.check_views(people)
+    model.check_notices(people)
   })
 }
 

@@ -111,7 +111,7 @@ pub fn passed_over_for(shift: Int) -> List<Int> { volunteers_in("/pass-overs?shi
 
 // Returns the `kind`, `shift_id` and `had_place` of each notice that this person sees.
 pub fn Person.notices(self) -> List<(Text, Int, Bool)> {
-  json.parse(@client.get("/notices").body).at("items").items().map(item => {
+  json.parse(@client.get("/notices?limit=200").body).at("items").items().map(item => {
     (item.at("kind").text(), item.at("shift_id").int(), item.at("had_place").bool())
   })
 }
