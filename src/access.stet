@@ -185,12 +185,13 @@ pub fn travel_times(_: Coordinator) -> Writable<TravelTimes, Everyone> { TravelT
 
 pub fn visible_travel_times() -> Rows<TravelTimes> { TravelTimes.rows().read_only() }
 
-// Places are given on a shift's time, site and requirements, so those never change.
+// Places are given on a shift's requirements, so those never change. Its time and site change only
+// in moves.stet, which judges its staff again.
 pub type Shifts {}
 
 Shifts is tables.Shared {
   name = "shift"
-  fixed = ["site_id", "starts_at", "ends_at", "required_skills", "required_clearances"]
+  fixed = ["required_skills", "required_clearances"]
 }
 
 pub fn shifts(_: Coordinator) -> Writable<Shifts, Everyone> { Shifts.rows() }
@@ -206,7 +207,11 @@ Signups is tables.Shared {
   fixed = ["shift_id", "volunteer_id"]
 }
 
-// These can be read and deleted. A new row is refused, since only roster.stet gives places.
+// These two can be read and deleted. A new row is refused, since only roster.stet gives places.
+pub fn signups(_: Coordinator) -> Writable<Signups, Everyone> {
+  Signups.rows().restrict_to("true", after_write: "false")
+}
+
 pub fn visible_signups(user: User) -> Writable<Signups, Everyone> {
   rows = Signups.rows().restrict_to("true", after_write: "false")
   if limited_to(user) is some(id) { rows.where("volunteer_id = {id}") } else { rows }

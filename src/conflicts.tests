@@ -20,13 +20,6 @@ fn report(query: Str = "") -> List<(Int, Text)> {
   })
 }
 
-// Publishes the shift, has this person claim it, and returns its id.
-fn Person.work(self, draft: Draft) -> Int {
-  shift = draft.publish()
-  expect @claim(shift).status() == 201
-  shift
-}
-
 fn Person.set_can_cook(self, can_cook: Bool) {
   method = if can_cook { "PUT" } else { "DELETE" }
   expect admin().call(method, "{@path()}/skills/cook", "").status() == 204

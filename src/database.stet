@@ -206,5 +206,9 @@ pub Migrations is db.Schema {
         create index notice_by_volunteer on notice (volunteer_id, id)
         """,
     ),
+    db.step(
+      "add_notice_move_details",
+      "alter table notice add column was jsonb, add column obstacles jsonb",
+    ),
   ]
 }

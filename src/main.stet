@@ -14,6 +14,7 @@ import ./conflicts
 import ./database
 import ./facts
 import ./lapses
+import ./moves
 import ./notices
 import ./queue
 import ./roster
@@ -61,6 +62,7 @@ fn add_routes(edit router: http.Router<access.Identity>) {
   volunteers.add_routes(edit router)
   sites.add_routes(edit router)
   shifts.add_routes(edit router)
+  moves.add_routes(edit router)
   signups.add_routes(edit router)
   waitlists.add_routes(edit router)
   lapses.add_routes(edit router)

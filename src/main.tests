@@ -7,7 +7,7 @@ import server/scenarios
 import server/test_db
 import ./database
 import ./scenes {
-  Draft, admin, at, enroll, open_site, passed_over_for, set_trip, staff_of, test_keys,
+  Draft, Move, admin, at, enroll, open_site, passed_over_for, set_trip, staff_of, test_keys,
   volunteers_in, waiting_for, with_server,
 }
 
@@ -37,9 +37,10 @@ fn set_up_volunteer(name: Str) -> Customer {
   expect person.claim(free).status() == 201
   person.give_up(free)
 
-  // They're promoted to this one at once, and then taken off it.
+  // They're promoted to this one at once, and taken off it after it has moved.
   brief = Draft { site_id, from: 96h, until: 98h }.publish()
   expect person.join(brief).status() == 201
+  expect Move { site_id, from: 97h, until: 99h, release: true }.send(brief).status() == 200
   expect admin().delete("/shifts/{brief}/signups/{person.id}").status() == 204
 
   for list in ["/signups", "/waitlist", "/pass-overs", "/notices", "/travel-times"] {
@@ -59,6 +60,7 @@ fn set_up_volunteer(name: Str) -> Customer {
       "POST /shifts",
       "DELETE /shifts/:id",
       "PUT /shifts/:id/capacity",
+      "POST /shifts/:id/move",
       "GET /lapses",
       "GET /conflicts",
     ],

@@ -6,29 +6,49 @@ import server/db { Page, Tx }
 import server/http
 import server/verbs { Verbs }
 import ./access { Paging, User }
+import ./eligibility { Slot }
+import ./roster { Reasons }
 import ./signups { Filter }
 
 pub fn add_routes(edit router: http.Router<access.Identity>) {
   router.read("GET /notices", list_notices)
 }
 
-pub type Kind = promoted | removed | called_off
+pub type Kind = promoted | moved | released | removed | called_off
 pub Kind is Row
 
+// Where and when a shift was, before a move.
+data Was { site_id: Int, starts_at: Moment, ends_at: Moment }
+Was is Json { is_saved = true }
+
 // Leaves a notice for each of these people who is on the shift or its waitlist, and says which. So
-// call it before they gain or lose their place.
-pub fn record(edit tx: Tx, kind: Kind, shift_id: Int, ids: [Int]) {
+// call it before they gain or lose their place. Any `reasons` are in the order of `ids`.
+pub fn record(
+  edit tx: Tx,
+  kind: Kind,
+  shift_id: Int,
+  ids: [Int],
+  was: Slot? = none,
+  reasons: [Reasons] = [],
+) {
+  earlier = was.map(slot => {
+    json.AsText(Was { site_id: slot.site_id, starts_at: slot.starts_at, ends_at: slot.ends_at })
+  })
+
+  obstacles = reasons.map(theirs => json.encode(theirs))
   tx.execute("""
     insert into {access.notices_to_record()}
-      (volunteer_id, kind, had_place, shift_id, title, site_id, starts_at, ends_at)
-    select person.volunteer_id, {kind}, person.has_place,
-      shift.id, shift.title, shift.site_id, shift.starts_at, shift.ends_at
-    from {access.visible_shifts()} cross join (
-      select volunteer_id, true as has_place from {access.all_signups()} where shift_id = {shift_id}
-      union all
-      select volunteer_id, false from {access.all_waitlists()} where shift_id = {shift_id}) person
-    where shift.id = {shift_id} and person.volunteer_id = any({ids})
-    order by person.volunteer_id
+      (volunteer_id, kind, had_place, shift_id, title, site_id, starts_at, ends_at, was, obstacles)
+    select told.id, {kind}, person.has_place, shift.id, shift.title, shift.site_id,
+      shift.starts_at, shift.ends_at, {earlier}::jsonb, told.obstacles::jsonb
+    from unnest({ids}::bigint[], {obstacles}::text[]) as told (id, obstacles)
+      join (
+        select shift_id, volunteer_id, true as has_place from {access.all_signups()}
+        union all select shift_id, volunteer_id, false from {access.all_waitlists()}) person
+        on person.volunteer_id = told.id
+      join {access.visible_shifts()} on shift.id = person.shift_id
+    where shift.id = {shift_id}
+    order by told.id
     """)
 }
 
@@ -43,6 +63,8 @@ data Notice is Json, Row {
   starts_at: Moment,
   ends_at: Moment,
   had_place: Bool,
+  was: json.AsText<Was>?,
+  obstacles: json.AsText<Reasons>?,
 }
 
 fn list_notices(user: User, filter: Filter, paging: Paging) -> Page<Notice> {

@@ -180,6 +180,20 @@ pub fn fill_opened(edit tx: Tx, shift_id: Int, left_by: [Int] = []) {
   shift.recheck_nearby(edit tx, promoted + left_by)
 }
 
+// Call this when a shift has moved, with the shift and its staff as they were before. If no place
+// has opened, it records who's passed over only if somebody is promoted.
+pub fn fill_moved(edit tx: Tx, was: Shift, staff: [Int]) {
+  shift = find(edit tx, was.slot.shift_id)
+  turns = shift.offer(edit tx, shift.waiting(edit tx))
+  var changed = copy staff
+  if shift.taken < was.taken or turns.any(turn => turn.gets_place()) {
+    changed.append(shift.save(edit tx, turns))
+  }
+
+  // One recheck covers both times, so that the soonest shift near either comes first.
+  recheck(edit tx, "(({was.nearby_awaited_by(staff)}) or ({shift.nearby_awaited_by(changed)}))")
+}
+
 // ## Rechecks
 // A place stays free if nobody waiting can take it. So each change that might make someone eligible
 // has to end with one of these.

@@ -89,7 +89,25 @@ pub fn Draft.body(self) -> Text {
 
 pub fn Draft.publish(self) -> Int { admin().post("/shifts", @body()).int_at("id") }
 
+// A request to move a shift, whose times are as for `at`.
+pub data Move { site_id: Int, from: Duration, until: Duration, release: Bool? = none }
+
+pub fn Move.body(self) -> Text {
+  body =
+    json.object().put("site_id", @site_id).put("starts_at", at(@from)).put("ends_at", at(@until))
+  if @release is some(release) { body.put("release", release).finish() } else { body.finish() }
+}
+
+pub fn Move.send(self, shift: Int) -> Reply { admin().post("/shifts/{shift}/move", @body()) }
+
 pub fn Person.claim(self, shift: Int) -> Reply { @client.post("/shifts/{shift}/signups", "") }
+
+// Publishes the shift, has this person claim it, and returns its id.
+pub fn Person.work(self, draft: Draft) -> Int {
+  shift = draft.publish()
+  expect @claim(shift).status() == 201
+  shift
+}
 
 pub fn Person.give_up(self, shift: Int) {
   expect @client.delete("/shifts/{shift}/signups/{@id}").status() == 204

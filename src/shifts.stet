@@ -43,11 +43,15 @@ fn each_once(names: [Qualification]) -> List<Text> {
   once
 }
 
+pub fn check_time_and_site(edit tx: Tx, site_id: Int, starts_at: Moment, ends_at: Moment) {
+  error.check(Clock.now() < starts_at, "A shift has to start in the future.")
+  error.check(starts_at < ends_at, "A shift has to end after it starts.")
+  error.check(ends_at - starts_at <= max_length, "A shift can last at most 7 days.")
+  error.check(sites.exists(edit tx, site_id), "There's no such site.")
+}
+
 fn publish(coordinator: Coordinator, edit tx: Tx, new: NewShift) -> Created<Added> {
-  error.check(Clock.now() < new.starts_at, "A shift has to start in the future.")
-  error.check(new.starts_at < new.ends_at, "A shift has to end after it starts.")
-  error.check(new.ends_at - new.starts_at <= max_length, "A shift can last at most 7 days.")
-  error.check(sites.exists(edit tx, new.site_id), "There's no such site.")
+  check_time_and_site(edit tx, new.site_id, new.starts_at, new.ends_at)
 
   id = row.required(tx.execute_one<Int>("""
     insert into {access.shifts(coordinator)}

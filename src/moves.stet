@@ -1,0 +1,126 @@
+// Coordinators move a shift to another time or site, with its staff and its waitlist.
+import json { Json }
+import sql { Row }
+import server/db { Tx }
+import server/http
+import server/row_ids
+import server/verbs { Verbs }
+import ./access { Coordinator }
+import ./eligibility { Demands, Obstacle, Slot, TravelTimes, Volunteer, obstacles_to_keeping }
+import ./facts
+import ./notices
+import ./roster
+import ./shifts
+
+pub fn add_routes(edit router: http.Router<access.Identity>) {
+  router.change("POST /shifts/:id/move", move_shift)
+}
+
+data Move is Json { site_id: Int, starts_at: Moment, ends_at: Moment, release: Bool = false }
+
+// Someone who can't keep their place.
+pub data Unfit { volunteer_id: Int, obstacles: List<Obstacle> }
+
+fn move_shift(coordinator: Coordinator, edit tx: Tx, id: Int, move: Move) -> Outcome {
+  shift = roster.find(edit tx, id)
+  shift.check_not_started()
+  shifts.check_time_and_site(edit tx, move.site_id, move.starts_at, move.ends_at)
+
+  to = Slot {
+    ..shift.slot,
+    site_id: move.site_id,
+    starts_at: move.starts_at,
+    ends_at: move.ends_at,
+  }
+
+  demands = Demands {
+    slot: to,
+    skills: shift.required_skills,
+    clearances: shift.required_clearances,
+  }
+
+  staff = shift.staff(edit tx)
+  people = facts.volunteers(edit tx, staff, [demands])
+  unfit = unfit_among(people, demands, facts.travel_times(edit tx, [to.site_id]))
+  listed = with_names(coordinator, edit tx, unfit)
+  if not unfit.is_empty() and not move.release {
+    return :refused(Refusal {
+      error: "Some of the shift's staff wouldn't be eligible for it.",
+      code: "staff_not_eligible",
+      volunteers: listed,
+    })
+  }
+
+  save(coordinator, edit tx, shift, to, unfit)
+  roster.fill_moved(edit tx, shift, staff)
+  :moved(Moved { released: listed })
+}
+
+fn unfit_among(staff: [Volunteer], shift: Demands, travel: TravelTimes) -> List<Unfit> {
+  staff
+    .map(one => Unfit { volunteer_id: one.id, obstacles: obstacles_to_keeping(one, shift, travel) })
+    .filter(one => not one.obstacles.is_empty())
+}
+
+// The order matters: notices copy the shift's new details, and go to whoever is still on it.
+fn save(coordinator: Coordinator, edit tx: Tx, shift: roster.Shift, to: Slot, released: [Unfit]) {
+  tx.execute("""
+    update {access.shifts(coordinator)}
+    set site_id = {to.site_id}, starts_at = {to.starts_at}, ends_at = {to.ends_at}
+    where id = {to.shift_id}
+    """)
+
+  ids = released.map(one => one.volunteer_id)
+  reasons = released.map(one => roster.Reasons(one.obstacles))
+  notices.record(edit tx, :released, to.shift_id, ids, was: shift.slot, reasons: reasons)
+  tx.execute("""
+    delete from {access.signups(coordinator)}
+    where shift_id = {to.shift_id} and volunteer_id = any({ids})
+    """)
+
+  if to != shift.slot {
+    remaining = shift.staff(edit tx) + shift.waiting(edit tx)
+    notices.record(edit tx, :moved, to.shift_id, remaining, was: shift.slot)
+  }
+}
+
+// ## The reply
+
+data Listed is Json { volunteer_id: Int, volunteer_name: Text, obstacles: List<Obstacle> }
+
+// Accounts are never deleted or renamed, and a repeat should give the reasons as they were.
+Listed is row_ids.Searchable {
+  skip volunteer_name
+  skip obstacles
+}
+
+data Account is Row { id: Int, name: Text }
+
+fn with_names(coordinator: Coordinator, edit tx: Tx, unfit: [Unfit]) -> List<Listed> {
+  ids = unfit.map(one => one.volunteer_id)
+  accounts =
+    tx.all<Account>("select id, name from {access.accounts(coordinator)} where id = any({ids})")
+  names = Map.of(accounts, account => (account.id, copy account.name))
+  unfit.map(one => Listed {
+    volunteer_id: one.volunteer_id,
+    volunteer_name: names.get(one.volunteer_id) else panic("every volunteer has an account"),
+    obstacles: one.obstacles,
+  })
+}
+
+data Moved is Json { released: List<Listed> }
+
+// The library's form of an error, with the people added.
+data Refusal is Json { error: Literal, code: Literal, volunteers: List<Listed> }
+
+type Outcome = moved(Moved) | refused(Refusal)
+Outcome is row_ids.Searchable
+
+Outcome is http.Reply {
+  fn respond(take self) -> http.Response {
+    match self {
+      :moved(moved) => http.json(200, json.encode(moved))
+      :refused(refusal) => http.json(409, json.encode(refusal))
+    }
+  }
+}
