@@ -3,7 +3,9 @@
 import json
 import keys
 import server/scenarios { Reply, move_clock }
-import ./scenes { Draft, Person, admin, at, enroll, open_site, set_trip, test_keys, with_server }
+import ./scenes {
+  Draft, Move, Person, admin, at, enroll, open_site, set_trip, test_keys, with_server,
+}
 
 with scenarios, Keys, keys.KeyChecks = test_keys()
 
@@ -26,9 +28,16 @@ type Action =
   | set_cap(Who, Choice)
   | set_travel(Site, Site, Few)
   | set_capacity(Which, Few)
+  | move(Which, Destination, Bool)  // With `release`, or without.
   | call_off(Which)
   | go_to_next_start
   | go_to_next_end
+
+type Destination =
+  | nudged(Choice)     // By up to two hours either way, or not at all.
+  | after(Which, Few)  // From an hour before that shift ends to two hours after.
+  | other_site(Site)
+  | anywhere(Sketch)
 
 type Actions = List<Action> where it.size <= 30
 
@@ -76,7 +85,15 @@ fn Plan.setting(self) -> List<Text> {
   ["{@site + 1}", json.quote(at(1h * @from)), json.quote(at(1h * @until))]
 }
 
-data Notice { shift: Int, who: Int, kind: Text, had_place: Bool, setting: List<Text> }
+data Notice {
+  shift: Int,
+  who: Int,
+  kind: Text,
+  had_place: Bool,
+  setting: List<Text>,
+  was: List<Text>,  // These two are empty if the notice doesn't have them.
+  reasons: List<Text>,
+}
 
 type Model {
   plans: List<Plan> = crowded_plans,
@@ -179,9 +196,9 @@ fn Model.pass_over(edit self, which: Int, who: Int, reasons: [Text]) {
 }
 
 // Call this before the person gains or loses their place.
-fn Model.tell(edit self, which: Int, who: Int, kind: Str) {
+fn Model.tell(edit self, which: Int, who: Int, kind: Str, was: [Text] = [], reasons: [Text] = []) {
   (had_place, setting) = (@places.has((which, who)), @plans[which].setting())
-  @notices.push(Notice { shift: which, who, kind, had_place, setting })
+  @notices.push(Notice { shift: which, who, kind, had_place, setting, was, reasons })
 }
 
 fn Model.offer(edit self, which: Int) {
@@ -312,6 +329,59 @@ fn Model.resize(edit self, which: Int, capacity: Int) {
   }
 }
 
+fn Model.plan_at(self, which: Int, destination: Destination) -> Plan {
+  plan = @plans[which]
+  (site, from, length) = match destination {
+    :nudged(choice) => (plan.site, plan.from + choice - 2, plan.hours().size)
+    :after(other, gap) => (plan.site, @plans[other].until + gap - 1, plan.hours().size)
+    :other_site(other) => (other, plan.from, plan.hours().size)
+    :anywhere(sketch) => (sketch.site, sketch.plan().from, sketch.plan().hours().size)
+  }
+
+  Plan { ..plan, site, from, until: from + length }
+}
+
+// Returns each person in a move's reply, with their reasons.
+fn people_at(reply: Reply, path: Str) -> List<(Int, List<Text>)> {
+  List.filled_by(reply.int_at("{path}.size"), i => {
+    who = reply.int_at("{path}.{i}.volunteer_id") - 2
+    expect reply.text_at("{path}.{i}.volunteer_name") == "person{who}"
+    (who, reasons_at(reply, "{path}.{i}.obstacles"))
+  })
+}
+
+fn Model.move(edit self, which: Int, to: Plan, release: Bool) {
+  move = Move { site_id: to.site + 1, from: 1h * to.from, until: 1h * to.until, release }
+  reply = move.send(which + 1)
+  if @refusal_for(which) is not none or to.from <= @now {
+    expect outcome(reply) == (@refusal_for(which) else "400")
+    return
+  }
+
+  was = replace(edit @plans[which], to)
+  unfit = @places.sorted()
+    .filter(((shift, who)) => shift == which and not @reasons(who, which).is_empty())
+    .map(((_, who)) => (who, @reasons(who, which)))
+  if not unfit.is_empty() and not release {
+    expect outcome(reply) == "staff_not_eligible" and people_at(reply, "volunteers") == unfit
+    @plans[which] = was
+    return
+  }
+
+  expect outcome(reply) == "200" and people_at(reply, "released") == unfit
+  for (who, reasons) in unfit {
+    @tell(which, who, "released", was.setting(), reasons)
+    @places.retain(place => place != (which, who))
+  }
+
+  for (shift, who) in @places + @waiting {
+    if shift == which and to != was { @tell(which, who, "moved", was.setting()) }
+  }
+
+  has_taker = @waiting.any(((shift, who)) => shift == which and @reasons(who, which).is_empty())
+  if not unfit.is_empty() or has_taker { @offer(which) }
+}
+
 fn Model.call_off(edit self, which: Int) {
   expect outcome(admin().delete("/shifts/{which + 1}")) == (@refusal_for(which) else "204")
   if @refusal_for(which) is not none { return }
@@ -366,6 +436,7 @@ fn Model.apply(edit self, people: [Person], action: Action) {
       set_trip(from + 1, to + 1, hours * 60)
     }
     :set_capacity(which, capacity) => @resize(which, capacity)
+    :move(which, destination, release) => @move(which, @plan_at(which, destination), release)
     :call_off(which) => @call_off(which)
     :go_to_next_start => @go_to_next(@plans.map(plan => plan.from))
     :go_to_next_end => @go_to_next(@plans.map(plan => plan.until))
@@ -430,12 +501,21 @@ fn setting_at(reply: Reply, path: Str) -> List<Text> {
 
 // Returns them oldest first.
 fn notices(filter: Str = "") -> List<Notice> {
-  listed("/notices", filter, ((shift, who), list, item) => Notice {
-    shift,
-    who,
-    kind: list.text_at("{item}.kind"),
-    had_place: list.json_at("{item}.had_place") == "true",
-    setting: setting_at(list, item),
+  listed("/notices", filter, ((shift, who), list, item) => {
+    whole = list.json_at(item)
+    Notice {
+      shift,
+      who,
+      kind: list.text_at("{item}.kind"),
+      had_place: list.json_at("{item}.had_place") == "true",
+      setting: setting_at(list, item),
+      was: if whole.contains(`"was"`) { setting_at(list, "{item}.was") } else { [] },
+      reasons: if whole.contains(`"obstacles"`) {
+        reasons_at(list, "{item}.obstacles")
+      } else {
+        []
+      },
+    }
   }).reversed()
 }
 
@@ -551,4 +631,16 @@ test "the server agrees with the model when places that are held stop fitting" (
   tightening = trips.map(((from, to)) => Action.set_travel(from, to, hours))
     + [0, 1, 2].map(who => Action.set_cap(who, caps[who]))
   compare(start, filling + tightening + actions)
+}
+
+// A random action is seldom a move of a shift that has people on it.
+test "the server agrees with the model when shifts with staff and queues are moved" (
+  capacities: [Few; 5],
+  caps: [Choice; 3],
+  moves: [(Which, Destination, Bool); 8],
+) {
+  set_time_limit(120s)
+  filling = queues() + [0, 1, 2, 3, 4].map(which => Action.set_capacity(which, capacities[which]))
+  moving = moves.map(((which, destination, release)) => Action.move(which, destination, release))
+  compare(Model { caps: caps.map(choice => [4, 6, 9, 168, 168][choice]) }, filling + moving)
 }

@@ -183,3 +183,23 @@ test "only a coordinator moves a shift, before it starts, to a time and site tha
     expect volunteers_in("/notices").is_empty()
   })
 }
+
+test "notices can be read after a move to any time that's accepted" {
+  (starts_at, ends_at) = each(
+    ("2040-05-07T09:00:00.000001Z", "2040-05-07T09:00:00.000002Z"),
+    ("9999-12-31T20:00:00Z", "9999-12-31T23:59:59.999999Z"),
+    ("9999-12-31T20:00:00-12:00", "9999-12-31T23:00:00-12:00"),
+  )
+  with_server(() => {
+    (ann, _, _, _) = full_shift()
+    body = an_hour_later.body().replace(at(34h), starts_at).replace(at(37h), ends_at)
+    for _ in 0..2 { expect admin().post("/shifts/1/move", body).status() == 200 }
+    expect an_hour_later.send(1).status() == 200
+
+    list = ann.client.get("/notices")
+    expect list.int_at("items.size") == 2
+    for field in ["starts_at", "ends_at"] {
+      expect list.text_at("items.0.was.{field}") == list.text_at("items.1.{field}")
+    }
+  })
+}
