@@ -13,7 +13,8 @@ import ./roster
 import ./shifts
 
 pub fn add_routes(edit router: http.Router<access.Identity>) {
-  router.change("POST /shifts/:id/move", move_shift)
+  // Listing 1,000 people with 100 obstacles each takes about half of the usual limit on CPU time.
+  router.with(http.Options { cpu: 2s }, group => group.change("POST /shifts/:id/move", move_shift))
 }
 
 data Move is Json { site_id: Int, starts_at: Moment, ends_at: Moment, release: Bool = false }

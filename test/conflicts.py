@@ -1,10 +1,8 @@
 #!/usr/bin/env python3
 """Times the conflict report on 20,000 sound places, laid out in several ways."""
-import os
-import subprocess
 import time
 
-from service import at, must, running
+from service import at, must, run_sql, running
 
 PLACES = 20_000
 
@@ -14,8 +12,7 @@ def lay_out(people, per_shift, minutes, sites=1, requirements=0):
 
     It writes them behind the server's back, since this many claims would take minutes."""
     teams = people // per_shift
-    subprocess.run(["psql", "-qX1", "-v", "ON_ERROR_STOP=1", os.environ["DATABASE_URL"], "-c", f"""
-        set client_min_messages = warning;
+    run_sql(f"""
         alter table shift disable trigger user;
         alter table signup disable trigger user;
         truncate site, volunteer cascade;
@@ -36,7 +33,7 @@ def lay_out(people, per_shift, minutes, sites=1, requirements=0):
         insert into signup
           select shift.id, volunteer.id from shift join volunteer
             on shift.id % {teams} = volunteer.id % {teams}
-        """], check=True)
+        """)
 
 
 def timed_report(what):

@@ -36,6 +36,13 @@ def every_item(path):
     return items
 
 
+def run_sql(statements):
+    """Runs these in one transaction, behind the server's back, and returns what they print."""
+    return subprocess.check_output(
+        ["psql", "-qAtX1", "-v", "ON_ERROR_STOP=1", os.environ["DATABASE_URL"],
+         "-c", f"set client_min_messages = warning; {statements}"], text=True)
+
+
 @contextlib.contextmanager
 def running(port=PORT):
     settings = dict(os.environ, PORT=str(port), ADMIN_TOKEN=ADMIN)

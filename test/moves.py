@@ -1,0 +1,85 @@
+#!/usr/bin/env python3
+"""Times the move of a shift with 1,000 people on it and 1,000 waiting, in several layouts."""
+import collections
+import time
+
+from service import at, call, every_item, run_sql, running
+
+
+def lay_out(requirements=0, other_places=0, other_waitlists=0, then=""):
+    """Replaces the rows. Volunteers 2 to 1001 are on shift 1, and 1002 to 2001 are waiting for it.
+
+    Everyone's other places are in the same week. So are their other waitlists, each of which has a
+    free place that they lack a skill for."""
+    run_sql(f"""
+        alter table shift disable trigger user;
+        alter table signup disable trigger user;
+        truncate site, volunteer cascade;
+        delete from account where id > 1;
+        create temporary table required as
+          select rpad(n::text, 64, 'x') as name from generate_series(1, {requirements}) n;
+        insert into site values (1, 'Hall');
+        insert into account select n, 'Someone', 'volunteer' from generate_series(2, 2001) n;
+        insert into volunteer select id, 168 from account where id > 1;
+        insert into skill select id, name from volunteer, required;
+        insert into clearance select id, name, '2300-01-01' from volunteer, required;
+        insert into shift values (1, 'Marathon', 1, '{at(9)}', '{at(12)}', 1000,
+          array(select name from required), array(select name from required));
+        insert into shift
+          select 1 + n, 'Other', 1, begins, begins + interval '10 minutes', 2000,
+            case when n > {other_places} then '{{juggling}}' else '{{}}' end::text[], '{{}}'
+          from generate_series(1, {other_places + other_waitlists}) n,
+            lateral (select timestamptz '{at(24)}' + interval '20 minutes' * n) t (begins);
+        insert into signup select shift.id, volunteer.id from shift, volunteer
+          where case shift.id when 1 then volunteer.id <= 1001 else shift.id <= {1 + other_places} end;
+        insert into waitlist_entry (shift_id, volunteer_id)
+          select shift.id, volunteer.id from shift, volunteer
+          except select shift_id, volunteer_id from signup;
+        {then};
+        alter table shift enable trigger user;
+        alter table signup enable trigger user
+        """)
+
+
+NO_HOURS = "update volunteer set weekly_cap_hours = 0 where id <= 1001"
+EACH_AWAITS_A_RIVAL = f"""
+    insert into shift select id, 'Rival', 1, '{at(9)}', '{at(10)}', 1, '{{}}', '{{}}'
+      from generate_series(2, 1001) id;
+    insert into waitlist_entry (shift_id, volunteer_id) select id, id from shift where id > 1"""
+ALL_KEPT = {"moved": 2000}
+ALL_REPLACED = {"released": 1000, "moved": 1000, "promoted": 1000}
+
+# Each has the notices that its move should leave.
+LAYOUTS = {
+    "keeping everyone": (dict(), ALL_KEPT),
+    "replacing everyone": (dict(requirements=50, then=NO_HOURS), ALL_REPLACED),
+    "100 obstacles each": (
+        dict(requirements=50, then="delete from skill; delete from clearance"),
+        {"released": 1000, "moved": 1000}),
+    "100 places each": (dict(other_places=99, then=NO_HOURS), ALL_REPLACED),
+    "100 waitlists each": (dict(other_waitlists=99, then=NO_HOURS), ALL_REPLACED),
+    "freeing each for a rival": (dict(then=EACH_AWAITS_A_RIVAL), ALL_KEPT | {"promoted": 1000}),
+}
+
+
+def timed_move(what, release):
+    began = time.monotonic()
+    body = {"site_id": 1, "starts_at": at(10), "ends_at": at(13), "release": release}
+    status, reply = call("POST", "/shifts/1/move", body)
+    seconds = time.monotonic() - began
+    print(f"{what} took {seconds:.2f} s")
+    assert seconds < 10, what
+    return status, reply
+
+
+with running():
+    for name, (layout, notices) in LAYOUTS.items():
+        lay_out(**layout)
+        unfit = list(range(2, 2 + notices.get("released", 0)))
+        if unfit:
+            status, reply = timed_move(f"{name}, refused", release=False)
+            assert status == 409 and [each["volunteer_id"] for each in reply["volunteers"]] == unfit
+
+        status, reply = timed_move(name, release=True)
+        assert status == 200 and [each["volunteer_id"] for each in reply["released"]] == unfit
+        assert collections.Counter(each["kind"] for each in every_item("/notices?")) == notices
