@@ -3,7 +3,7 @@
 import keys
 import server/scenarios { Reply, anonymous }
 import server/two_worlds
-import ./scenes { Draft, Person, admin, at, enroll, open_site, test_keys, with_server }
+import ./scenes { Draft, Move, Person, admin, at, enroll, open_site, test_keys, with_server }
 
 with scenarios, Keys, keys.KeyChecks = test_keys()
 
@@ -13,10 +13,11 @@ fn record_secrets(person: Person) -> Reply {
   admin().put("{person.path()}/weekly-cap", `{"weekly_cap_hours":1}`)
 }
 
-test "Bo can't tell Ann's skills, clearances or cap, or why she was passed over" {
+test "Bo can't tell Ann's skills, clearances or cap, or why she was passed over or released" {
   set_time_limit(5m)
   two_worlds.run(with_server, worlds => {
     (ann, bo, site_id) = (enroll("ann"), enroll("bo"), open_site("Hall"))
+    held = ann.work(Draft { site_id, from: 200h, until: 203h })
     _ = worlds.secretly(
       owner: ann.client,
       outsiders: [bo.client, anonymous()],
@@ -39,6 +40,17 @@ test "Bo can't tell Ann's skills, clearances or cap, or why she was passed over"
     bo.clear("dbs", at(36h))
     expect admin().put("/shifts/{rival}/capacity", `{"capacity":2}`).status() == 204
     expect bo.claim(rival).text_at("code") == "not_eligible"
-    worlds.also_get(["/pass-overs?volunteer_id={ann.id}", "/pass-overs?limit=1", ann.path()])
+
+    // In both worlds she's released for her cap, but in one it's for two weeks.
+    move = Move { site_id, from: 333h, until: 400h, release: true }
+    expect move.send(held).int_at("released.size") == 1
+    worlds.also_get([
+      "/pass-overs?volunteer_id={ann.id}",
+      "/pass-overs?limit=1",
+      ann.path(),
+      "/notices?volunteer_id={ann.id}",
+      "/notices?shift_id={held}",
+      "/notices?limit=1",
+    ])
   })
 }

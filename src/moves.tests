@@ -1,6 +1,7 @@
 // Times are on the scene's Tuesday, so 33h is 09:00.
 import keys
-import server/scenarios { anonymous, move_clock }
+import tasks
+import server/scenarios { anonymous, move_clock, set_peer }
 import ./scenes {
   Draft, Move, Person, admin, at, enroll, open_site, passed_over_for, set_trip, staff_of, test_keys,
   volunteers_in, waiting_for, with_server,
@@ -201,5 +202,63 @@ test "notices can be read after a move to any time that's accepted" {
     for field in ["starts_at", "ends_at"] {
       expect list.text_at("items.0.was.{field}") == list.text_at("items.1.{field}")
     }
+  })
+}
+
+test "a move and a claim that would clash with it never both keep their place" {
+  set_time_limit(120s)
+  (release, is_claim_on_moved) = (each(false, true), each(false, true))
+  with_server(() => {
+    site_id = open_site("Hall")
+    var claim_statuses = Set<Int>()
+    for lag in -8..8 {
+      person = enroll("person{lag}")
+      moved = Draft { site_id }.publish()
+      rival = Draft { site_id, from: 36h, until: 38h }.publish()
+      (held, wanted) = if is_claim_on_moved { (rival, moved) } else { (moved, rival) }
+      expect person.claim(held).status() == 201
+
+      set_peer("sql", :slow(10ms))
+      statuses = tasks.map_index(2, i => {
+        _ = Timer.sleep(1s + 40ms * lag * i)
+        reply = if i == 0 {
+          Move { ..an_hour_later, release }.send(moved)
+        } else {
+          person.claim(wanted)
+        }
+
+        reply.status()
+      })
+
+      set_peer("sql", :ok)
+      _ = claim_statuses.add(statuses[1])
+      places = [moved, rival].filter(shift => staff_of(shift) == [person.id])
+      kinds = person.notices().map(notice => notice.0).join(" ")
+      if statuses[1] == 409 {
+        expect statuses[0] == 200 and places == [held]
+        expect kinds == if is_claim_on_moved { "" } else { "moved" }
+      } else if release {
+        expect statuses[0] == 200 and places == [rival] and kinds == "released"
+      } else {
+        expect statuses[0] == 409 and places == [moved, rival] and kinds == ""
+      }
+    }
+
+    expect claim_statuses == Set.of([201, 409]) and volunteers_in("/conflicts").is_empty()
+  })
+}
+
+test "whatever fails, a move is saved whole with its notices, and only once" {
+  set_time_limit(5m)
+  with_server(() => {
+    (ann, bob, cy, di) = full_shift()
+    expect admin().put("{ann.path()}/weekly-cap", `{"weekly_cap_hours":2}`).status() == 204
+    told = [cy.id, di.id, cy.id, bob.id, ann.id]
+
+    sender = admin().with_header("idempotency-key", "k")
+    body = Move { ..an_hour_later, release: true }.body()
+    _ = simulate(() => sender.post("/shifts/1/move", body))
+    expect sender.post("/shifts/1/move", body).int_at("released.0.volunteer_id") == ann.id
+    expect staff_of(1) == [bob.id, cy.id] and volunteers_in("/notices") == told
   })
 }

@@ -4,14 +4,14 @@ import collections
 import concurrent.futures
 import time
 
-from service import PORT, call, enroll, every_item, must, publish, running
+from service import ADMIN, PORT, at, call, enroll, every_item, must, publish, running
 
 
 def together(requests):
-    """Sends each (method, path, token) at once, half to each copy, and returns the replies."""
+    """Sends each (method, path, token, any body) at once, half to each copy. Returns the replies."""
     def send(index):
-        method, path, token = requests[index]
-        return call(method, path, token=token, port=PORT + index % 2)
+        method, path, token, *body = requests[index]
+        return call(method, path, *body, token=token, port=PORT + index % 2)
 
     began = time.monotonic()
     with concurrent.futures.ThreadPoolExecutor(len(requests)) as pool:
@@ -60,3 +60,17 @@ with running(), running(PORT + 1):
     rivals = [publish(site, 33, 36, capacity=5) for _ in range(30)]
     replies = together([("POST", f"/shifts/{id}/signups", tokens[queue[0]]) for id in rivals])
     check_statuses(replies, {201: 1, 409: 29})
+    assert sorted(volunteers_in("/notices?")) == sorted(queue[:20])
+
+    # Ten shifts that share a person are all moved to the same hour. They keep one of them.
+    for release, id in [(False, queue[-1]), (True, queue[-2])]:
+        theirs = [publish(site, 200 + i, 201 + i, capacity=1) for i in range(10)]
+        for each in theirs:
+            must("POST", f"/shifts/{each}/signups", token=tokens[id])
+        move = {"site_id": site, "starts_at": at(250), "ends_at": at(251), "release": release}
+        replies = together([("POST", f"/shifts/{each}/move", ADMIN, move) for each in theirs])
+        check_statuses(replies, {200: 10} if release else {200: 1, 409: 9})
+        kinds = sorted(notice["kind"] for notice in every_item(f"/notices?volunteer_id={id}"))
+        assert kinds == ["moved"] + ["released"] * (9 if release else 0)
+        assert len(volunteers_in(f"/signups?volunteer_id={id}")) == (1 if release else 10)
+        assert volunteers_in("/conflicts?") == []
