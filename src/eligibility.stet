@@ -109,7 +109,7 @@ pub fn obstacles(volunteer: Volunteer, shift: Demands, travel: TravelTimes) -> L
 }
 
 // The volunteer as they would be without any place on this shift.
-spec fn apart_from(slot: Slot, holder: Volunteer) -> Volunteer {
+pub spec fn apart_from(slot: Slot, holder: Volunteer) -> Volunteer {
   Volunteer { ..holder, schedule: holder.schedule.filter(held => held.shift_id != slot.shift_id) }
 }
 

@@ -6,7 +6,10 @@ import server/http
 import server/row_ids
 import server/verbs { Verbs }
 import ./access { Coordinator }
-import ./eligibility { Demands, Obstacle, Slot, TravelTimes, Volunteer, obstacles_to_keeping }
+import ./eligibility {
+  Demands, Obstacle, Slot, TravelTimes, Volunteer, apart_from, applies, is_eligible,
+  obstacles_to_keeping,
+}
 import ./facts
 import ./notices
 import ./roster
@@ -20,9 +23,48 @@ pub fn add_routes(edit router: http.Router<access.Identity>) {
 data Move is Json { site_id: Int, starts_at: Moment, ends_at: Moment, release: Bool = false }
 
 // Someone who can't keep their place.
-pub data Unfit { volunteer_id: Int, obstacles: List<Obstacle> }
+data Unfit { volunteer_id: Int, obstacles: List<Obstacle> }
 
 fn move_shift(coordinator: Coordinator, edit tx: Tx, id: Int, move: Move) -> Outcome {
+  // The shift goes where it was asked to, before it starts, and releases nobody unless that's
+  // allowed.
+  claim before save(_, _, moving, slot, released) {
+    (last roster.find(_, asked) returned found and asked == id and found == moving)
+      and not moving.has_started
+      and slot.shift_id == moving.slot.shift_id
+      and (slot.site_id, slot.starts_at, slot.ends_at)
+        == (move.site_id, move.starts_at, move.ends_at)
+      and (released.is_empty() or move.release)
+  }
+
+  // Those who are released are exactly the unfit among all of its staff, on the facts that were
+  // read for its new time and site.
+  claim before save(_, _, moving, slot, released) {
+    last unfit_among(judged, wanted, trips) returned verdict
+      and verdict == released
+      and wanted.slot == slot
+      and wanted.skills == moving.required_skills
+      and wanted.clearances == moving.required_clearances
+      and (last roster.Shift.staff(of, _) returned ids
+        and of == moving
+        and judged.map(person => person.id) == ids)
+      and (last facts.volunteers(_, _, asked) returned found
+        and asked == [wanted]
+        and identical(found, judged))
+      and (last facts.travel_times(_, site_ids) returned times
+        and site_ids == [slot.site_id]
+        and identical(times, trips))
+  }
+
+  // It's refused only for someone who can't be kept or released, and then nothing is saved.
+  claim if succeeds and result is :moved(_) { save returned _ }
+  claim if succeeds and result is :refused(_) {
+    not move.release
+      and (last unfit_among(_, _, _) returned verdict and not verdict.is_empty())
+      and save never called
+      and notices.record never called
+  }
+
   shift = roster.find(edit tx, id)
   shift.check_not_started()
   shifts.check_time_and_site(edit tx, move.site_id, move.starts_at, move.ends_at)
@@ -58,6 +100,24 @@ fn move_shift(coordinator: Coordinator, edit tx: Tx, id: Int, move: Move) -> Out
 }
 
 fn unfit_among(staff: [Volunteer], shift: Demands, travel: TravelTimes) -> List<Unfit> {
+  // Nobody stays who isn't eligible.
+  claim every person in staff {
+    is_eligible(apart_from(shift.slot, person), shift, travel)
+      or any one in result { one.volunteer_id == person.id }
+  }
+
+  // Nobody who is eligible loses their place, and each who does has every true reason and no other.
+  claim every one in result {
+    any person in staff {
+      person.id == one.volunteer_id
+        and not is_eligible(apart_from(shift.slot, person), shift, travel)
+        and every obstacle: Obstacle {
+          one.obstacles.has(obstacle)
+            == applies(obstacle, apart_from(shift.slot, person), shift, travel)
+        }
+    }
+  }
+
   staff
     .map(one => Unfit { volunteer_id: one.id, obstacles: obstacles_to_keeping(one, shift, travel) })
     .filter(one => not one.obstacles.is_empty())
