@@ -3,7 +3,8 @@
 ## Open questions
 The spec leaves these open. Each has the answer that the program gives today.
 - **How long are notices kept?** For good, since nothing says when one may go. So the table only
-  grows, by up to 3,000 rows for one shift's move, and by one each time someone is promoted.
+  grows, by up to 2,000 rows for a move or a call-off, and by one for each promotion. A volunteer
+  can add a row as often as they join a shift that has room, and give the place up again.
 
 ## Rules that must always hold
 1. A shift never has more people than places, even when requests arrive together.
@@ -52,7 +53,7 @@ Waitlists
   One with the same reasons as that person's last for the shift adds no record. It raises that one's
   `times`, and sets its `last_repeated_at`.
 - A volunteer sees their own position, and how many are on each shift and waitlist. Those, and gaps
-  in ids, can show that someone was promoted or passed over, but not who or why.
+  in ids, can show that someone was promoted, passed over or left a notice, but not who or why.
 - Promotions happen in the request that allows them. So a change that would promote tens of thousands
   of people, or onto thousands of shifts, can pass 30 s and be refused whole.
 - A promotion needs no acceptance. It leaves a notice, and nothing is sent outside the service.
@@ -73,6 +74,9 @@ Moves
 - A move to the same time and site is judged like any other. It leaves no `moved` notice, but anyone
   whom it releases gets `released`.
 - An unknown shift's 404 and a started one's 409 come before the checks on the new times and site.
+- A shift with 1,000 people on it and 1,000 waiting moves within 10 seconds. The exception is a move
+  that also promotes people onto many hundreds of other shifts, when each is on dozens of waitlists.
+- A reply of over 1 MiB isn't kept, so repeating that move's idempotency key gets 409 `already_done`.
 - A list that's in order of start can miss or repeat a shift that moves between two of its pages.
 
 Reports

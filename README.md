@@ -44,6 +44,7 @@ C is a coordinator, and V is a volunteer. "Own" means that a volunteer reaches o
 | `PUT /travel-times/:from/:to` | C | `minutes`, from one site's id to another's |
 | `POST /shifts` | C | As above |
 | `PUT /shifts/:id/capacity` | C | `capacity` |
+| `POST /shifts/:id/move` | C | `site_id`, `starts_at`, `ends_at`, and `release`, which is false if left out |
 | `DELETE /shifts/:id` | C | Calls the shift off |
 | `GET /sites`, `/travel-times`, `/shifts`, `/shifts/:id` | C, V | `/shifts` lists those that haven't ended |
 | `POST /shifts/:id/signups` | V | Claims a place |
@@ -51,6 +52,7 @@ C is a coordinator, and V is a volunteer. "Own" means that a volunteer reaches o
 | `DELETE /shifts/:id/signups/:volunteer_id` | C, own | Gives up a place |
 | `DELETE /shifts/:id/waitlist/:volunteer_id` | C, own | Leaves the waitlist |
 | `GET /signups`, `/waitlist`, `/pass-overs` | C, own | Filter by `?shift_id=` and `?volunteer_id=` |
+| `GET /notices` | C, own | Newest first, with the same filters |
 | `GET /lapses` | C | Each shift, person and required clearance that won't last |
 | `GET /conflicts` | C | Each place whose holder is no longer eligible for it. It has the same filters |
 | `GET /healthz` | Anyone | |
@@ -68,6 +70,23 @@ list their `obstacles`. Each has a `reason`, with details: `missing_skill`, `mis
 The conflict report covers every place on a shift that hasn't ended. An item has the `shift_id`,
 `title`, `starts_at`, `ends_at`, `volunteer_id`, `volunteer_name` and all of its `obstacles`. They're
 in order of start, shift and volunteer, and an empty first page means that all is well.
+
+A move keeps a shift's staff and its waitlist. If any of the staff wouldn't be eligible at the new time
+and site, it gets 409 `staff_not_eligible`, whose `volunteers` has each one's `volunteer_id`,
+`volunteer_name` and `obstacles`. With `release`, they lose their places instead, and the reply lists
+them as `released`. The waitlist is then offered any free places.
+
+A notice has an `id`, `created_at`, `volunteer_id` and `kind`, and the shift's `shift_id`, `title`,
+`site_id`, `starts_at` and `ends_at` as they then stood, which for a move are the new ones. `had_place`
+says whether the person had a place on it just before.
+
+| `kind` | Who gets it | It also has |
+|-|-|-|
+| `promoted` | Whoever gets a place from the waitlist, even at once on joining | |
+| `moved` | Everyone who keeps their place or was waiting, if the time or site changed | `was`, with the old `site_id`, `starts_at` and `ends_at` |
+| `released` | Whoever a move cost their place | `was` and `obstacles` |
+| `removed` | Whoever a coordinator took off the shift or its waitlist | |
+| `called_off` | Everyone who had a place or was waiting | |
 
 ## What's checked
 **Proved,** for any facts (src/eligibility.stet and src/queue.stet):
@@ -99,18 +118,28 @@ in order of start, shift and volunteer, and an empty first page means that all i
   over, with their reasons. A claim isn't granted unless the first has been called for the claimant,
   on the shift that was read for the id in their request.
 
+**Proved,** about a move (src/moves.stet):
+- Everyone who was read as the shift's staff is judged, on facts that were read for the time and site
+  that were asked for. The function that saves the move is told to release exactly those who aren't
+  eligible there, each with every true reason and no other.
+- That function isn't called if the shift had started when it was read, or with anyone to release
+  unless `release` is true. `staff_not_eligible` is given only if someone isn't eligible and `release`
+  is false, and then neither it nor the function that leaves notices is called.
+
 The proofs stop at the SQL. They know which functions are called and with what, but not which rows a
 statement returns or changes. Nor do they say that an offer is made, or saved, whenever it should be.
 
 **Checked by the database at every commit,** from the stored rows (src/database.stet):
 - A shift never has more people than places.
 - A new place has the required skills and clearances, overlaps no other, leaves time to travel, and
-  is within the cap.
+  is within the cap. It doesn't check the places that are kept when a shift moves.
 
 **Only tested:**
 - What each statement reads and writes, including the order of a waitlist, when waitlists are
   rechecked, the lapse report, the limits, and how replies are written. A plain model is compared with
-  the server on generated shifts and requests, as the clock moves and shifts are called off.
+  the server on generated shifts and requests, as the clock moves and shifts are moved or called off.
+- Which notices each request leaves and what they say, and how a move is saved. These are compared
+  with the model too. A script times moves with 1,000 people on a shift and 1,000 waiting.
 - Which places the conflict report judges and lists, the facts that it reads for them, and its order,
   filters and pages. It's compared with the model too. A script times it on 20,000 places, which it
   adds with `psql`.
@@ -121,4 +150,5 @@ statement returns or changes. Nor do they say that an offer is made, or saved, w
   is tried with a token that's replaced while the request is arriving. Every route is tried as a
   second coordinator, to see that no coordinator's account changes and none of their tokens is sent.
 - Requests that arrive together, which serializable transactions keep apart, and failures partway
-  through one. The tests inject faults into giving up a place, and race two real copies of the server.
+  through one. The tests inject faults into giving up a place and into a move, race moves against
+  claims and each other, and race two real copies of the server.
