@@ -2,9 +2,11 @@
 
 ## Open questions
 The spec leaves these open. Each has the answer that the program gives today.
-- **How long are notices kept?** For good, since nothing says when one may go. So the table only
-  grows, by up to 2,000 rows for a move or a call-off, and by one for each promotion. A volunteer
-  can add a row as often as they join a shift that has room, and give the place up again.
+- **May a stand-in go ahead of someone eligible who is waiting?** No. The ticket lets a full shift
+  take a stand-in, but doesn't set aside rule 5 or the spec's strict queue order. So if someone ahead
+  of the stand-in could take the place, the answer is 409 `shift_full`, and nothing changes. A stand-in
+  who isn't on the waitlist comes after everyone who is. So a popular shift will refuse most
+  stand-ins, unless a coordinator first takes those who are ahead off its waitlist.
 
 ## Rules that must always hold
 1. A shift never has more people than places, even when requests arrive together.
@@ -23,9 +25,13 @@ The spec leaves these open. Each has the answer that the program gives today.
     eligible now, each with every true reason and no other.
 11. A move leaves nobody on the shift who isn't eligible for it, and takes a place from nobody who
     is, even when requests arrive together.
-12. Each promotion, move, release, removal and call-off leaves exactly the notices that README.md
-    lists, and a request that fails leaves none. A notice never changes, and outlives its shift.
+12. Each promotion, assignment, move, release, removal and call-off leaves exactly the notices that
+    README.md lists, and a request that fails leaves none. A notice never changes, and outlives its
+    shift.
 13. A volunteer never sees another's notices.
+14. Someone who's replaced loses their place only if the stand-in gets it, even when requests arrive
+    together or one fails partway.
+15. Only a coordinator can assign someone.
 
 ## Other rules
 Eligibility
@@ -64,6 +70,14 @@ Shifts
 - A shift's title and requirements never change. Calling it off deletes its signups, waitlist and
   pass-overs. Its capacity can't go below the places that are taken.
 
+Assignments
+- An assignment is judged as the volunteer's own claim would be, with the place of anyone whom they
+  replace counted as free. If it's granted, it records the same pass-overs.
+- The other waitlists of both people are then rechecked. Whoever is replaced isn't put on the shift's
+  waitlist, but may join it.
+- An `in_place_of` of null is the same as none. A body that's malformed in any way gets its 400 after
+  an unknown shift's 404 and a started one's 409.
+
 Moves
 - Everyone with a place is judged as if claiming the shift at its new time and site, against the other
   places that they held just before. Every obstacle counts, even one that was there already.
@@ -74,8 +88,9 @@ Moves
 - A move to the same time and site is judged like any other. It leaves no `moved` notice, but anyone
   whom it releases gets `released`.
 - An unknown shift's 404 and a started one's 409 come before the checks on the new times and site.
-- A shift with 1,000 people on it and 1,000 waiting moves within 10 seconds. The exception is a move
-  that also promotes people onto many hundreds of other shifts, when each is on dozens of waitlists.
+- A shift with 1,000 people on it and 1,000 waiting moves within 10 seconds. The owner has accepted
+  one exception: a move that also promotes people onto many hundreds of other shifts, when each is on
+  dozens of waitlists.
 - A reply of over 1 MiB isn't kept, so repeating that move's idempotency key gets 409 `already_done`.
 - A list that's in order of start can miss or repeat a shift that moves between two of its pages.
 
@@ -92,6 +107,7 @@ Accounts and sizes
   and restarting.
 - Spare coordinators and tokens from before only the first coordinator could add them keep working.
   Nothing records who made them, so the first coordinator should replace each one's token once.
+- Notices are kept for good, with no limit on their number.
 - Requests aren't rate-limited. Each write with an idempotency key is kept for a day.
 - A cap is 0 to 168 whole hours. A name or a title has up to 200 characters. A skill's or a
   clearance's name is 1 to 64 lower-case letters, digits and hyphens.
