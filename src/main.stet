@@ -10,6 +10,7 @@ import server/db { Db }
 import server/http
 import ./access { Role }
 import ./accounts
+import ./assignments
 import ./conflicts
 import ./database
 import ./facts
@@ -64,6 +65,7 @@ fn add_routes(edit router: http.Router<access.Identity>) {
   shifts.add_routes(edit router)
   moves.add_routes(edit router)
   signups.add_routes(edit router)
+  assignments.add_routes(edit router)
   waitlists.add_routes(edit router)
   lapses.add_routes(edit router)
   conflicts.add_routes(edit router)

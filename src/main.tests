@@ -7,7 +7,7 @@ import server/scenarios
 import server/test_db
 import ./database
 import ./scenes {
-  Draft, Move, admin, at, enroll, open_site, passed_over_for, set_trip, staff_of, test_keys,
+  Draft, Move, admin, assign, at, enroll, open_site, passed_over_for, set_trip, staff_of, test_keys,
   volunteers_in, waiting_for, with_server,
 }
 
@@ -36,6 +36,8 @@ fn set_up_volunteer(name: Str) -> Customer {
   free = Draft { site_id, from: 72h, until: 74h, capacity: 2 }.publish()
   expect person.claim(free).status() == 201
   person.give_up(free)
+  expect assign(free, person.id).status() == 201
+  person.give_up(free)
 
   // They're promoted to this one at once, and taken off it after it has moved.
   brief = Draft { site_id, from: 96h, until: 98h }.publish()
@@ -61,6 +63,7 @@ fn set_up_volunteer(name: Str) -> Customer {
       "DELETE /shifts/:id",
       "PUT /shifts/:id/capacity",
       "POST /shifts/:id/move",
+      "POST /shifts/:id/assign",
       "GET /lapses",
       "GET /conflicts",
     ],

@@ -14,7 +14,7 @@ pub fn add_routes(edit router: http.Router<access.Identity>) {
   router.read("GET /notices", list_notices)
 }
 
-pub type Kind = promoted | moved | released | removed | called_off
+pub type Kind = promoted | moved | released | removed | called_off | assigned
 pub Kind is Row
 
 // Where and when a shift was, before a move.
@@ -22,7 +22,8 @@ data Was { site_id: Int, starts_at: Moment, ends_at: Moment }
 Was is Json { is_saved = true }
 
 // Leaves a notice for each of these people who is on the shift or its waitlist, and says which. So
-// call it before they gain or lose their place. Any `reasons` are in the order of `ids`.
+// call it before they gain or lose their place. Any `reasons` are in the order of `ids`. Only
+// `assigned` also goes to someone who is on neither.
 pub fn record(
   edit tx: Tx,
   kind: Kind,
@@ -39,15 +40,15 @@ pub fn record(
   tx.execute("""
     insert into {access.notices_to_record()}
       (volunteer_id, kind, had_place, shift_id, title, site_id, starts_at, ends_at, was, obstacles)
-    select told.id, {kind}, person.has_place, shift.id, shift.title, shift.site_id,
+    select told.id, {kind}, coalesce(person.has_place, false), shift.id, shift.title, shift.site_id,
       shift.starts_at, shift.ends_at, {earlier}::jsonb, told.obstacles::jsonb
     from unnest({ids}::bigint[], {obstacles}::text[]) as told (id, obstacles)
-      join (
+      join {access.visible_shifts()} on shift.id = {shift_id}
+      left join (
         select shift_id, volunteer_id, true as has_place from {access.all_signups()}
         union all select shift_id, volunteer_id, false from {access.all_waitlists()}) person
-        on person.volunteer_id = told.id
-      join {access.visible_shifts()} on shift.id = person.shift_id
-    where shift.id = {shift_id}
+        on person.shift_id = {shift_id} and person.volunteer_id = told.id
+    where person.volunteer_id is not null or {kind is :assigned}
     order by told.id
     """)
 }

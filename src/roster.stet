@@ -5,10 +5,10 @@ import error
 import json { Json }
 import sql { Row }
 import server/db { Tx }
-import ./access
+import ./access { Coordinator }
 import ./eligibility { Demands, Obstacle, Slot, obstacles }
 import ./facts
-import ./notices
+import ./notices { Kind }
 import ./queue { Turn }
 
 // A shift as it stood when it was read.
@@ -37,12 +37,16 @@ pub fn Shift.check_not_started(self) {
   }
 }
 
-pub fn Shift.check_not_signed_up(self, edit tx: Tx, volunteer_id: Int) {
+pub fn Shift.is_staffed_by(self, edit tx: Tx, volunteer_id: Int) -> Bool {
   signup = tx.one<Int>("""
     select volunteer_id from {access.all_signups()}
     where shift_id = {@slot.shift_id} and volunteer_id = {volunteer_id}
     """)
-  if signup is not none {
+  signup is not none
+}
+
+pub fn Shift.check_not_signed_up(self, edit tx: Tx, volunteer_id: Int) {
+  if @is_staffed_by(edit tx, volunteer_id) {
     fail error.conflict("You already have a place on that shift.", code: "already_signed_up")
   }
 }
@@ -94,7 +98,7 @@ data PassOver is Row { shift_id: Int, volunteer_id: Int, obstacles: json.AsText<
 
 // Returns the ids of those who got a place. Those who were passed over stay on the waitlist, where
 // they were.
-fn Shift.save(self, edit tx: Tx, turns: [Turn]) -> List<Int> {
+fn Shift.save(self, edit tx: Tx, turns: [Turn], assigned: Int? = none) -> List<Int> {
   // Nobody is left out. The claims in main.stet say what these two calls are given.
   claim if succeeds {
     result == queue.chosen(turns)
@@ -103,16 +107,19 @@ fn Shift.save(self, edit tx: Tx, turns: [Turn]) -> List<Int> {
   }
 
   placed = turns.filter(turn => turn.gets_place()).map(turn => turn.volunteer_id)
-  if not placed.is_empty() { give_places(edit tx, @slot.shift_id, placed) }
+  if not placed.is_empty() { give_places(edit tx, @slot.shift_id, placed, assigned) }
 
   passed_over = turns.filter(turn => not turn.gets_place())
   if not passed_over.is_empty() { record_pass_overs(edit tx, @slot.shift_id, passed_over) }
   placed
 }
 
-fn give_places(edit tx: Tx, shift_id: Int, ids: [Int]) {
+fn give_places(edit tx: Tx, shift_id: Int, ids: [Int], assigned: Int?) {
   // A claimant who wasn't on the waitlist gets no notice.
-  notices.record(edit tx, :promoted, shift_id, ids)
+  for kind, told in ids.group_by(id => if id == assigned { Kind.assigned } else { Kind.promoted }) {
+    notices.record(edit tx, kind, shift_id, told)
+  }
+
   tx.execute("""
     insert into {access.signups_to_give()} (shift_id, volunteer_id)
     select {shift_id}, unnest({ids}::bigint[])
@@ -168,6 +175,19 @@ pub fn claim_place(edit tx: Tx, shift_id: Int, volunteer_id: Int) -> Turn? {
   turns = shift.offer(edit tx, ids)
   own = try turns.first_where(turn => turn.volunteer_id == volunteer_id)
   if own.gets_place() { shift.recheck_nearby(edit tx, shift.save(edit tx, turns)) }
+  own
+}
+
+// Like `claim_place`, but by a coordinator, for a volunteer who has no place on the shift.
+pub fn Shift.assign(self, _: Coordinator, edit tx: Tx, volunteer_id: Int) -> Turn? {
+  var ids = @waiting(edit tx)
+  _ = ids.push_unique(volunteer_id)
+  turns = @offer(edit tx, ids)
+  own = try turns.first_where(turn => turn.volunteer_id == volunteer_id)
+  if own.gets_place() {
+    @recheck_nearby(edit tx, @save(edit tx, turns, assigned: volunteer_id))
+  }
+
   own
 }
 

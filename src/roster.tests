@@ -9,8 +9,8 @@ import server/test_db
 import ./database
 import ./main
 import ./scenes {
-  Draft, Person, admin, at, enroll, open_site, passed_over_for, set_trip, staff_of, test_keys,
-  volunteers_in, with_server,
+  Draft, Person, admin, assign, at, enroll, open_site, passed_over_for, set_trip, staff_of,
+  test_keys, volunteers_in, with_server,
 }
 
 with scenarios, Keys, keys.KeyChecks = test_keys()
@@ -91,9 +91,10 @@ test "a new place can put another within reach, however it was given" {
     last = Draft { site_id: farm, from: 39h, until: 40h }.publish()
     ann.wait_for(last)
 
-    match each("claim", "join", "promotion") {
+    match each("claim", "join", "assignment", "promotion") {
       "claim" => expect ann.claim(between).status() == 201
       "join" => expect ann.join(between).status() == 201
+      "assignment" => expect assign(between, ann.id).status() == 201
       else => {
         expect bo.claim(between).status() == 201
         ann.wait_for(between)

@@ -102,6 +102,14 @@ pub fn Move.send(self, shift: Int) -> Reply { admin().post("/shifts/{shift}/move
 
 pub fn Person.claim(self, shift: Int) -> Reply { @client.post("/shifts/{shift}/signups", "") }
 
+pub fn assignment(volunteer_id: Int) -> Text {
+  json.object().put("volunteer_id", volunteer_id).finish()
+}
+
+pub fn assign(shift: Int, volunteer_id: Int) -> Reply {
+  admin().post("/shifts/{shift}/assign", assignment(volunteer_id))
+}
+
 // Publishes the shift, has this person claim it, and returns its id.
 pub fn Person.work(self, draft: Draft) -> Int {
   shift = draft.publish()

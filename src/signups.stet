@@ -17,18 +17,18 @@ pub fn add_routes(edit router: http.Router<access.Identity>) {
   router.read("GET /signups", list_signups)
 }
 
-data Place is Json { shift_id: Int, volunteer_id: Int }
+pub data Place is Json { shift_id: Int, volunteer_id: Int }
 
 // The library's form of an error, with the reasons added.
-data Refusal is Json { error: Literal, code: Literal, obstacles: List<Obstacle> }
+pub data Refusal is Json { error: Literal, code: Literal, obstacles: List<Obstacle> }
 
 // A refusal is rolled back, so its text is never kept for a repeat.
-Refusal is row_ids.Searchable { skip obstacles }
+pub Refusal is row_ids.Searchable { skip obstacles }
 
-type Claimed = granted(Place) | refused(Refusal)
-Claimed is row_ids.Searchable
+pub type Claimed = granted(Place) | refused(Refusal)
+pub Claimed is row_ids.Searchable
 
-Claimed is http.Reply {
+pub Claimed is http.Reply {
   fn respond(take self) -> http.Response {
     match self {
       :granted(place) => http.json(201, json.encode(place))

@@ -82,8 +82,12 @@ fn set_cap(coordinator: Coordinator, edit tx: Tx, id: Int, new: NewCap) {
   roster.recheck_volunteer(edit tx, id)
 }
 
+pub fn exists(coordinator: Coordinator, edit tx: Tx, id: Int) -> Bool {
+  tx.one<Int>("select id from {access.volunteers(coordinator)} where id = {id}") is not none
+}
+
 fn check_exists(coordinator: Coordinator, edit tx: Tx, id: Int) {
-  _ = error.found(tx.one<Int>("select id from {access.volunteers(coordinator)} where id = {id}"))
+  if not exists(coordinator, edit tx, id) { fail error.not_found() }
 }
 
 fn record_skill(coordinator: Coordinator, edit tx: Tx, id: Int, skill: Qualification) {
