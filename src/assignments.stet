@@ -1,4 +1,4 @@
-// Coordinators put a volunteer on a shift.
+// Coordinators put a volunteer on a shift, in a free place or in someone else's.
 import error
 import json { Json }
 import server/db { Tx }
@@ -13,7 +13,7 @@ pub fn add_routes(edit router: http.Router<access.Identity>) {
   router.change("POST /shifts/:id/assign", assign_place)
 }
 
-data Assignment is Json { volunteer_id: Int }
+data Assignment is Json { volunteer_id: Int, in_place_of: Int? = none }
 
 // The body is read late, since the refusals for the shift come before its 400.
 fn assign_place(
@@ -25,14 +25,27 @@ fn assign_place(
   shift = roster.find(edit tx, id)
   shift.check_not_started()
 
-  Assignment { volunteer_id } = body.read()
+  Assignment { volunteer_id, in_place_of } = body.read()
   error.check(volunteers.exists(coordinator, edit tx, volunteer_id), "There's no such volunteer.")
   if shift.is_staffed_by(edit tx, volunteer_id) {
     fail error.conflict("That volunteer is already on that shift.", code: "already_signed_up")
   }
 
-  turn = shift.assign(coordinator, edit tx, volunteer_id)
-    else fail error.conflict("That shift is full.", code: "shift_full")
+  if in_place_of is some(leaver) and not shift.is_staffed_by(edit tx, leaver) {
+    fail error.conflict("The person to be replaced isn't on that shift.", code: "not_signed_up")
+  }
+
+  turn = shift.assign(coordinator, edit tx, volunteer_id, in_place_of) else {
+    if in_place_of is none {
+      fail error.conflict("That shift is full.", code: "shift_full")
+    }
+
+    fail error.conflict(
+      "Someone on the waitlist is eligible for that place, and is ahead of the stand-in.",
+      code: "shift_full",
+    )
+  }
+
   if turn.gets_place() { return :granted(Place { shift_id: id, volunteer_id }) }
 
   :refused(Refusal {

@@ -2,8 +2,8 @@
 import keys
 import server/scenarios { anonymous, move_clock }
 import ./scenes {
-  Draft, admin, appoint, assign, assignment, at, enroll, open_site, passed_over_for, staff_of,
-  test_keys, volunteers_in, waiting_for, with_server,
+  Draft, admin, appoint, assign, assignment, at, enroll, open_site, passed_over_for, set_trip,
+  staff_of, test_keys, volunteers_in, waiting_for, with_server,
 }
 
 with scenarios, Keys, keys.KeyChecks = test_keys()
@@ -69,5 +69,106 @@ test "only a coordinator assigns, and only a volunteer, to a shift that hasn't s
     }
 
     expect staff_of(shift) == [ann.id] and volunteers_in("/notices") == [ann.id]
+  })
+}
+
+// ## Stand-ins
+
+test "a stand-in replaces someone on a full shift, and both are told" {
+  with_server(() => {
+    (ann, bob, cy) = (enroll("ann"), enroll("bob"), enroll("cy"))
+    shift = ann.work(Draft { site_id: open_site("Hall") })
+    expect assign(shift, bob.id, in_place_of: ann.id).status() == 201
+
+    for absent in [ann.id, cy.id, 999, Int.max_value()] {
+      refusal = assign(shift, cy.id, in_place_of: absent)
+      expect refusal.status() == 409 and refusal.text_at("code") == "not_signed_up"
+    }
+
+    for id in [bob.id, 999] {
+      expect assign(shift, bob.id, in_place_of: id).text_at("code") == "already_signed_up"
+      expect assign(shift, 999, in_place_of: id).status() == 400
+    }
+
+    for_nobody = assignment(cy.id, in_place_of: 999).replace("999", "null")
+    expect admin().post("/shifts/{shift}/assign", for_nobody).text_at("code") == "shift_full"
+
+    expect staff_of(shift) == [bob.id] and cy.notices().is_empty()
+    expect ann.notices() == [("removed", shift, true)]
+    expect bob.notices() == [("assigned", shift, false)]
+  })
+}
+
+test "nobody loses their place to a stand-in who isn't eligible" {
+  with_server(() => {
+    (ann, bob) = (enroll("ann"), enroll("bob", weekly_cap_hours: 2))
+    ann.clear("dbs", at(24h * 1000))
+    bob.clear("dbs", at(35h + 59m))
+    shift = ann.work(Draft { site_id: open_site("Hall"), clearances: ["dbs"] })
+
+    refusal = assign(shift, bob.id, in_place_of: ann.id)
+    expect refusal.status() == 409 and refusal.text_at("code") == "not_eligible"
+    expect refusal.int_at("obstacles.size") == 2
+    expect [0, 1].map(i => refusal.text_at("obstacles.{i}.reason"))
+      == ["clearance_lapses", "over_weekly_cap"]
+    expect staff_of(shift) == [ann.id]
+    expect volunteers_in("/notices").is_empty() and passed_over_for(shift).is_empty()
+
+    expect admin().put("{bob.path()}/weekly-cap", `{"weekly_cap_hours":3}`).status() == 204
+    bob.clear("dbs", at(36h))
+    expect assign(shift, bob.id, in_place_of: ann.id).status() == 201
+  })
+}
+
+test "a stand-in who was waiting leaves the waitlist, and is assigned and not promoted" {
+  with_server(() => {
+    (ann, bob) = (enroll("ann"), enroll("bob"))
+    shift = ann.work(Draft { site_id: open_site("Hall") })
+    expect bob.join(shift).status() == 201
+    expect assign(shift, bob.id, in_place_of: ann.id).status() == 201
+    expect waiting_for(shift).is_empty() and bob.notices() == [("assigned", shift, false)]
+  })
+}
+
+test "a stand-in goes ahead of someone who is waiting only if that person isn't eligible" {
+  is_waiting = each(false, true)
+  with_server(() => {
+    (ann, bob, cy) = (enroll("ann"), enroll("bob"), enroll("cy"))
+    shift = ann.work(Draft { site_id: open_site("Hall") })
+    expect cy.join(shift).status() == 201
+    if is_waiting { expect bob.join(shift).status() == 201 }
+
+    lists = ["/signups", "/waitlist", "/pass-overs", "/notices"]
+    before = lists.map(path => admin().get(path).body)
+    refusal = assign(shift, bob.id, in_place_of: ann.id)
+    expect refusal.status() == 409 and refusal.text_at("code") == "shift_full"
+    expect refusal.text_at("error").contains("waitlist")
+    expect lists.map(path => admin().get(path).body) == before
+
+    expect admin().put("{cy.path()}/weekly-cap", `{"weekly_cap_hours":2}`).status() == 204
+    expect assign(shift, bob.id, in_place_of: ann.id).status() == 201
+    expect staff_of(shift) == [bob.id]
+    expect waiting_for(shift) == [cy.id] and passed_over_for(shift) == [cy.id]
+  })
+}
+
+test "a replacement can promote both people onto other shifts" {
+  with_server(() => {
+    (ann, bob) = (enroll("ann"), enroll("bob"))
+    (hall, depot, farm) = (open_site("Hall"), open_site("Depot"), open_site("Farm"))
+    set_trip(hall, depot, 30)
+    set_trip(depot, farm, 30)
+    _ = bob.work(Draft { site_id: hall })
+
+    // The shift at the depot keeps Ann from its rival, and would take Bob on to the farm.
+    draft = Draft { site_id: depot, from: 37h, until: 38h }
+    (shift, rival) = (ann.work(draft), draft.publish())
+    last = Draft { site_id: farm, from: 39h, until: 40h }.publish()
+    expect ann.join(rival).text_at("status") == "waiting"
+    expect bob.join(last).text_at("status") == "waiting"
+
+    expect assign(shift, bob.id, in_place_of: ann.id).status() == 201
+    expect ann.notices() == [("promoted", rival, false), ("removed", shift, true)]
+    expect bob.notices() == [("promoted", last, false), ("assigned", shift, false)]
   })
 }

@@ -36,7 +36,11 @@ fn set_up_volunteer(name: Str) -> Customer {
   free = Draft { site_id, from: 72h, until: 74h, capacity: 2 }.publish()
   expect person.claim(free).status() == 201
   person.give_up(free)
-  expect assign(free, person.id).status() == 201
+
+  // They stand in for someone there, and leave it free again.
+  other = enroll("someone")
+  expect assign(free, other.id).status() == 201
+  expect assign(free, person.id, in_place_of: other.id).status() == 201
   person.give_up(free)
 
   // They're promoted to this one at once, and taken off it after it has moved.

@@ -66,11 +66,11 @@ pub fn Shift.waiting(self, edit tx: Tx) -> List<Int> {
   )
 }
 
-// Offers the shift's free places to these volunteers, in order. It saves nothing.
-fn Shift.offer(self, edit tx: Tx, ids: [Int]) -> List<Turn> {
+// Offers the shift's free places, and any leaver's, to these volunteers in order. It saves nothing.
+fn Shift.offer(self, edit tx: Tx, ids: [Int], leaver: Int? = none) -> List<Turn> {
   claim before queue.offer(places, shift, people, trips) {
     not @has_started
-      and places == @capacity - @taken
+      and places == @capacity - @taken + (if leaver is none { 0 } else { 1 })
       and shift.slot == @slot
       and shift.skills == @required_skills
       and shift.clearances == @required_clearances
@@ -83,7 +83,8 @@ fn Shift.offer(self, edit tx: Tx, ids: [Int]) -> List<Turn> {
         and identical(times, trips))
   }
 
-  free = Size.of(@capacity - @taken) else panic("the database keeps a shift within its capacity")
+  staying = if leaver is none { @taken } else { @taken - 1 }
+  free = Size.of(@capacity - staying) else panic("the database keeps a shift within its capacity")
   if free == 0 or ids.is_empty() or @has_started { return [] }
 
   demands = Demands { slot: @slot, skills: @required_skills, clearances: @required_clearances }
@@ -179,16 +180,37 @@ pub fn claim_place(edit tx: Tx, shift_id: Int, volunteer_id: Int) -> Turn? {
 }
 
 // Like `claim_place`, but by a coordinator, for a volunteer who has no place on the shift.
-pub fn Shift.assign(self, _: Coordinator, edit tx: Tx, volunteer_id: Int) -> Turn? {
+// `in_place_of` has to have one. Nothing is saved unless the volunteer gets a place.
+pub fn Shift.assign(
+  self,
+  coordinator: Coordinator,
+  edit tx: Tx,
+  volunteer_id: Int,
+  in_place_of: Int?,
+) -> Turn? {
   var ids = @waiting(edit tx)
   _ = ids.push_unique(volunteer_id)
-  turns = @offer(edit tx, ids)
+  turns = @offer(edit tx, ids, leaver: in_place_of)
   own = try turns.first_where(turn => turn.volunteer_id == volunteer_id)
-  if own.gets_place() {
-    @recheck_nearby(edit tx, @save(edit tx, turns, assigned: volunteer_id))
+  if not own.gets_place() { return own }
+
+  var changed = List<Int>()
+  if in_place_of is some(leaver) {
+    take_off(coordinator, edit tx, @slot.shift_id, leaver)
+    changed.push(leaver)
   }
 
+  changed.append(@save(edit tx, turns, assigned: volunteer_id))
+  @recheck_nearby(edit tx, changed)
   own
+}
+
+fn take_off(coordinator: Coordinator, edit tx: Tx, shift_id: Int, volunteer_id: Int) {
+  notices.record(edit tx, :removed, shift_id, [volunteer_id])
+  tx.must_change("""
+    delete from {access.signups(coordinator)}
+    where shift_id = {shift_id} and volunteer_id = {volunteer_id}
+    """)
 }
 
 // Call this when a place has opened, with the ids of any volunteers who left it. It records who's

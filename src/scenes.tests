@@ -102,12 +102,13 @@ pub fn Move.send(self, shift: Int) -> Reply { admin().post("/shifts/{shift}/move
 
 pub fn Person.claim(self, shift: Int) -> Reply { @client.post("/shifts/{shift}/signups", "") }
 
-pub fn assignment(volunteer_id: Int) -> Text {
-  json.object().put("volunteer_id", volunteer_id).finish()
+pub fn assignment(volunteer_id: Int, in_place_of: Int? = none) -> Text {
+  body = json.object().put("volunteer_id", volunteer_id)
+  if in_place_of is some(id) { body.put("in_place_of", id).finish() } else { body.finish() }
 }
 
-pub fn assign(shift: Int, volunteer_id: Int) -> Reply {
-  admin().post("/shifts/{shift}/assign", assignment(volunteer_id))
+pub fn assign(shift: Int, volunteer_id: Int, in_place_of: Int? = none) -> Reply {
+  admin().post("/shifts/{shift}/assign", assignment(volunteer_id, in_place_of))
 }
 
 // Publishes the shift, has this person claim it, and returns its id.
