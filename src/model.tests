@@ -17,6 +17,8 @@ type Choice = Int where 0 <= it < 5
 
 type Action =
   | claim_place(Who, Which)
+  | assign(Who, Which, Who?)  // In place of that person, who may have no place.
+  | stand_in(Who, Which)      // In place of the first person who has one, if anybody does.
   | join(Who, Which)
   | everyone_joins(Which)
   | give_up(Who, Which)
@@ -201,12 +203,12 @@ fn Model.tell(edit self, which: Int, who: Int, kind: Str, was: [Text] = [], reas
   @notices.push(Notice { shift: which, who, kind, had_place, setting, was, reasons })
 }
 
-fn Model.offer(edit self, which: Int) {
+fn Model.offer(edit self, which: Int, assigned: Int? = none) {
   for entry in copy @waiting {
     if entry.0 != which or not @has_room(which) { continue }
     reasons = @reasons(entry.1, which)
     if reasons.is_empty() {
-      @tell(which, entry.1, "promoted")
+      @tell(which, entry.1, if entry.1 == assigned { "assigned" } else { "promoted" })
       @places.push(entry)
       @waiting.retain(other => other != entry)
     } else {
@@ -261,6 +263,39 @@ fn Model.claim_place(edit self, person: Person, who: Int, which: Int) {
     expect outcome(reply) == "201"
     @offer(which)  // Everyone waiting is passed over, or the place wouldn't have been free.
     @places.push((which, who))
+  }
+}
+
+// Whether a place is left once everyone eligible who is ahead of this person has had one.
+fn Model.has_place_for(self, who: Int, which: Int, leaver: Int?) -> Bool {
+  queue = @waiting.filter(entry => entry.0 == which).map(entry => entry.1)
+  ahead = queue[..(queue.find(who) else queue.size)]
+  staying = @places.count(place => place.0 == which and place.1 != leaver)
+  staying + ahead.count(other => @reasons(other, which).is_empty()) < @capacities[which]
+}
+
+fn Model.assign(edit self, people: [Person], who: Int, which: Int, leaver: Int?) {
+  reply = scenes.assign(which + 1, people[who].id, leaver.map(other => people[other].id))
+  reasons = @reasons(who, which)
+  if @refusal_for(which) is some(refusal) {
+    expect outcome(reply) == refusal
+  } else if @places.has((which, who)) {
+    expect outcome(reply) == "already_signed_up"
+  } else if leaver is some(other) and not @places.has((which, other)) {
+    expect outcome(reply) == "not_signed_up"
+  } else if not @has_place_for(who, which, leaver) {
+    expect outcome(reply) == "shift_full"
+  } else if not reasons.is_empty() {
+    expect outcome(reply) == "not_eligible" and reasons_at(reply, "obstacles") == reasons
+  } else {
+    expect outcome(reply) == "201"
+    if leaver is some(other) {
+      @tell(which, other, "removed")
+      @places.retain(place => place != (which, other))
+    }
+
+    _ = @waiting.push_unique((which, who))
+    @offer(which, assigned: who)
   }
 }
 
@@ -406,6 +441,11 @@ fn Model.go_to_next(edit self, hours: [Int]) {
 fn Model.apply(edit self, people: [Person], action: Action) {
   match action {
     :claim_place(who, which) => @claim_place(people[who], who, which)
+    :assign(who, which, leaver) => @assign(people, who, which, leaver)
+    :stand_in(who, which) => {
+      leaver = @places.first_where(place => place.0 == which).map(place => place.1)
+      @assign(people, who, which, leaver)
+    }
     :join(who, which) => @join(people[who], who, which)
     :everyone_joins(which) => for who, person in people { @join(person, who, which) }
     :give_up(who, which) => @remove(people[who], who, which, is_own_wish: true)
@@ -643,4 +683,19 @@ test "the server agrees with the model when shifts with staff and queues are mov
   filling = queues() + [0, 1, 2, 3, 4].map(which => Action.set_capacity(which, capacities[which]))
   moving = moves.map(((which, destination, release)) => Action.move(which, destination, release))
   compare(Model { caps: caps.map(choice => [4, 6, 9, 168, 168][choice]) }, filling + moving)
+}
+
+// Each round has someone join a waitlist, may change their cap, and then asks for a stand-in.
+test "the server agrees with the model when stand-ins meet waitlists" (
+  rounds: [(Which, Who, Choice?, Who); 8],
+) {
+  set_time_limit(120s)
+  var actions = [0, 1, 2, 3, 4].map(which => Action.assign(which % 3, which, none))
+  for (which, waiter, cap, stand_in) in rounds {
+    actions.push(:join(waiter, which))
+    if cap is some(choice) { actions.push(:set_cap(waiter, choice)) }
+    actions.push(:stand_in(stand_in, which))
+  }
+
+  compare(Model { has_skill: [true, true, true], caps: [9, 9, 9] }, actions)
 }
