@@ -1,6 +1,7 @@
 // Times are on the scene's Tuesday, so 33h is 09:00.
 import keys
-import server/scenarios { anonymous, move_clock }
+import tasks
+import server/scenarios { anonymous, move_clock, set_peer, wait }
 import ./scenes {
   Draft, admin, appoint, assign, assignment, at, enroll, open_site, passed_over_for, set_trip,
   staff_of, test_keys, volunteers_in, waiting_for, with_server,
@@ -170,5 +171,86 @@ test "a replacement can promote both people onto other shifts" {
     expect assign(shift, bob.id, in_place_of: ann.id).status() == 201
     expect ann.notices() == [("promoted", rival, false), ("removed", shift, true)]
     expect bob.notices() == [("promoted", last, false), ("assigned", shift, false)]
+  })
+}
+
+// ## Races and faults
+
+test "of two stand-ins for one person who arrive together, only one gets the place" {
+  with_server(() => {
+    (ann, stand_ins) = (enroll("ann"), [enroll("bob"), enroll("cy")])
+    shift = ann.work(Draft { site_id: open_site("Hall"), capacity: each(1, 2) })
+    set_peer("sql", :slow(10ms))
+    replies = tasks.map_index(2, i => assign(shift, stand_ins[i].id, in_place_of: ann.id))
+
+    expect replies.map(reply => reply.status()).sorted() == [201, 409]
+    winner = if replies[0].status() == 201 { 0 } else { 1 }
+    expect replies[1 - winner].text_at("code") == "not_signed_up"
+    expect staff_of(shift) == [stand_ins[winner].id]
+    expect volunteers_in("/notices") == [stand_ins[winner].id, ann.id]
+  })
+}
+
+test "nobody loses their place to a stand-in who takes a rival shift at the same moment" {
+  set_time_limit(120s)
+  with_server(() => {
+    site_id = open_site("Hall")
+    var assign_statuses = Set<Int>()
+    for lag in -8..8 {
+      (holder, friend) = (enroll("holder{lag}"), enroll("friend{lag}"))
+      (shift, rival) = (holder.work(Draft { site_id }), Draft { site_id }.publish())
+
+      set_peer("sql", :slow(10ms))
+      statuses = tasks.map_index(2, i => {
+        _ = Timer.sleep(1s + 40ms * lag * i)
+        reply = if i == 0 { assign(shift, friend.id, holder.id) } else { friend.claim(rival) }
+        reply.status()
+      })
+
+      set_peer("sql", :ok)
+      _ = assign_statuses.add(statuses[0])
+      told = volunteers_in("/notices?shift_id={shift}")
+      if statuses == [201, 409] {
+        expect staff_of(shift) == [friend.id] and told == [friend.id, holder.id]
+      } else {
+        expect statuses == [409, 201] and staff_of(shift) == [holder.id] and told.is_empty()
+      }
+    }
+
+    expect assign_statuses == Set.of([201, 409]) and volunteers_in("/conflicts").is_empty()
+  })
+}
+
+test "whatever fails, a replacement is saved whole or not at all, and only once" {
+  set_time_limit(5m)
+  with_server(() => {
+    (ann, bob) = (enroll("ann"), enroll("bob"))
+    shift = ann.work(Draft { site_id: open_site("Hall") })
+    expect bob.join(shift).status() == 201
+
+    lists = ["/signups", "/waitlist", "/notices"]
+    untouched: List<List<Int>> = [[ann.id], [bob.id], []]
+    replaced: List<List<Int>> = [[bob.id], [], [bob.id, ann.id]]
+    sender = admin().with_header("idempotency-key", "k")
+    (path, body) = ("/shifts/{shift}/assign", assignment(bob.id, in_place_of: ann.id))
+    reply = simulate(() => sender.post(path, body))
+
+    wait(1m)  // A write goes on when its client has lost the connection.
+    found = lists.map(list => volunteers_in(list))
+    expect found == replaced or (found == untouched and reply.end is not :status(201))
+
+    expect sender.post(path, body).status() == 201
+    expect lists.map(list => volunteers_in(list)) == replaced
+  })
+}
+
+test "an idempotency key doesn't answer for another volunteer's assignment" {
+  with_server(() => {
+    (ann, bob) = (enroll("ann"), enroll("bob"))
+    shift = Draft { site_id: open_site("Hall"), capacity: 2 }.publish()
+    sender = admin().with_header("idempotency-key", "k")
+    expect sender.post("/shifts/{shift}/assign", assignment(ann.id)).status() == 201
+    expect sender.post("/shifts/{shift}/assign", assignment(bob.id)).text_at("code") == "key_reused"
+    expect staff_of(shift) == [ann.id]
   })
 }

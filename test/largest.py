@@ -20,7 +20,7 @@ def count(path):
 with running():
     site = must("POST", "/sites", {"name": "Hall"})["id"]
     people = [enroll(f"person {i}", cap=0) for i in range(1001)]
-    (last, last_token), (_, spare_token) = people[999], people[1000]
+    (last, last_token), (spare, spare_token) = people[999], people[1000]
 
     # Both shifts last a week, and the second has every requirement that it can.
     names = [f"{i:02}" + "x" * 62 for i in range(50)]
@@ -47,12 +47,26 @@ with running():
     timed("999 repeated pass-overs", "PUT", f"/shifts/{strict}/capacity", {"capacity": 2})
     assert [each["times"] for each in every_item(f"/pass-overs?shift_id={strict}")] == [2] * 999
 
+    # A stand-in passes over all 999, and so does the person who then takes the place back.
+    for name in names:
+        must("PUT", f"/volunteers/{spare}/skills/{name}")
+        must("PUT", f"/volunteers/{spare}/clearances/{name}", {"expires_at": at(568)})
+    must("PUT", f"/volunteers/{spare}/weekly-cap", {"weekly_cap_hours": 168})
+    for new, old in [(spare, last), (last, spare)]:
+        body = {"volunteer_id": new, "in_place_of": old}
+        timed("a stand-in behind 999", "POST", f"/shifts/{strict}/assign", body)
+    assert [each["times"] for each in every_item(f"/pass-overs?shift_id={strict}")] == [4] * 999
+
     # 999 people are promoted at once.
     for id, _ in people[:999]:
         must("PUT", f"/volunteers/{id}/weekly-cap", {"weekly_cap_hours": 168})
     timed("999 promotions", "PUT", f"/shifts/{plain}/capacity", {"capacity": 1000})
     assert count(f"/signups?shift_id={plain}") == 1000
     assert count(f"/waitlist?shift_id={strict}") == 999
+
+    body = {"volunteer_id": spare, "in_place_of": last}
+    timed("a stand-in among 1,000", "POST", f"/shifts/{plain}/assign", body)
+    assert count(f"/signups?shift_id={plain}") == 1000
 
     must("DELETE", f"/volunteers/{last}/clearances/{names[0]}")
     assert count("/lapses?limit=200") == 1

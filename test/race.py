@@ -74,3 +74,19 @@ with running(), running(PORT + 1):
         assert kinds == ["moved"] + ["released"] * (9 if release else 0)
         assert len(volunteers_in(f"/signups?volunteer_id={id}")) == (1 if release else 10)
         assert volunteers_in("/conflicts?") == []
+
+    # Each of five people has eight stand-ins sent for them, and is replaced by just one.
+    swapped = publish(site, 400, 403, capacity=5)
+    assign, holders = f"/shifts/{swapped}/assign", placed[:5]
+    for id in holders:
+        must("POST", assign, {"volunteer_id": id})
+    bodies = [{"volunteer_id": id, "in_place_of": holders[i % 5]} for i, id in enumerate(queue[:40])]
+    replies = together([("POST", assign, ADMIN, body) for body in bodies])
+    check_statuses(replies, {201: 5, 409: 35})
+    granted = [body for body, (status, _) in zip(bodies, replies) if status == 201]
+    stand_ins = sorted(body["volunteer_id"] for body in granted)
+    assert sorted(body["in_place_of"] for body in granted) == holders
+    assert volunteers_in(f"/signups?shift_id={swapped}") == stand_ins
+    told = [(one["kind"], one["volunteer_id"]) for one in every_item(f"/notices?shift_id={swapped}")]
+    assert sorted(told) == sorted(
+        [("assigned", id) for id in holders + stand_ins] + [("removed", id) for id in holders])
