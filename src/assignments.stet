@@ -22,6 +22,14 @@ fn assign_place(
   id: Int,
   body: http.Later<Assignment>,
 ) -> Claimed {
+  claim if succeeds and result is :granted(place) {
+    any roster.find(_, asked) returned wanted {
+      asked == place.shift_id and any roster.give_places(_, given, placed) returned _ {
+        given == wanted.slot.shift_id and placed.has(place.volunteer_id)
+      }
+    }
+  }
+
   shift = roster.find(edit tx, id)
   shift.check_not_started()
 

@@ -49,6 +49,12 @@ claim before roster.give_places(_, shift_id, ids) inside db.change {
     and ids == queue.chosen(turns)
 }
 
+// A place that was offered as a leaver's isn't given until they've been taken off that shift.
+claim before roster.give_places(_, shift_id, _) inside db.change {
+  last roster.Shift.offer(_, _, _, leaver) returned _
+    and if leaver is some(id) { roster.take_off(_, _, shift_id, id) returned _ }
+}
+
 // Those who are recorded as passed over are exactly the rest of that offer, with its reasons.
 claim never uses access.pass_overs_to_record except [roster.record_pass_overs]
 

@@ -188,6 +188,28 @@ pub fn Shift.assign(
   volunteer_id: Int,
   in_place_of: Int?,
 ) -> Turn? {
+  // Only the person who was named comes off, and only once an offer has chosen their stand-in.
+  claim before take_off(_, _, shift_id, id) {
+    shift_id == @slot.shift_id
+      and in_place_of == some(id)
+      and (last queue.offer(_, _, _, _) returned offered
+        and queue.chosen(offered).has(volunteer_id))
+  }
+
+  // Unless it fails, the volunteer is given the place and told so, or nothing is saved at all.
+  claim if succeeds {
+    if result is some(turn) and turn.gets_place() {
+      any give_places(_, given, placed, assigned) returned _ {
+        given == @slot.shift_id and placed.has(volunteer_id) and assigned == some(volunteer_id)
+      }
+    } else {
+      take_off never called
+        and give_places never called
+        and record_pass_overs never called
+        and notices.record never called
+    }
+  }
+
   var ids = @waiting(edit tx)
   _ = ids.push_unique(volunteer_id)
   turns = @offer(edit tx, ids, leaver: in_place_of)
