@@ -48,6 +48,7 @@ C is a coordinator, and V is a volunteer. "Own" means that a volunteer reaches o
 | `DELETE /shifts/:id` | C | Calls the shift off |
 | `GET /sites`, `/travel-times`, `/shifts`, `/shifts/:id` | C, V | `/shifts` lists those that haven't ended |
 | `POST /shifts/:id/signups` | V | Claims a place |
+| `POST /shifts/:id/assign` | C | Gives `volunteer_id` a place. With `in_place_of`, that person comes off the shift |
 | `POST /shifts/:id/waitlist` | V | Joins the waitlist |
 | `DELETE /shifts/:id/signups/:volunteer_id` | C, own | Gives up a place |
 | `DELETE /shifts/:id/waitlist/:volunteer_id` | C, own | Leaves the waitlist |
@@ -63,9 +64,14 @@ coordinator who issued it, so after shutting out a coordinator, replace any that
 A list is `{"items": […], "next": …}`. For the next page, send `next` as `?after=`. A write that's
 repeated with the same `idempotency-key` header is done once, apart from issuing a token.
 
-An error has an `error` message, and a 409 has a `code`. A `not_eligible` claim and a pass-over both
+An error has an `error` message, and a 409 has a `code`. A `not_eligible` refusal and a pass-over both
 list their `obstacles`. Each has a `reason`, with details: `missing_skill`, `missing_clearance`,
 `clearance_lapses`, `overlap`, `too_little_travel_time`, `travel_time_unknown` or `over_weekly_cap`.
+
+An assignment is answered as a claim is. A full shift can take a stand-in, but not ahead of someone
+eligible on its waitlist. A refusal changes nothing, and is the first of these that applies: 404,
+`shift_started`, 400 if `volunteer_id` isn't a volunteer's, `already_signed_up`, `not_signed_up` if
+`in_place_of` has no place, `shift_full` if none is left for the volunteer, and `not_eligible`.
 
 The conflict report covers every place on a shift that hasn't ended. An item has the `shift_id`,
 `title`, `starts_at`, `ends_at`, `volunteer_id`, `volunteer_name` and all of its `obstacles`. They're
@@ -83,9 +89,10 @@ says whether the person had a place on it just before.
 | `kind` | Who gets it | It also has |
 |-|-|-|
 | `promoted` | Whoever gets a place from the waitlist, even at once on joining | |
+| `assigned` | Whoever a coordinator put on the shift. If they were waiting, it stands instead of `promoted` | |
 | `moved` | Everyone who keeps their place or was waiting, if the time or site changed | `was`, with the old `site_id`, `starts_at` and `ends_at` |
 | `released` | Whoever a move cost their place | `was` and `obstacles` |
-| `removed` | Whoever a coordinator took off the shift or its waitlist | |
+| `removed` | Whoever a coordinator took off the shift or its waitlist, or replaced with a stand-in | |
 | `called_off` | Everyone who had a place or was waiting | |
 
 ## What's checked
@@ -112,11 +119,22 @@ says whether the person had a place on it just before.
 **Proved,** for every route (src/main.stet, with the functions that it names and src/signups.stet):
 - An offer is made on a shift, a waitlist and facts that were read in the same transaction, and only
   if the shift hadn't started when it was read. The waitlist keeps the order that it was read in, and
-  a claimant who isn't on it comes last.
+  anyone who claims or is assigned without being on it comes last.
 - The function that adds places is given exactly the people whom that transaction's latest offer
   chose, for that offer's shift. The one that records pass-overs is given exactly those whom it passed
   over, with their reasons. A claim isn't granted unless the first has been called for the claimant,
   on the shift that was read for the id in their request.
+
+**Proved,** about an assignment (src/assignments.stet, src/roster.stet and src/main.stet):
+- The function that takes someone off is called only for the person to be replaced, on that shift, and
+  only once an offer has chosen their stand-in. Unless the request then fails, the function that adds
+  places is called for the stand-in. Undoing a request that fails is only tested.
+- An offer counts one more free place if someone is to be replaced, and none of its places is given
+  until the function that takes them off has been called.
+- If the offer doesn't choose the volunteer, none of the functions that take someone off, add places,
+  record pass-overs or leave notices is called.
+- The answer isn't 201 unless the function that adds places was called for the volunteer and the shift
+  that it names. That these and the person replaced are the ones in the request is only tested.
 
 **Proved,** about a move (src/moves.stet):
 - Everyone who was read as the shift's staff is judged, on facts that were read for the time and site
@@ -140,6 +158,8 @@ statement returns or changes. Nor do they say that an offer is made, or saved, w
   the server on generated shifts and requests, as the clock moves and shifts are moved or called off.
 - Which notices each request leaves and what they say, and how a move is saved. These are compared
   with the model too. A script times moves with 1,000 people on a shift and 1,000 waiting.
+- Which refusal an assignment gets, and that it's granted whenever none applies. That's compared with
+  the model too. A script runs stand-ins on a shift with 1,000 people, and past 999 who are waiting.
 - Which places the conflict report judges and lists, the facts that it reads for them, and its order,
   filters and pages. It's compared with the model too. A script times it on 20,000 places, which it
   adds with `psql`.
@@ -150,5 +170,5 @@ statement returns or changes. Nor do they say that an offer is made, or saved, w
   is tried with a token that's replaced while the request is arriving. Every route is tried as a
   second coordinator, to see that no coordinator's account changes and none of their tokens is sent.
 - Requests that arrive together, which serializable transactions keep apart, and failures partway
-  through one. The tests inject faults into giving up a place and into a move, race moves against
-  claims and each other, and race two real copies of the server.
+  through one. The tests inject faults into giving up a place, a move and a replacement. They race
+  moves and stand-ins against claims and each other, and race two real copies of the server.
