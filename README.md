@@ -96,56 +96,50 @@ says whether the person had a place on it just before.
 | `called_off` | Everyone who had a place or was waiting | |
 
 ## What's checked
-**Proved,** for any facts (src/eligibility.stet and src/queue.stet):
+The proofs cover what the service decides from the records that it has loaded, and what it then asks
+the database to save. Loading the right records for each person, saving the right rows, and undoing a
+request that fails are only tested. So is that a free place is offered, and the result saved, whenever
+it should be.
+
+**Proved,** about who is eligible (src/eligibility.stet and src/reach.stet):
 - Someone is found eligible exactly when they have every required skill, stay cleared through the
   shift's end, have no overlapping place, can travel from the shift before and to the shift after,
   and stay within their cap in each week that the shift touches.
 - Each reason that's given is true in every detail, and no true reason is left out.
-- A place that's already held gets the verdict and the reasons that a claim for it would, if its holder
-  had only their other places. It never overlaps itself, and its hours count once.
-- An offer of free places chooses only eligible people, and no more of them than there are places.
-- An eligible person in the queue goes without only if every place went to someone ahead. Each person
-  who's passed over is ineligible, and has at least one reason.
+- A place that's already held is judged as a new claim would be, against its holder's other places.
+  It never overlaps itself, and its hours count once.
+- All that matters is the person's cap, their places within 7 days of the shift, the skills and
+  clearances that it requires, and the trips to and from its site. So nothing else has to be loaded.
+- Withdrawing a skill or a clearance never makes anyone eligible.
 
-**Proved,** about the facts that aren't read (src/reach.stet and src/queue.stet):
-- An offer chooses and passes over the same people, for the same reasons, whether it has all of the
-  facts or just these: each person's cap, their places within 7 days of the shift, the skills and
-  clearances that it requires, and the trips to and from its site. A place that's held gets the same
-  reasons either way too.
-- The span of time that's worked out for several shifts at once covers those 7 days for each.
-- Gaining or losing a place more than 7 days from a shift doesn't change who's eligible for it, and
-  withdrawing a skill or a clearance makes nobody eligible. So neither needs a recheck.
+**Proved,** about who gets a place, on every route (src/queue.stet, src/roster.stet, src/signups.stet
+and src/main.stet):
+- Free places are offered to the waitlist in the order that it was loaded in. Someone who claims or is
+  assigned without being on it comes last.
+- Only eligible people are chosen, and no more of them than there are places to offer.
+- An eligible person goes without only if every place went to someone ahead. Everyone who's passed
+  over is ineligible, and has at least one reason.
+- Each offer uses records that were loaded in the same transaction, for a shift that hadn't started
+  by then.
+- The places that are saved are exactly those of the people chosen. The pass-overs that are saved are
+  exactly those of the people passed over, with their reasons.
+- A claim is granted only if the claimant's place is saved, on the shift that they asked for.
 
-**Proved,** for every route (src/main.stet, with the functions that it names and src/signups.stet):
-- An offer is made on a shift, a waitlist and facts that were read in the same transaction, and only
-  if the shift hadn't started when it was read. The waitlist keeps the order that it was read in, and
-  anyone who claims or is assigned without being on it comes last.
-- The function that adds places is given exactly the people whom that transaction's latest offer
-  chose, for that offer's shift. The one that records pass-overs is given exactly those whom it passed
-  over, with their reasons. A claim isn't granted unless the first has been called for the claimant,
-  on the shift that was read for the id in their request.
+**Proved,** about an assignment (src/assignments.stet and src/roster.stet):
+- Only the person to be replaced can be taken off, from that shift, and only once their stand-in has
+  been chosen. The stand-in then gets the place, unless the whole request fails.
+- If the volunteer isn't chosen, no place changes, and there's no pass-over or notice.
+- The answer is 201 only if the place that it names is saved.
 
-**Proved,** about an assignment (src/assignments.stet, src/roster.stet and src/main.stet):
-- The function that takes someone off is called only for the person to be replaced, on that shift, and
-  only once an offer has chosen their stand-in. Unless the request then fails, the function that adds
-  places is called for the stand-in. Undoing a request that fails is only tested.
-- An offer counts one more free place if someone is to be replaced, and none of its places is given
-  until the function that takes them off has been called.
-- If the offer doesn't choose the volunteer, none of the functions that take someone off, add places,
-  record pass-overs or leave notices is called.
-- The answer isn't 201 unless the function that adds places was called for the volunteer and the shift
-  that it names. That these and the person replaced are the ones in the request is only tested.
+That the person to be replaced does come off, and that their place counts as free for the stand-in, are
+only tested. So is that the two people are the ones in the request.
 
 **Proved,** about a move (src/moves.stet):
-- Everyone who was read as the shift's staff is judged, on facts that were read for the time and site
-  that were asked for. The function that saves the move is told to release exactly those who aren't
-  eligible there, each with every true reason and no other.
-- That function isn't called if the shift had started when it was read, or with anyone to release
-  unless `release` is true. `staff_not_eligible` is given only if someone isn't eligible and `release`
-  is false, and then neither it nor the function that leaves notices is called.
-
-The proofs stop at the SQL. They know which functions are called and with what, but not which rows a
-statement returns or changes. Nor do they say that an offer is made, or saved, whenever it should be.
+- Everyone on the shift is judged at the new time and site. Exactly those who aren't eligible there
+  are released, each with every true reason and no other.
+- Nobody is released unless `release` is true, and a shift that had already started isn't moved.
+- The answer is `staff_not_eligible` only if someone isn't eligible and `release` is false. The move
+  then isn't saved, and leaves no notice.
 
 **Checked by the database at every commit,** from the stored rows (src/database.stet):
 - A shift never has more people than places.
