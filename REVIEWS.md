@@ -71,3 +71,63 @@ README.md or NOTES.md allows each of these, or doesn't rule it out. Each was see
 9. **Giving up a place can fail when the waitlist has very many obstacles.** With 1,000 waiting, each
    with 100 unmet requirements and 400 overlapping places, giving up a place and sending a stand-in
    both got 500. With 20 or 50 overlapping places, each took about 1 s. Real schedules won't reach this.
+
+## 2027-01-07, a second review, at 5484b50
+Two more ways in which a large move misses its 10 seconds. No wrong answer, lost data or leak was found.
+The first review's bugs are still open.
+
+### What was tried
+All on the built program, with Postgres 15 on 4 cores. Large layouts were added with `psql`, and analyzed.
+- Each layout in test/moves.py while other people use the service, and with more waitlists.
+- Up to 500 claims or joins at the same instant, on one shift and on one each. All got 201.
+- A year's rota for 1,000 to 5,000 volunteers, and the reports on 20,000 places after five years of history.
+- Every list at several page sizes, with another list's cursor, and with 3,300 damaged cursors.
+- Misspelled and repeated fields and filters, odd paths, leap seconds and fractions of a microsecond.
+- 1,200 stand-ins with idempotency keys, while database connections were cut 336 times. Each was done once.
+- A database outage, a dump and restore, and an upgrade from 0685edc with the old copy still running.
+
+### Bugs
+Both start from the layout "freeing each for a rival" in test/moves.py. A shift from 09:00 to 12:00 has
+1,000 people on it and 1,000 waiting. There are 1,000 empty one-place shifts from 09:00 to 10:00, and each
+of the staff is waiting for a different one. There's no history. Move the shift to 10:00 to 13:00, which
+promotes all of its staff. On an idle server that gives 200 in about 5 s.
+
+The right answer for both is 200 within 10 seconds, as NOTES.md promises. Its one exception is for people
+who are each on dozens of waitlists, and its warning of a refusal is for thousands of shifts and 30 s.
+
+**1. That move fails if one other person is using the service.**
+- Input: during the move, a volunteer who has nothing to do with it claims a place on a shift four months
+  later, and gives it up, in turn. They send one request every 2 seconds.
+- What it did: 503 "it can't be done now" after 18 to 20 s, in three runs of three. The shift hadn't moved.
+  It also got 503 with a request every 0.2, 1 or 3 seconds, and got 200 with one every 5 or 10. So any
+  volunteer can hold such a move off for as long as they like.
+- With 200 of the staff waiting for a rival, and 20 other requests a second, it gave 200 in 2 to 8 s.
+
+**2. That move takes over 10 seconds when each person is on just three waitlists.**
+- Input: an idle server. Each of the staff waits for several of the same 1,000 rival shifts: person n for
+  shifts n, n + 1 and so on, wrapping round. There are still 1,000 promotions.
+- What it did: 200 after 11 s with 3 waitlists each, 14 s with 5, and 19 to 21 s with 10. Each was run two
+  or three times. The owner may prefer to widen the exception, but accepted it for "dozens".
+
+**More on the first review's bug 1: the slow move stalls everyone else too.** With 25,000 past shifts and
+250 past places each, it took 14 to 16 s here. Claims by unrelated volunteers, on other shifts, waited
+14 to 15 s for it. With 30 of those waiting, a volunteer's `GET /shifts/:id` took 13 s. With 50,000 and
+500, the move got 503 after 31 s, and a claim waited 30 s.
+
+### For the owner to decide
+README.md or NOTES.md allows each of these, or doesn't rule it out. Each was seen.
+1. **Someone can be promoted at the last moment, and then can't back out.** Ann gave up her place a second
+   before the start. Bob was promoted, and got 409 `shift_started` when he tried to give it up. The shift
+   looks staffed, though nothing is sent to tell him.
+2. **A skill's expiry is accepted and dropped.** `PUT /volunteers/2/skills/first-aid` with an `expires_at`
+   in 2020 gives 204, and Ann has the skill for good. It's an easy slip, beside the route for clearances.
+3. **The conflict report can't be read for a very large rota.** With a year published and no conflict, it
+   took 2.5 s for 52,000 places and 21 s for 156,000. With 208,000 it got 504. NOTES.md promises 20,000.
+4. **An unknown filter is ignored.** `GET /lapses?volunteer_id=3` lists other people's lapses, though the
+   same filter works on `/conflicts`. `GET /signups?volunteer=2` lists everyone's places.
+5. **`/healthz` says "ok" while the database can't be reached,** and other requests are getting 503.
+6. **An older copy can't read the new notices.** Once someone is assigned, `GET /notices` on a build from
+   before assignments gets 500, for them and for coordinators. That matters during an upgrade or after
+   going back, and README.md doesn't warn of it.
+7. **Waitlists outlive their shifts.** After a shift had ended, `GET /waitlist` still showed Cy at
+   position 1. An entry has no times, so it looks the same as one that's still open.
