@@ -32,6 +32,7 @@ The spec leaves these open. Each has the answer that the program gives today.
 14. Someone who's replaced loses their place only if the stand-in gets it, even when requests arrive
     together or one fails partway.
 15. Only a coordinator can assign someone.
+16. No write succeeds while ignoring a field that was sent in its body.
 
 ## Other rules
 Eligibility

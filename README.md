@@ -64,6 +64,9 @@ coordinator who issued it, so after shutting out a coordinator, replace any that
 A list is `{"items": […], "next": …}`. For the next page, send `next` as `?after=`. A write that's
 repeated with the same `idempotency-key` header is done once, apart from issuing a token.
 
+A write gets 400 if its body has a field that the route doesn't take. If it takes none, the body has
+to be absent, empty or `{}`. A 401 or a 403 comes first.
+
 An error has an `error` message, and a 409 has a `code`. A `not_eligible` refusal and a pass-over both
 list their `obstacles`. Each has a `reason`, with details: `missing_skill`, `missing_clearance`,
 `clearance_lapses`, `overlap`, `too_little_travel_time`, `travel_time_unknown` or `over_weekly_cap`.
@@ -159,6 +162,7 @@ only tested. So is that the two people are the ones in the request.
   adds with `psql`.
 - That a recheck's calls to the database grow with the places that it gives, and not with each
   waitlist that it looks at.
+- That no write ignores part of its body. Every one is tried with extra fields and other shapes.
 - Who may see or change what. Every route is tried as a volunteer, and one scene is played with and
   without a volunteer's records, to see that nothing which is sent to another differs. Every write
   is tried with a token that's replaced while the request is arriving. Every route is tried as a

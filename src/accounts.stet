@@ -8,6 +8,7 @@ import server/http { Created }
 import server/row
 import server/verbs { Verbs }
 import ./access { Coordinator, FirstCoordinator, Paging, Role }
+import ./bodies { NoBody }
 
 pub fn add_routes(edit router: http.Router<access.Identity>) {
   router.change("POST /coordinators", add_coordinator)
@@ -41,14 +42,20 @@ fn list_coordinators(coordinator: Coordinator, paging: Paging) -> Page<Summary> 
   db.page<Summary>(access.accounts(coordinator).where("role = 'coordinator'"), "id", paging.page())
 }
 
-// The account's last token stops working.
-fn replace_token(coordinator: Coordinator, edit tx: Tx, id: Int) -> http.Response {
-  role =
-    error.found(tx.one<Role>("select role from {access.accounts(coordinator)} where id = {id}"))
-  if role is :coordinator and not coordinator.is_first {
+// The account's last token stops working. The body is read late, since a 403 comes before its 400.
+fn replace_token(
+  coordinator: Coordinator,
+  edit tx: Tx,
+  id: Int,
+  body: http.Later<NoBody>,
+) -> http.Response {
+  role = tx.one<Role>("select role from {access.accounts(coordinator)} where id = {id}")
+  if role is some(:coordinator) and not coordinator.is_first {
     fail error.forbidden("Only the first coordinator may issue a coordinator's token.")
   }
 
+  _ = body.read()
+  if role is none { fail error.not_found() }
   if id == access.admin_id {
     fail error.conflict("To replace that token, change ADMIN_TOKEN.", code: "token_is_a_setting")
   }

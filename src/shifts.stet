@@ -8,6 +8,7 @@ import server/row
 import server/verbs { Verbs }
 import ./access { Coordinator, Paging, User }
 import ./accounts { Added, Name }
+import ./bodies { NoBody }
 import ./notices
 import ./roster
 import ./sites
@@ -107,7 +108,7 @@ fn set_capacity(coordinator: Coordinator, edit tx: Tx, id: Int, new: NewCapacity
 }
 
 // The shift's signups, waitlist and pass-overs are deleted with it.
-fn call_off(coordinator: Coordinator, edit tx: Tx, id: Int) {
+fn call_off(coordinator: Coordinator, edit tx: Tx, id: Int, _: NoBody) {
   shift = roster.find(edit tx, id)
   shift.check_not_started()
   freed = shift.staff(edit tx)

@@ -7,6 +7,7 @@ import server/http
 import server/row_ids
 import server/verbs { Verbs }
 import ./access { AsVolunteer, Paging, User }
+import ./bodies { NoBody }
 import ./eligibility { Obstacle }
 import ./notices
 import ./roster
@@ -37,7 +38,7 @@ pub Claimed is http.Reply {
   }
 }
 
-fn claim_place(volunteer: AsVolunteer, edit tx: Tx, id: Int) -> Claimed {
+fn claim_place(volunteer: AsVolunteer, edit tx: Tx, id: Int, _: NoBody) -> Claimed {
   claim if succeeds and result is :granted(_) {
     any roster.find(_, asked) returned wanted {
       asked == id and any roster.give_places(_, given, placed) returned _ {
@@ -60,7 +61,7 @@ fn claim_place(volunteer: AsVolunteer, edit tx: Tx, id: Int) -> Claimed {
 }
 
 // Once a shift has started its hours count, so only a coordinator can take someone off it.
-fn give_up_place(user: User, edit tx: Tx, id: Int, volunteer_id: Int) {
+fn give_up_place(user: User, edit tx: Tx, id: Int, volunteer_id: Int, _: NoBody) {
   shift = roster.find(edit tx, id)
   match user.role {
     :volunteer => shift.check_not_started()

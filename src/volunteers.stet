@@ -7,6 +7,7 @@ import server/http { Created }
 import server/verbs { Verbs }
 import ./access { Coordinator, Paging, User }
 import ./accounts { Added, Name }
+import ./bodies { NoBody }
 import ./eligibility { CapHours }
 import ./roster
 
@@ -90,7 +91,7 @@ fn check_exists(coordinator: Coordinator, edit tx: Tx, id: Int) {
   if not exists(coordinator, edit tx, id) { fail error.not_found() }
 }
 
-fn record_skill(coordinator: Coordinator, edit tx: Tx, id: Int, skill: Qualification) {
+fn record_skill(coordinator: Coordinator, edit tx: Tx, id: Int, skill: Qualification, _: NoBody) {
   check_exists(coordinator, edit tx, id)
   tx.execute("""
     insert into {access.skills(coordinator)} (volunteer_id, name) values ({id}, {skill})
@@ -99,7 +100,7 @@ fn record_skill(coordinator: Coordinator, edit tx: Tx, id: Int, skill: Qualifica
   roster.recheck_volunteer(edit tx, id)
 }
 
-fn withdraw_skill(coordinator: Coordinator, edit tx: Tx, id: Int, skill: Qualification) {
+fn withdraw_skill(coordinator: Coordinator, edit tx: Tx, id: Int, skill: Qualification, _: NoBody) {
   tx.must_change(
     "delete from {access.skills(coordinator)} where volunteer_id = {id} and name = {skill}"
   )
@@ -124,7 +125,13 @@ fn record_clearance(
   roster.recheck_volunteer(edit tx, id)
 }
 
-fn withdraw_clearance(coordinator: Coordinator, edit tx: Tx, id: Int, clearance: Qualification) {
+fn withdraw_clearance(
+  coordinator: Coordinator,
+  edit tx: Tx,
+  id: Int,
+  clearance: Qualification,
+  _: NoBody,
+) {
   tx.must_change(
     "delete from {access.clearances(coordinator)} where volunteer_id = {id} and name = {clearance}"
   )

@@ -7,6 +7,7 @@ import server/http { Created }
 import server/row
 import server/verbs { Verbs }
 import ./access { AsVolunteer, Paging, User }
+import ./bodies { NoBody }
 import ./notices
 import ./roster
 import ./signups { Filter }
@@ -26,7 +27,7 @@ type Status = waiting | promoted
 data Joined is Json { status: Status, position: Int? }
 
 // Anyone may join, since they might be eligible by the time that a place opens.
-fn join(volunteer: AsVolunteer, edit tx: Tx, id: Int) -> Created<Joined> {
+fn join(volunteer: AsVolunteer, edit tx: Tx, id: Int, _: NoBody) -> Created<Joined> {
   shift = roster.find(edit tx, id)
   shift.check_not_started()
   shift.check_not_signed_up(edit tx, volunteer.id)
@@ -61,7 +62,7 @@ fn join(volunteer: AsVolunteer, edit tx: Tx, id: Int) -> Created<Joined> {
   })
 }
 
-fn leave(user: User, edit tx: Tx, id: Int, volunteer_id: Int) {
+fn leave(user: User, edit tx: Tx, id: Int, volunteer_id: Int, _: NoBody) {
   if user.role is :coordinator { notices.record(edit tx, :removed, id, [volunteer_id]) }
   tx.must_change("""
     delete from {access.visible_waitlist(user)}
