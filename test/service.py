@@ -1,10 +1,13 @@
 """Starts the built program, and calls it. The scripts beside this file share it."""
+import concurrent.futures
 import contextlib
 import datetime
 import http.client
+import itertools
 import json
 import os
 import subprocess
+import threading
 import time
 
 ADMIN = "the-admin-token-for-scripts"
@@ -82,3 +85,40 @@ def publish(site, start, end, capacity, skills=(), clearances=()):
         "required_skills": skills,
         "required_clearances": clearances,
     })["id"]
+
+
+def in_time(what, action, *arguments):
+    """Returns what the action does, which has to take under 10 seconds."""
+    began = time.monotonic()
+    result = action(*arguments)
+    seconds = time.monotonic() - began
+    print(f"{what} took {seconds:.2f} s")
+    assert seconds < 10, what
+    return result
+
+
+@contextlib.contextmanager
+def bystander(every):
+    """Has a new volunteer claim a far-off place and give it up, in turn, every so many seconds.
+
+    Each of their requests has to get its usual answer within 10 seconds."""
+    id, token = enroll("bystander")
+    signups = f"/shifts/{publish(1, 3000, 3003, capacity=1)}/signups"
+    requests = itertools.cycle([("POST", signups, 201), ("DELETE", f"{signups}/{id}", 204)])
+    is_over = threading.Event()
+
+    def carry_on():
+        while not is_over.wait(every):
+            method, path, usual = next(requests)
+            began = time.monotonic()
+            status, reply = call(method, path, token=token)
+            assert status == usual, (method, path, status, reply)
+            assert time.monotonic() - began < 10, f"the bystander's {method} was held up"
+
+    with concurrent.futures.ThreadPoolExecutor(1) as pool:
+        carrying_on = pool.submit(carry_on)
+        try:
+            yield
+        finally:
+            is_over.set()
+        carrying_on.result()

@@ -1,0 +1,89 @@
+#!/usr/bin/env python3
+"""Times large changes after five years of use."""
+from service import at, bystander, every_item, in_time, must, publish, run_sql, running
+
+
+def add_people():
+    run_sql("""
+        insert into site values (1, 'Hall');
+        insert into account select n, 'Someone', 'volunteer' from generate_series(2, 2001) n;
+        insert into volunteer select id, 40 from account where id > 1;
+        select setval('account_id_seq', 2001)
+        """)
+
+
+def add_history(shifts):
+    """Spreads these over the five years up to yesterday, with 20 of the 2,000 people on each.
+
+    The foreign keys are added again afterward, which is far quicker than checking each row."""
+    run_sql(f"""
+        alter table shift disable trigger user;
+        alter table signup disable trigger user;
+        alter table signup drop constraint signup_shift_id_fkey,
+          drop constraint signup_volunteer_id_fkey;
+        with added as (
+          insert into shift (title, site_id, starts_at, ends_at, capacity, required_skills,
+              required_clearances)
+            select 'Past', 1, ends - interval '3 hours', ends, 20, '{{}}', '{{}}'
+            from generate_series(1, {shifts}) n, lateral (
+              select now() - interval '1 day' - interval '1825 days' * (1 - n / {shifts}.0)) t (ends)
+            returning id)
+        insert into signup select id, 2 + id % 100 * 20 + n from added, generate_series(0, 19) n;
+        alter table signup add foreign key (shift_id) references shift on delete cascade,
+          add foreign key (volunteer_id) references volunteer;
+        alter table shift enable trigger user;
+        alter table signup enable trigger user;
+        analyze
+        """)
+
+
+def staffed_shift(day, capacity, clearances):
+    """Publishes a shift from 09:00 to 12:00. It's full, and 1002 to 2001 are waiting for it."""
+    shift = publish(1, 24 * day + 9, 24 * day + 12, capacity, clearances=clearances)
+    run_sql(f"""
+        alter table signup disable trigger user;
+        insert into signup select {shift}, 1 + n from generate_series(1, {capacity}) n;
+        alter table signup enable trigger user;
+        insert into waitlist_entry (shift_id, volunteer_id) select {shift}, generate_series(1002, 2001)
+        """)
+    return shift
+
+
+def volunteers_in(path):
+    return [item["volunteer_id"] for item in every_item(path)]
+
+
+def move_and_replace_everyone(day):
+    run_sql(f"""
+        delete from clearance;
+        insert into clearance select id, 'dbs',
+          case when id <= 1001 then timestamptz '{at(24 * day + 12)}' else '2300-01-01' end
+        from volunteer""")
+    shift = staffed_shift(day, 1000, ["dbs"])
+    move = {"site_id": 1, "starts_at": at(24 * day + 10), "ends_at": at(24 * day + 13), "release": True}
+    with bystander(every=0.2):
+        released = in_time("the move", must, "POST", f"/shifts/{shift}/move", move)["released"]
+    assert [each["volunteer_id"] for each in released] == list(range(2, 1002))
+    assert {why["reason"] for each in released for why in each["obstacles"]} == {"clearance_lapses"}
+    assert volunteers_in(f"/signups?shift_id={shift}") == list(range(1002, 2002))
+
+
+def raise_a_capacity(day):
+    shift = staffed_shift(day, 1, [])
+    in_time("the new capacity", must, "PUT", f"/shifts/{shift}/capacity", {"capacity": 1000})
+    assert volunteers_in(f"/signups?shift_id={shift}") == [2, *range(1002, 2001)]
+    waiting = every_item(f"/waitlist?shift_id={shift}")
+    assert [(each["volunteer_id"], each["position"]) for each in waiting] == [(2001, 1)]
+
+
+with running():
+    add_people()
+    add_history(50_000)
+    move_and_replace_everyone(day=0)
+    raise_a_capacity(day=1)
+
+    add_history(30_000)
+    move_and_replace_everyone(day=2)
+    assert run_sql("""
+        select count(*) from signup join shift on shift.id = shift_id where ends_at < now()
+        """) == "1600000\n"
