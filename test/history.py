@@ -1,5 +1,7 @@
 #!/usr/bin/env python3
-"""Times large changes after five years of use."""
+"""Times large changes after five years of use, and checks that no change reads that history."""
+import time
+
 from service import at, bystander, every_item, in_time, must, publish, run_sql, running
 
 
@@ -33,7 +35,7 @@ def add_history(shifts):
           add foreign key (volunteer_id) references volunteer;
         alter table shift enable trigger user;
         alter table signup enable trigger user;
-        analyze
+        analyze shift, signup
         """)
 
 
@@ -76,14 +78,60 @@ def raise_a_capacity(day):
     assert [(each["volunteer_id"], each["position"]) for each in waiting] == [(2001, 1)]
 
 
+def use_every_route_that_gives_places(day):
+    """Has two people with long histories gain and lose places, in each way that there is."""
+    ann, bob = 500, 600
+    tokens = {id: must("POST", f"/accounts/{id}/token")["token"] for id in (ann, bob)}
+    hour = 24 * day
+    first, second, third = (publish(1, hour + n, hour + n + 1, capacity=1) for n in range(3))
+    strict = publish(1, hour + 4, hour + 5, 1, skills=[f"skill-{day}"])
+    must("POST", f"/shifts/{first}/signups", token=tokens[ann])
+    must("POST", f"/shifts/{second}/assign", {"volunteer_id": ann})
+    for shift in first, second, third, strict:
+        must("POST", f"/shifts/{shift}/waitlist", token=tokens[bob])
+    must("DELETE", f"/shifts/{first}/signups/{ann}", token=tokens[ann])
+    must("PUT", f"/shifts/{second}/capacity", {"capacity": 2})
+    must("PUT", f"/volunteers/{bob}/skills/skill-{day}")
+    must("POST", f"/shifts/{third}/assign", {"volunteer_id": ann, "in_place_of": bob})
+    move = {"site_id": 1, "starts_at": at(hour + 2), "ends_at": at(hour + 3), "release": True}
+    assert len(must("POST", f"/shifts/{second}/move", move)["released"]) == 1
+    for shift in first, second, third, strict:
+        must("DELETE", f"/shifts/{shift}")
+
+
+def rows_read_so_far():
+    """Counts rows and index entries. A connection only reports all of its reads as it closes."""
+    while run_sql("""
+            select count(*) from pg_stat_activity
+            where datname = current_database() and backend_type = 'client backend'""") != "1\n":
+        time.sleep(0.1)
+    return int(run_sql("""
+        select (select sum(seq_tup_read) from pg_stat_user_tables where relname in ('shift', 'signup'))
+          + (select sum(idx_tup_read) from pg_stat_user_indexes where relname in ('shift', 'signup'))
+        """))
+
+
+def rows_read_by_everyday_changes(day):
+    before = rows_read_so_far()
+    with running():
+        use_every_route_that_gives_places(day)
+    count = rows_read_so_far() - before
+    print(f"everyday changes read {count} shifts and places")
+    return count
+
+
 with running():
     add_people()
-    add_history(50_000)
+add_history(50_000)
+read_at_first = rows_read_by_everyday_changes(day=100)
+with running():
     move_and_replace_everyone(day=0)
     raise_a_capacity(day=1)
 
-    add_history(30_000)
+# Everyone gains 300 past places, so reading through anyone's even once would show.
+add_history(30_000)
+assert rows_read_by_everyday_changes(day=200) < read_at_first + 300
+with running():
     move_and_replace_everyone(day=2)
-    assert run_sql("""
-        select count(*) from signup join shift on shift.id = shift_id where ends_at < now()
-        """) == "1600000\n"
+past = run_sql("select count(*) from signup join shift on id = shift_id where ends_at < now()")
+assert int(past) == 1_600_000
