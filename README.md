@@ -162,6 +162,8 @@ only tested. So is that the two people are the ones in the request.
   adds with `psql`.
 - That a recheck's calls to the database grow with the places that it gives, and not with each
   waitlist that it looks at.
+- That giving and taking places reads no more rows as past shifts and places pile up. A script counts
+  them, and times large changes after 80,000 past shifts.
 - That no write ignores part of its body. Every one is tried with extra fields and other shapes.
 - Who may see or change what. Every route is tried as a volunteer, and one scene is played with and
   without a volunteer's records, to see that nothing which is sent to another differs. Every write

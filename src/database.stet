@@ -210,5 +210,81 @@ pub Migrations is db.Schema {
       "add_notice_move_details",
       "alter table notice add column was jsonb, add column obstacles jsonb",
     ),
+    db.step(
+      "index_shift_by_time",
+      """
+        create index concurrently if not exists shift_by_time
+          on shift using gist (tstzrange(starts_at, ends_at))
+        """,
+    ),
+
+    // These replace the two rules above that read all of a person's history. They find the places
+    // near the new one as `facts.places_in` does, which explains how.
+    db_rules.on_insert(
+      "new_place_fits_its_neighbors",
+      "signup",
+      """
+        not exists (
+          select 1 from shift wanted
+            cross join lateral (
+              select held.id, held.site_id, held.starts_at, held.ends_at,
+                lag(held.id) over (order by held.starts_at) as last_id,
+                lag(held.site_id) over (order by held.starts_at) as last_site_id,
+                lag(held.ends_at) over (order by held.starts_at) as last_ends_at
+              from (
+                  select min(shift.id) as first_id, max(shift.id) as last_id from shift
+                  where tstzrange(shift.starts_at, shift.ends_at) && tstzrange(
+                    wanted.starts_at - interval '24 hours', wanted.ends_at + interval '24 hours')
+                  group by shift.id / 1000) span
+                cross join lateral (
+                  select signup.shift_id from signup
+                  where signup.volunteer_id = new.volunteer_id
+                    and signup.shift_id between span.first_id and span.last_id
+                  offset 0) place
+                cross join lateral (
+                  select shift.id, shift.site_id, shift.starts_at, shift.ends_at from shift
+                  where shift.id = place.shift_id offset 0) held) leg
+          where wanted.id = new.shift_id and (
+            leg.id <> wanted.id and leg.starts_at < wanted.ends_at and wanted.starts_at < leg.ends_at
+            or wanted.id in (leg.last_id, leg.id) and leg.last_site_id <> leg.site_id
+              and leg.starts_at < leg.last_ends_at + interval '1 minute' * coalesce((
+                select trip.minutes from travel_time trip
+                where trip.from_site_id = leg.last_site_id and trip.to_site_id = leg.site_id), 1440)))
+        """,
+    ),
+    db_rules.on_insert(
+      "new_place_fits_its_weeks",
+      "signup",
+      """
+        not exists (
+          select 1 from shift wanted
+            cross join generate_series(
+              date_trunc('week', wanted.starts_at, 'UTC'),
+              wanted.ends_at - interval '1 microsecond',
+              interval '168 hours') as week (begins)
+            join volunteer on volunteer.id = new.volunteer_id
+          where wanted.id = new.shift_id and interval '1 hour' * volunteer.weekly_cap_hours < (
+            select sum(
+              least(held.ends_at, week.begins + interval '168 hours')
+                - greatest(held.starts_at, week.begins))
+            from (
+                select min(shift.id) as first_id, max(shift.id) as last_id from shift
+                where tstzrange(shift.starts_at, shift.ends_at)
+                  && tstzrange(week.begins, week.begins + interval '168 hours')
+                group by shift.id / 1000) span
+              cross join lateral (
+                select signup.shift_id from signup
+                where signup.volunteer_id = new.volunteer_id
+                  and signup.shift_id between span.first_id and span.last_id
+                offset 0) place
+              cross join lateral (
+                select shift.starts_at, shift.ends_at from shift
+                where shift.id = place.shift_id offset 0) held
+            where held.ends_at > week.begins
+              and held.starts_at < week.begins + interval '168 hours'))
+        """,
+    ),
+    db_rules.drop("new_place_is_reachable"),
+    db_rules.drop("new_place_is_within_cap"),
   ]
 }

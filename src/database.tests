@@ -5,7 +5,8 @@ import server/scenarios
 import server/test_db
 import ./access
 import ./scenes {
-  Draft, Person, admin, at, enroll, open_site, set_trip, staff_of, test_keys, with_server,
+  Draft, Person, admin, at, enroll, open_site, set_trip, staff_of, test_keys, with_scattered_shifts,
+  with_server,
 }
 
 with scenarios, Keys, keys.KeyChecks = test_keys()
@@ -71,6 +72,18 @@ test "the database refuses a place that passes the cap in either of its weeks" {
     expect ann.may_have(night)
     expect not ann.may_have(Draft { ..night, from: 166h - 1us })
     expect not ann.may_have(Draft { ..night, until: 170h + 1us })
+  })
+}
+
+test "the database finds each nearby place, however far apart the shifts' ids are" {
+  with_scattered_shifts(() => {
+    (ann, site_id) = (enroll("ann", weekly_cap_hours: 6), open_site("Hall"))
+    drafts = List.filled_by(4, i => Draft { site_id, from: 30h + 1h * i, until: 31h + 1h * i })
+    for draft in drafts { _ = ann.work(draft) }
+
+    for draft in drafts { expect not ann.may_have(draft) }
+    expect ann.may_have(Draft { site_id, from: 160h, until: 162h })
+    expect not ann.may_have(Draft { site_id, from: 160h, until: 162h + 1us })
   })
 }
 

@@ -2,7 +2,7 @@
 import sql { Row }
 import server/db { Tx }
 import ./access
-import ./eligibility { CapHours, Demands, Slot, TravelTimes, TripMinutes, Volunteer }
+import ./eligibility { CapHours, Demands, Slot, TravelTimes, TripMinutes, Volunteer, Window }
 
 // Returns what each of these shifts demands, once for each shift and in any order.
 pub fn demands(edit tx: Tx, shift_ids: [Int]) -> List<Demands> {
@@ -41,14 +41,7 @@ pub fn volunteers(edit tx: Tx, ids: [Int], shifts: [Demands]) -> List<Volunteer>
     select volunteer_id, name, expires_at from {access.all_clearances()}
     where volunteer_id = any({ids}) and name = any({clearance_names})
     """)
-  near = eligibility.reach_of_all(shifts)
-  places = tx.all<HeldPlace>("""
-    select signup.volunteer_id, signup.shift_id, shift.site_id, shift.starts_at, shift.ends_at
-    from {access.all_signups()} join {access.visible_shifts()} on shift.id = signup.shift_id
-    where signup.volunteer_id = any({ids})
-      and shift.ends_at > {near.from} and shift.starts_at < {near.until}
-    order by shift.starts_at
-    """)
+  places = places_in(edit tx, ids, eligibility.reach_of_all(shifts))
 
   var found = Found {
     by_id: Map.of(caps, cap => {
@@ -63,6 +56,34 @@ pub fn volunteers(edit tx: Tx, ids: [Int], shifts: [Demands]) -> List<Volunteer>
 
   for held in places { found.volunteer(held.volunteer_id).schedule.push(held.slot) }
   ids.map(id => copy found.volunteer(id))
+}
+
+// Returns these people's places that reach into the window, soonest first.
+//
+// A place has no time of its own to index. Going through someone's places would read their whole
+// history, and trying each shift in the window is slow in a busy week. So this gathers the window's
+// shifts into a few spans of nearby ids, and reads only the places in those. Each `offset 0` holds
+// Postgres to that order. Both arrays are subqueries to hide their sizes. Otherwise it expects so
+// many rows that it spends 10 ms compiling the statement, at every call.
+fn places_in(edit tx: Tx, ids: [Int], window: Window) -> List<HeldPlace> {
+  tx.all<HeldPlace>("""
+    select place.volunteer_id, place.shift_id, held.site_id, held.starts_at, held.ends_at
+    from unnest(array(
+        select int8range(min(shift.id), max(shift.id), '[]') from {access.visible_shifts()}
+        where tstzrange(shift.starts_at, shift.ends_at) && tstzrange({window.from}, {window.until})
+        group by shift.id / 1000)) as span (ids)
+      cross join (select distinct unnest((select {ids}::bigint[])) as id) person
+      cross join lateral (
+        select signup.volunteer_id, signup.shift_id from {access.all_signups()}
+        where signup.volunteer_id = person.id
+          and signup.shift_id >= lower(span.ids) and signup.shift_id < upper(span.ids)
+        offset 0) place
+      cross join lateral (
+        select shift.site_id, shift.starts_at, shift.ends_at from {access.visible_shifts()}
+        where shift.id = place.shift_id offset 0) held
+    where held.ends_at > {window.from} and held.starts_at < {window.until}
+    order by held.starts_at
+    """)
 }
 
 data Trip is Row { from_site_id: Int, to_site_id: Int, minutes: TripMinutes }

@@ -2,6 +2,7 @@
 // and clock. The clock starts on Monday 2027-03-01, just after 09:00 UTC.
 import json
 import keys { FakeKeys }
+import sql { Sql }
 import time
 import server/db { Schema }
 import server/scenarios { Reply, TestClient, as_user }
@@ -17,6 +18,13 @@ pub fn test_keys() -> FakeKeys {
 }
 
 pub fn with_server(scene: fn()) { test_db.run(main.main, database.Migrations.steps, scene) }
+
+const scatter_ids: Sql = "alter sequence shift_id_seq increment by 600"
+
+// Shifts get the ids 1, 601, 1201 and so on.
+pub fn with_scattered_shifts(scene: fn()) {
+  test_db.run(main.main, database.Migrations.steps, inserts: [scatter_ids], scene)
+}
 
 pub fn with_token(name: Str, token: Str) -> TestClient {
   as_user(name).with_header("authorization", "Bearer {token}")

@@ -1,0 +1,37 @@
+// Only some of a person's places are read. These test that none which matters is left out.
+import keys
+import server/scenarios { move_clock }
+import ./scenes {
+  Draft, enroll, open_site, set_trip, test_keys, with_scattered_shifts, with_server,
+}
+
+with scenarios, Keys, keys.KeyChecks = test_keys()
+
+test "a place that has ended still needs time to travel from" {
+  with_server(() => {
+    (ann, hall, farm) = (enroll("ann"), open_site("Hall"), open_site("Farm"))
+    _ = ann.work(Draft { site_id: farm, from: 10h, until: 11h })
+    shift = Draft { site_id: hall, from: 14h, until: 15h }.publish()
+    move_clock(3h)
+
+    refusal = ann.claim(shift)
+    expect refusal.status() == 409 and refusal.text_at("code") == "not_eligible"
+    expect refusal.text_at("obstacles.0.reason") == "travel_time_unknown"
+    set_trip(farm, hall, 30)
+    expect ann.claim(shift).status() == 201
+  })
+}
+
+test "each nearby place is found once, however far apart the shifts' ids are" {
+  with_scattered_shifts(() => {
+    (ann, site_id) = (enroll("ann", weekly_cap_hours: 12), open_site("Hall"))
+    held =
+      List.filled_by(6, i => ann.work(Draft { site_id, from: 30h + 1h * i, until: 31h + 1h * i }))
+    expect held == [1, 601, 1201, 1801, 2401, 3001]
+
+    refusal = ann.claim(Draft { site_id, from: 30h, until: 36h }.publish())
+    expect List.filled_by(refusal.int_at("obstacles.size"), i => {
+      refusal.int_at("obstacles.{i}.shift_id")
+    }) == held
+  })
+}
