@@ -1,9 +1,8 @@
 #!/usr/bin/env python3
 """Times the move of a shift with 1,000 people on it and 1,000 waiting, in several layouts."""
 import collections
-import time
 
-from service import at, call, every_item, run_sql, running
+from service import at, bystander, call, every_item, in_time, run_sql, running
 
 
 def lay_out(requirements=0, other_places=0, other_waitlists=0, then=""):
@@ -36,6 +35,8 @@ def lay_out(requirements=0, other_places=0, other_waitlists=0, then=""):
           select shift.id, volunteer.id from shift, volunteer
           except select shift_id, volunteer_id from signup;
         {then};
+        select setval('account_id_seq', 2001), setval('shift_id_seq', max(id)) from shift;
+        analyze shift, signup, waitlist_entry;
         alter table shift enable trigger user;
         alter table signup enable trigger user
         """)
@@ -63,13 +64,20 @@ LAYOUTS = {
 
 
 def timed_move(what, release):
-    began = time.monotonic()
     body = {"site_id": 1, "starts_at": at(10), "ends_at": at(13), "release": release}
-    status, reply = call("POST", "/shifts/1/move", body)
-    seconds = time.monotonic() - began
-    print(f"{what} took {seconds:.2f} s")
-    assert seconds < 10, what
-    return status, reply
+    return in_time(what, call, "POST", "/shifts/1/move", body)
+
+
+def check_each_has_their_rival():
+    """Volunteer n has to be on shifts 1 and n."""
+    places = [(each["shift_id"], each["volunteer_id"]) for each in every_item("/signups?")]
+    staff = range(2, 1002)
+    assert [one for one in places if one[1] <= 2001] == [(1, n) for n in staff] + [(n, n) for n in staff]
+    assert notice_counts() == ALL_KEPT | {"promoted": 1000}
+
+
+def notice_counts():
+    return collections.Counter(each["kind"] for each in every_item("/notices?"))
 
 
 with running():
@@ -82,4 +90,11 @@ with running():
 
         status, reply = timed_move(name, release=True)
         assert status == 200 and [each["volunteer_id"] for each in reply["released"]] == unfit
-        assert collections.Counter(each["kind"] for each in every_item("/notices?")) == notices
+        assert notice_counts() == notices
+
+    for seconds in 2, 0.2, 0:
+        lay_out(then=EACH_AWAITS_A_RIVAL)
+        with bystander(every=seconds):
+            reply = timed_move(f"beside a request every {seconds} s", release=True)
+        assert reply == (200, {"released": []})
+        check_each_has_their_rival()
