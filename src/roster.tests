@@ -9,7 +9,7 @@ import server/test_db
 import ./database
 import ./main
 import ./scenes {
-  Draft, Person, admin, assign, at, enroll, open_site, passed_over_for, set_trip, staff_of,
+  Draft, Move, Person, admin, assign, at, enroll, open_site, passed_over_for, set_trip, staff_of,
   test_keys, volunteers_in, with_server,
 }
 
@@ -209,7 +209,39 @@ test "a trip to a site with 2,500 waitlists can be recorded, when the database i
 }
 
 // What keeps someone off every shift that they wait for, and so which request frees them.
-type Hindrance = skill | clearance | cap | trip | place_to_give_up | shift_to_call_off
+type Hindrance =
+  | skill
+  | clearance
+  | cap
+  | trip
+  | place_to_give_up
+  | shift_to_call_off
+  | shift_to_move
+
+// Has this person wait for a shift for each of `can_take`. Returns the one place that they hold.
+fn Person.wait_with(self, hindrance: Hindrance, can_take: [Bool]) -> Int {
+  (hall, depot) = (open_site("Hall"), open_site("Depot"))
+  is_overlap = hindrance is :place_to_give_up | :shift_to_call_off | :shift_to_move
+  held = @work(Draft {
+    site_id: if hindrance is :trip { depot } else { hall },
+    from: 23h,
+    until: if is_overlap { 40h } else { 24h },
+  })
+
+  if hindrance is :cap {
+    expect admin().put("{@path()}/weekly-cap", `{"weekly_cap_hours":1}`).status() == 204
+  }
+
+  for i, is_possible in can_take {
+    var draft = Draft { site_id: hall, from: 24h + 1h * i, until: 25h + 1h * i }
+    if hindrance is :skill { draft.skills.push("cooking") }
+    if hindrance is :clearance { draft.clearances.push("dbs") }
+    if not is_possible { draft.skills.push("juggling") }
+    @wait_for(draft.publish())
+  }
+
+  held
+}
 
 // Returns how long the request took.
 fn Person.time_freeing(self, hindrance: Hindrance, held: Int) -> Duration {
@@ -221,6 +253,7 @@ fn Person.time_freeing(self, hindrance: Hindrance, held: Int) -> Duration {
     :trip => set_trip(2, 1, 0)
     :place_to_give_up => @give_up(held)
     :shift_to_call_off => expect admin().delete("/shifts/{held}").status() == 204
+    :shift_to_move => expect Move { site_id: 1, from: 22h, until: 23h }.send(held).status() == 200
   }
 
   Clock.now() - began
@@ -232,28 +265,46 @@ test "a request's calls to the database grow with its promotions, and not with i
 ) {
   set_time_limit(120s)
   with_server(() => {
-    ann = enroll("ann", weekly_cap_hours: if hindrance is :cap { 1 } else { 40 })
-    (hall, depot) = (open_site("Hall"), open_site("Depot"))
-    held = Draft {
-      site_id: if hindrance is :trip { depot } else { hall },
-      from: 23h,
-      until: if hindrance is :place_to_give_up | :shift_to_call_off { 40h } else { 24h },
-    }.publish()
+    ann = enroll("ann")
+    held = ann.wait_with(hindrance, can_take)
 
-    expect ann.claim(held).status() == 201
-
-    for i, is_possible in can_take {
-      var draft = Draft { site_id: hall, from: 24h + 1h * i, until: 25h + 1h * i }
-      if hindrance is :skill { draft.skills.push("cooking") }
-      if hindrance is :clearance { draft.clearances.push("dbs") }
-      if not is_possible { draft.skills.push("juggling") }
-      ann.wait_for(draft.publish())
-    }
-
-    // A request takes about 22 of the database's replies, and each promotion takes 23 more.
+    // A request takes about 22 of the database's replies, and each promotion takes 23 more. A move
+    // judges its own shift as well.
     promotions = can_take.count(is_possible => is_possible)
+    offers = if hindrance is :shift_to_move { promotions + 1 } else { promotions }
     set_peer("sql", :slow(10ms))
-    expect ann.time_freeing(hindrance, held) <= 10ms * (30 + 25 * promotions)
+    expect ann.time_freeing(hindrance, held) <= 10ms * (30 + 25 * offers)
     expect volunteers_in("/waitlist").size == 16 - promotions
+  })
+}
+
+test "a long change isn't held off by someone else's requests, and they get their usual answers" {
+  set_time_limit(5m)
+  (hindrance, pause) = (each(Hindrance.all), each(0s, 2s))
+  with_server(() => {
+    (ann, bo) = (enroll("ann"), enroll("bo"))
+    held = ann.wait_with(hindrance, [true; 16])
+    far_off = Draft { site_id: 1, from: 3000h, until: 3001h }.publish()
+
+    // Alone, the change takes up to 5 s. That's too long for the library to pause others for it.
+    set_peer("sql", :slow(15ms))
+    ends = Clock.now() + 10s
+    _ = tasks.map_index(2, i => {
+      if i == 0 {
+        _ = Timer.sleep(100ms)
+        expect ann.time_freeing(hindrance, held) < 8s
+        return
+      }
+
+      while Clock.now() < ends {
+        expect bo.claim(far_off).status() == 201
+        _ = Timer.sleep(pause)
+        bo.give_up(far_off)
+        _ = Timer.sleep(pause)
+      }
+    })
+
+    expect volunteers_in("/waitlist").is_empty()
+      and ann.notices().count(one => one.0 == "promoted") == 16
   })
 }
