@@ -89,8 +89,9 @@ Moves
 - A move to the same time and site is judged like any other. It leaves no `moved` notice, but anyone
   whom it releases gets `released`.
 - An unknown shift's 404 and a started one's 409 come before the checks on the new times and site.
-- A shift with 1,000 people on it and 1,000 waiting moves within 10 seconds. The owner has accepted
-  one exception: a move that also promotes people onto many hundreds of other shifts, when each is on
+- A shift with 1,000 people on it and 1,000 waiting moves within 10 seconds, even while others use
+  the service, and they get their usual answers within 10 seconds. The owner has accepted one
+  exception: a move that also promotes people onto many hundreds of other shifts, when each is on
   dozens of waitlists.
 - Past shifts and places are all kept. A move or a new capacity still answers within 10 seconds, with
   80,000 past shifts and 800 past places each.
@@ -111,6 +112,8 @@ Accounts and sizes
 - Spare coordinators and tokens from before only the first coordinator could add them keep working.
   Nothing records who made them, so the first coordinator should replace each one's token once.
 - Notices are kept for good, with no limit on their number.
+- Writes take turns, in the order that they reach the database. So others wait for a large change, and
+  can't hold it off. A read needn't wait, unless waiting writes hold all of that copy's connections.
 - Requests aren't rate-limited. Each write with an idempotency key is kept for a day.
 - A cap is 0 to 168 whole hours. A name or a title has up to 200 characters. A skill's or a
   clearance's name is 1 to 64 lower-case letters, digits and hyphens.

@@ -6,7 +6,8 @@ the choices made where SPEC.md is silent.
 
 ## Running it
 Build it with `stet build`, which writes tmp/main. It needs Postgres 14 or later, and creates its own
-tables. Any number of copies can share a database.
+tables. Any number of copies can share a database, and their writes take turns by a lock in it. A
+build from before writes took turns ignores that lock, so stop those copies before you start this one.
 
     export ADMIN_TOKEN=$(openssl rand -hex 16)   # the first coordinator's token
     kit/bin/with-database tmp/main &             # uses DATABASE_URL, or else a development database
@@ -144,6 +145,10 @@ only tested. So is that the two people are the ones in the request.
 - The answer is `staff_not_eligible` only if someone isn't eligible and `release` is false. The move
   then isn't saved, and leaves no notice.
 
+**Proved,** about requests that arrive together (src/main.stet):
+- Every write takes a lock before it reads a shift's or a person's facts, and before it saves anything.
+  That it's the same lock for all of them, and keeps them apart, is only tested.
+
 **Checked by the database at every commit,** from the stored rows (src/database.stet):
 - A shift never has more people than places.
 - A new place has the required skills and clearances, overlaps no other, leaves time to travel, and
@@ -169,6 +174,6 @@ only tested. So is that the two people are the ones in the request.
   without a volunteer's records, to see that nothing which is sent to another differs. Every write
   is tried with a token that's replaced while the request is arriving. Every route is tried as a
   second coordinator, to see that no coordinator's account changes and none of their tokens is sent.
-- Requests that arrive together, which serializable transactions keep apart, and failures partway
-  through one. The tests inject faults into giving up a place, a move and a replacement. They race
-  moves and stand-ins against claims and each other, and race two real copies of the server.
+- Requests that arrive together, and failures partway through one. The tests inject faults into giving
+  up a place, a move and a replacement. They race moves and stand-ins against claims and each other,
+  and race two real copies of the server. Each kind of long change is run beside a busy volunteer.

@@ -9,8 +9,10 @@ limits src/main.stet
   only src/access may use server/tables
   nobody may use db.unchecked
 
-  // A route takes one of src/access's callers, which check that its token is still current.
+  // A route takes one of src/access's callers, which check that its token is still current, and
+  // have writes take turns by one lock.
   nobody may use http.SignedIn.admit, http.Staff.admit, http.MaybeStaff.admit, verbs.HasRole.admit
+  only src/access may use owned.any_tenant
 
   // These reach every volunteer's rows, whoever is calling.
   only src/facts may use src/access.all_volunteers, src/access.all_skills, src/access.all_clearances

@@ -48,9 +48,16 @@ pub fn sign_in(request: http.SignInRequest, admin_token: keys.Key) -> auth.SignI
 
 fn account_id(caller: Identity) -> Text { "{caller.id}" }
 
-// A token can be replaced after `sign_in` has accepted it, as while the request's body is arriving.
-// So each kind of caller is checked again, in the request's own transaction.
-fn Identity.check_token(self, edit tx: Tx) {
+type Charity {}
+Charity is auth.TenantKind { name = "charity" }
+
+// Each kind of caller begins the request's transaction with this.
+fn Identity.let_in(self, edit tx: Tx) {
+  // Writes take turns, across all copies of the server, so what a handler has read is still true
+  // when it commits. A request that only reads has a snapshot, and doesn't wait.
+  tx.lock(owned.any_tenant<Charity>("charity"))
+
+  // A token can be replaced after `sign_in` has accepted it, as while the body is arriving.
   hash = @token_hash else return
   if tx.one<Int>("select id from {Accounts.rows()} where token_hash = {hash}") is none {
     fail error.new(401, code: "token_replaced")
@@ -63,7 +70,7 @@ pub Coordinator is verbs.Caller<Identity> {
   checks = ["current token"]
 
   fn admit(take by: Staff<Identity>, _given: (), edit tx: Tx) -> Coordinator {
-    by.id.check_token(edit tx)
+    by.id.let_in(edit tx)
     Coordinator { is_first: by.id.id == admin_id }
   }
 }
@@ -74,11 +81,12 @@ pub check FirstCoordinator { pub coordinator: Coordinator }
 pub FirstCoordinator is verbs.Caller<Identity> {
   checks = ["first coordinator", "current token"]
 
-  fn admit(take by: Staff<Identity>, _given: (), edit _tx: Tx) -> FirstCoordinator {
+  fn admit(take by: Staff<Identity>, _given: (), edit tx: Tx) -> FirstCoordinator {
     if by.id.id != admin_id {
       fail error.forbidden("Only the first coordinator may do that.")
     }
 
+    by.id.let_in(edit tx)
     FirstCoordinator { coordinator: Coordinator { is_first: true } }
   }
 }
@@ -90,7 +98,7 @@ pub User is verbs.Caller<Identity> {
   checks = ["current token"]
 
   fn admit(take by: SignedIn<Identity>, _given: (), edit tx: Tx) -> User {
-    by.id.check_token(edit tx)
+    by.id.let_in(edit tx)
     User { id: by.id.id, role: by.id.role }
   }
 }
@@ -103,7 +111,7 @@ pub AsVolunteer is verbs.Caller<Identity> {
 
   fn admit(take by: SignedIn<Identity>, _given: (), edit tx: Tx) -> AsVolunteer {
     if by.id.role is not :volunteer { fail error.forbidden("Only volunteers take shifts.") }
-    by.id.check_token(edit tx)
+    by.id.let_in(edit tx)
     AsVolunteer { id: by.id.id }
   }
 }

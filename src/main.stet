@@ -27,6 +27,23 @@ import ./waitlists
 
 // These cover every route, including any that are added later.
 
+// A write waits for its turn before it reads any facts or saves anything.
+claim never uses Db.write except [
+  db.Tx.execute,
+  db.Tx.execute_one,
+  db.Tx.execute_all,
+  db.Tx.must_change,
+  db.Tx.insert_all,
+]
+
+claim before db.Tx.one(_, _) inside db.change, db.snapshot { db.Tx.lock returned _ }
+claim before db.Tx.all(_, _) inside db.change, db.snapshot { db.Tx.lock returned _ }
+claim before db.Tx.execute(_, _) inside db.change { db.Tx.lock returned _ }
+claim before db.Tx.execute_one(_, _) inside db.change { db.Tx.lock returned _ }
+claim before db.Tx.execute_all(_, _) inside db.change { db.Tx.lock returned _ }
+claim before db.Tx.must_change(_, _) inside db.change { db.Tx.lock returned _ }
+claim before db.Tx.insert_all(_, _, _) inside db.change { db.Tx.lock returned _ }
+
 // An offer is made to a shift's waitlist in order, and then to at most one more person. Both were
 // read in the same transaction. The claim on `Shift.offer` covers the rest of what it's given.
 claim never uses queue.offer except [roster.Shift.offer]
@@ -94,9 +111,9 @@ pub fn main() {
   // Check the settings first, since a migration can't be undone.
   http_config.validate(host)
 
-  // Transactions behave as if they ran one at a time, across all copies of the server. So what a
-  // handler has checked is still true when it commits.
-  var opened = db.open_from_settings(db.all_serializable())
+  // Writes take turns by the lock in access.stet, and each has to see what the last one saved. A
+  // serializable one wouldn't, and a long one would be rolled back for each short one that it met.
+  var opened = db.open_from_settings(db.all_read_committed())
   opened.migrate<database.Migrations>()
 
   cores.each(config.core_count(port), _ => {

@@ -308,3 +308,21 @@ test "a long change isn't held off by someone else's requests, and they get thei
       and ann.notices().count(one => one.0 == "promoted") == 16
   })
 }
+
+test "a read doesn't wait for a long change, and sees none of it" {
+  with_server(() => {
+    ann = enroll("ann")
+    held = ann.wait_with(:skill, [true; 16])
+    set_peer("sql", :slow(15ms))
+    _ = tasks.map_index(2, i => {
+      if i == 0 {
+        expect ann.time_freeing(:skill, held) > 2s
+        return
+      }
+
+      _ = Timer.sleep(500ms)
+      expect ann.client.get(ann.path()).int_at("skills.size") == 0
+      expect volunteers_in("/signups") == [ann.id]
+    })
+  })
+}
