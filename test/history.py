@@ -1,8 +1,6 @@
 #!/usr/bin/env python3
 """Times large changes after five years of use, and checks that no change reads that history."""
-import time
-
-from service import at, bystander, every_item, in_time, must, publish, run_sql, running
+from service import at, bystander, every_item, in_time, must, publish, rows_read, run_sql, running
 
 
 def add_people():
@@ -99,38 +97,17 @@ def use_every_route_that_gives_places(day):
         must("DELETE", f"/shifts/{shift}")
 
 
-def rows_read_so_far():
-    """Counts rows and index entries. A connection only reports all of its reads as it closes."""
-    while run_sql("""
-            select count(*) from pg_stat_activity
-            where datname = current_database() and backend_type = 'client backend'""") != "1\n":
-        time.sleep(0.1)
-    return int(run_sql("""
-        select (select sum(seq_tup_read) from pg_stat_user_tables where relname in ('shift', 'signup'))
-          + (select sum(idx_tup_read) from pg_stat_user_indexes where relname in ('shift', 'signup'))
-        """))
-
-
-def rows_read_by_everyday_changes(day):
-    before = rows_read_so_far()
-    with running():
-        use_every_route_that_gives_places(day)
-    count = rows_read_so_far() - before
-    print(f"everyday changes read {count} shifts and places")
-    return count
-
-
 with running():
     add_people()
 add_history(50_000)
-read_at_first = rows_read_by_everyday_changes(day=100)
+read_at_first = rows_read("everyday changes", use_every_route_that_gives_places, 100)
 with running():
     move_and_replace_everyone(day=0)
     raise_a_capacity(day=1)
 
 # Everyone gains 300 past places, so reading through anyone's even once would show.
 add_history(30_000)
-assert rows_read_by_everyday_changes(day=200) < read_at_first + 300
+assert rows_read("everyday changes", use_every_route_that_gives_places, 200) < read_at_first + 300
 with running():
     move_and_replace_everyone(day=2)
 past = run_sql("select count(*) from signup join shift on id = shift_id where ends_at < now()")

@@ -2,7 +2,7 @@
 """Times the move of a shift with 1,000 people on it and 1,000 waiting, in several layouts."""
 import collections
 
-from service import at, bystander, call, every_item, in_time, run_sql, running
+from service import at, bystander, call, every_item, in_time, rows_read, run_sql, running
 
 
 def lay_out(requirements=0, other_places=0, other_waitlists=0, then=""):
@@ -42,11 +42,18 @@ def lay_out(requirements=0, other_places=0, other_waitlists=0, then=""):
         """)
 
 
+def each_awaits_rivals(count):
+    """Adds shifts 2 to 1001, which the move frees its staff for. Volunteer n waits for this many of
+    them from n on, wrapping round. Everyone joined their first before anyone joined a second."""
+    return f"""
+        insert into shift select id, 'Rival', 1, '{at(9)}', '{at(10)}', 1, '{{}}', '{{}}'
+          from generate_series(2, 1001) id;
+        insert into waitlist_entry (shift_id, volunteer_id)
+          select 2 + (n + later) % 1000, 2 + n
+          from generate_series(0, {count - 1}) later, generate_series(0, 999) n order by later, n"""
+
+
 NO_HOURS = "update volunteer set weekly_cap_hours = 0 where id <= 1001"
-EACH_AWAITS_A_RIVAL = f"""
-    insert into shift select id, 'Rival', 1, '{at(9)}', '{at(10)}', 1, '{{}}', '{{}}'
-      from generate_series(2, 1001) id;
-    insert into waitlist_entry (shift_id, volunteer_id) select id, id from shift where id > 1"""
 ALL_KEPT = {"moved": 2000}
 ALL_REPLACED = {"released": 1000, "moved": 1000, "promoted": 1000}
 
@@ -59,7 +66,7 @@ LAYOUTS = {
         {"released": 1000, "moved": 1000}),
     "100 places each": (dict(other_places=99, then=NO_HOURS), ALL_REPLACED),
     "100 waitlists each": (dict(other_waitlists=99, then=NO_HOURS), ALL_REPLACED),
-    "freeing each for a rival": (dict(then=EACH_AWAITS_A_RIVAL), ALL_KEPT | {"promoted": 1000}),
+    "freeing each for a rival": (dict(then=each_awaits_rivals(1)), ALL_KEPT | {"promoted": 1000}),
 }
 
 
@@ -93,8 +100,22 @@ with running():
         assert notice_counts() == notices
 
     for seconds in 2, 0.2, 0:
-        lay_out(then=EACH_AWAITS_A_RIVAL)
+        lay_out(then=each_awaits_rivals(1))
         with bystander(every=seconds):
             reply = timed_move(f"beside a request every {seconds} s", release=True)
         assert reply == (200, {"released": []})
         check_each_has_their_rival()
+
+
+def move_everyone_to_their_rival(count):
+    assert timed_move(f"{count} waitlists each", release=True) == (200, {"released": []})
+    check_each_has_their_rival()
+    assert int(run_sql("select count(*) from waitlist_entry")) == 1000 * count
+
+
+# A quick machine may be in time however much it reads, so that's checked too.
+read_with = {}
+for count in 1, 10:
+    lay_out(then=each_awaits_rivals(count))
+    read_with[count] = rows_read(f"{count} waitlists each", move_everyone_to_their_rival, count)
+assert read_with[10] < 2 * read_with[1]
