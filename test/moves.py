@@ -2,7 +2,7 @@
 """Times the move of a shift with 1,000 people on it and 1,000 waiting, in several layouts."""
 import collections
 
-from service import at, bystander, call, every_item, in_time, rows_read, run_sql, running
+from service import at, bystander, call, every_item, in_time, must, rows_read, run_sql, running
 
 
 def lay_out(requirements=0, other_places=0, other_waitlists=0, then=""):
@@ -53,6 +53,7 @@ def each_awaits_rivals(count):
           from generate_series(0, {count - 1}) later, generate_series(0, 999) n order by later, n"""
 
 
+AN_HOUR_LATER = {"site_id": 1, "starts_at": at(10), "ends_at": at(13)}
 NO_HOURS = "update volunteer set weekly_cap_hours = 0 where id <= 1001"
 ALL_KEPT = {"moved": 2000}
 ALL_REPLACED = {"released": 1000, "moved": 1000, "promoted": 1000}
@@ -71,8 +72,7 @@ LAYOUTS = {
 
 
 def timed_move(what, release):
-    body = {"site_id": 1, "starts_at": at(10), "ends_at": at(13), "release": release}
-    return in_time(what, call, "POST", "/shifts/1/move", body)
+    return in_time(what, call, "POST", "/shifts/1/move", AN_HOUR_LATER | {"release": release})
 
 
 def check_each_has_their_rival():
@@ -99,23 +99,33 @@ with running():
         assert status == 200 and [each["volunteer_id"] for each in reply["released"]] == unfit
         assert notice_counts() == notices
 
-    for seconds in 2, 0.2, 0:
-        lay_out(then=each_awaits_rivals(1))
+    for seconds, waitlists in (2, 1), (0.2, 1), (0, 10):
+        lay_out(then=each_awaits_rivals(waitlists))
         with bystander(every=seconds):
             reply = timed_move(f"beside a request every {seconds} s", release=True)
         assert reply == (200, {"released": []})
         check_each_has_their_rival()
 
 
-def move_everyone_to_their_rival(count):
-    assert timed_move(f"{count} waitlists each", release=True) == (200, {"released": []})
-    check_each_has_their_rival()
-    assert int(run_sql("select count(*) from waitlist_entry")) == 1000 * count
-
+# Each of these frees all of shift 1's staff for their rivals. For the last, those are at a farm.
+AT_THE_FARM = f"""
+    insert into site values (2, 'Farm');
+    update shift set site_id = 2, starts_at = '{at(8)}', ends_at = '{at(9)}' where id > 1"""
+FREEINGS = {
+    "a move": ("", "POST", "/shifts/1/move", AN_HOUR_LATER | {"release": True}),
+    "a call-off": ("", "DELETE", "/shifts/1", None),
+    "a travel time": (AT_THE_FARM, "PUT", "/travel-times/2/1", {"minutes": 0}),
+}
 
 # A quick machine may be in time however much it reads, so that's checked too.
-read_with = {}
-for count in 1, 10:
-    lay_out(then=each_awaits_rivals(count))
-    read_with[count] = rows_read(f"{count} waitlists each", move_everyone_to_their_rival, count)
-assert read_with[10] < 2 * read_with[1]
+for name, (more, *request) in FREEINGS.items():
+    read_with = {}
+    for count in 1, 10:
+        what = f"{name}, with each on {count} of the waitlists"
+        lay_out(then=f"{each_awaits_rivals(count)}; {more}")
+        read_with[count] = rows_read(what, in_time, what, must, *request)
+        assert run_sql("""
+            select count(*), count(*) filter (where shift_id = volunteer_id) from signup where shift_id > 1;
+            select count(*) from waitlist_entry where shift_id > 1
+            """).split() == ["1000|1000", str(1000 * (count - 1))]
+    assert read_with[10] < 2 * read_with[1], name
