@@ -92,7 +92,7 @@ Moves
 - A shift with 1,000 people on it and 1,000 waiting moves within 10 seconds, even while others use
   the service, and they get their usual answers within 10 seconds. The owner has accepted one
   exception: a move that also promotes people onto many hundreds of other shifts, when each is on
-  dozens of waitlists.
+  more than 10 waitlists.
 - Past shifts and places are all kept. A move or a new capacity still answers within 10 seconds, with
   80,000 past shifts and 800 past places each.
 - A reply of over 1 MiB isn't kept, so repeating that move's idempotency key gets 409 `already_done`.

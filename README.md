@@ -166,7 +166,7 @@ only tested. So is that the two people are the ones in the request.
   filters and pages. It's compared with the model too. A script times it on 20,000 places, which it
   adds with `psql`.
 - That a recheck's calls to the database grow with the places that it gives, and not with each
-  waitlist that it looks at.
+  waitlist that it looks at. A script checks the rows that it reads, with up to 10 waitlists each.
 - That giving and taking places reads no more rows as past shifts and places pile up. A script counts
   them, and times large changes after 80,000 past shifts.
 - That no write ignores part of its body. Every one is tried with extra fields and other shapes.

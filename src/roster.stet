@@ -263,7 +263,7 @@ pub fn fill_moved(edit tx: Tx, was: Shift, staff: [Int]) {
 // has to end with one of these.
 
 pub fn recheck_entry(edit tx: Tx, shift_id: Int, volunteer_id: Int) {
-  recheck(edit tx, "shift.id = {shift_id} and entry.volunteer_id = {volunteer_id}")
+  recheck(edit tx, "entry.shift_id = {shift_id} and entry.volunteer_id = {volunteer_id}")
 }
 
 pub fn recheck_volunteer(edit tx: Tx, id: Int) { recheck(edit tx, "entry.volunteer_id = {id}") }
@@ -274,7 +274,11 @@ pub fn Shift.recheck_nearby(self, edit tx: Tx, ids: [Int]) {
 }
 
 pub fn recheck_trip(edit tx: Tx, from_site_id: Int, to_site_id: Int) {
-  recheck(edit tx, "shift.site_id in ({from_site_id}, {to_site_id})")
+  upcoming = tx.all<Int>("""
+    select id from {access.visible_shifts()}
+    where site_id in ({from_site_id}, {to_site_id}) and starts_at > {Clock.now()}
+    """)
+  recheck(edit tx, "entry.shift_id = any({upcoming})")
 }
 
 // A condition on a shift and an entry in its waitlist.
@@ -300,28 +304,44 @@ fn recheck(edit tx: Tx, condition: sql.Fragment<Awaited>) {
     if not turns.any(turn => turn.gets_place()) { continue }
 
     nearby = shift.nearby_awaited_by(shift.save(edit tx, turns))
-    for slot in shifts_with_takers(edit tx, nearby) { _ = pending.push_unique(slot) }
+    pending.append(shifts_with_takers(edit tx, nearby, apart_from: pending))
   }
 }
 
-data Entry is Row { shift_id: Int, volunteer_id: Int }
+// A shift, and some of those who are waiting for it.
+data Wanted is Row { shift_id: Int, capacity: Int, volunteer_ids: List<Int> }
+
+data Entry { shift_id: Int, volunteer_id: Int }
 
 // This many entries are judged at a time, which is as many as an offer to the longest waitlist has.
 const batch_size = 1000
 
 // Returns the shifts that haven't started, and have a free place for which someone with a matching
-// entry is eligible. It reads nothing about the others who are waiting.
-fn shifts_with_takers(edit tx: Tx, condition: sql.Fragment<Awaited>) -> List<Slot> {
-  // They're grouped so that each shift's signups are counted only once.
-  entries = tx.all<Entry>("""
-    select shift_id, unnest(volunteer_ids) as volunteer_id from (
-      select entry.shift_id, shift.capacity, array_agg(entry.volunteer_id) as volunteer_ids
-      from {access.all_waitlists()} entry join {access.visible_shifts()} on shift.id = entry.shift_id
-      where shift.starts_at > {Clock.now()} and {condition}
-      group by entry.shift_id, shift.capacity) awaited
-    where capacity > (select count(*) from {access.all_signups()} where shift_id = awaited.shift_id)
-    order by volunteer_id
+// entry is eligible. It reads nothing about the others who are waiting, or about `apart_from`.
+fn shifts_with_takers(
+  edit tx: Tx,
+  condition: sql.Fragment<Awaited>,
+  apart_from: [Slot] = [],
+) -> List<Slot> {
+  // This runs after each promotion. Without `offset 0`, Postgres may go through every upcoming
+  // shift for each entry.
+  matching = tx.all<Wanted>("""
+    select entry.shift_id, shift.capacity, array_agg(entry.volunteer_id) as volunteer_ids
+    from {access.all_waitlists()} entry cross join lateral (
+      select its.starts_at, its.ends_at, its.capacity from {access.visible_shifts()} its
+      where its.id = entry.shift_id offset 0) shift
+    where shift.starts_at > {Clock.now()} and {condition}
+    group by entry.shift_id, shift.capacity
     """)
+  known = Set.of(apart_from.map(slot => slot.shift_id))
+  var entries = List<Entry>()
+  for shift in with_room(edit tx, matching.filter(shift => not known.has(shift.shift_id))) {
+    for id in shift.volunteer_ids {
+      entries.push(Entry { shift_id: shift.shift_id, volunteer_id: id })
+    }
+  }
+
+  entries.sort_by_int(entry => entry.volunteer_id)  // so that few people span two batches
 
   var found = List<Slot>()
   for batch in entries.chunks(batch_size) {
@@ -329,6 +349,20 @@ fn shifts_with_takers(edit tx: Tx, condition: sql.Fragment<Awaited>) -> List<Slo
   }
 
   found
+}
+
+data Staffing is Row { shift_id: Int, taken: Int }
+
+// Returns the shifts that have a free place. They're counted in one pass, since Postgres scans
+// every signup for each count if most signups are on one shift.
+fn with_room(edit tx: Tx, shifts: [Wanted]) -> List<Wanted> {
+  if shifts.is_empty() { return [] }
+  staffed = tx.all<Staffing>("""
+    select shift_id, count(*) as taken from {access.all_signups()}
+    where shift_id = any({shifts.map(shift => shift.shift_id)}) group by shift_id
+    """)
+  taken = Map.of(staffed, shift => (shift.shift_id, shift.taken))
+  shifts.filter(shift => (taken.get(shift.shift_id) else 0) < shift.capacity)
 }
 
 // Returns the shift of each entry whose volunteer is eligible for it.
