@@ -1,14 +1,13 @@
 #!/usr/bin/env python3
 """Times the conflict report on 20,000 sound places, laid out in several ways."""
-import time
-
-from service import at, must, run_sql, running
+from service import EVERY_TRIP, at, in_time, must, run_sql, running
 
 PLACES = 20_000
 
 
-def lay_out(people, per_shift, minutes, sites=1, requirements=0):
-    """Replaces the rows. Teams work side by side, with a shift every so many minutes.
+def lay_out(people, per_shift, minutes, sites=1, requirements=0, side_by_side=None):
+    """Replaces the rows. Shifts go round the teams, and a few start every so many minutes. That's
+    one for each team, unless `side_by_side` says how many.
 
     It writes them behind the server's back, since this many claims would take minutes."""
     teams = people // per_shift
@@ -20,7 +19,7 @@ def lay_out(people, per_shift, minutes, sites=1, requirements=0):
         create temporary table required as
           select rpad(n::text, 64, 'x') as name from generate_series(1, {requirements}) n;
         insert into site select n, 'Site ' || n from generate_series(1, {sites}) n;
-        insert into travel_time select a.id, b.id, 0 from site a, site b where a.id <> b.id;
+        {EVERY_TRIP};
         insert into account select 1 + n, 'Someone', 'volunteer' from generate_series(1, {people}) n;
         insert into volunteer select id, 168 from account where id > 1;
         insert into skill select id, name from volunteer, required;
@@ -29,7 +28,7 @@ def lay_out(people, per_shift, minutes, sites=1, requirements=0):
           select n, 'Soup kitchen', 1 + n % {sites}, begins, begins + interval '30 s' * {minutes},
             {per_shift}, array(select name from required), array(select name from required)
           from generate_series(0, {PLACES // per_shift - 1}) n, lateral (
-            select timestamptz '{at(0)}' + interval '1 minute' * {minutes} * (n / {teams})) t (begins);
+            select timestamptz '{at(0)}' + interval '1 minute' * {minutes} * (n / {side_by_side or teams})) t (begins);
         insert into signup
           select shift.id, volunteer.id from shift join volunteer
             on shift.id % {teams} = volunteer.id % {teams}
@@ -37,18 +36,15 @@ def lay_out(people, per_shift, minutes, sites=1, requirements=0):
 
 
 def timed_report(what):
-    began = time.monotonic()
-    page = must("GET", "/conflicts")
-    seconds = time.monotonic() - began
-    print(f"{what} took {seconds:.2f} s")
-    assert seconds < 10, what
-    return page
+    return in_time(what, must, "GET", "/conflicts")
 
 
 LAYOUTS = {
     "full shifts": dict(people=1000, per_shift=1000, minutes=360, requirements=2),
     "a shift each": dict(people=20_000, per_shift=1, minutes=360, requirements=2),
     "many sites": dict(people=500, per_shift=1, minutes=1440, sites=300),
+    "1,000 sites": dict(people=2000, per_shift=1, minutes=20, sites=1000, side_by_side=1),
+    "1,400 sites": dict(people=2000, per_shift=1, minutes=20, sites=1400, side_by_side=1),
     "one busy person": dict(people=1, per_shift=1, minutes=30),
     "every requirement": dict(people=1000, per_shift=1000, minutes=360, requirements=50),
 }
@@ -61,3 +57,4 @@ with running():
         must("PUT", "/volunteers/2/weekly-cap", {"weekly_cap_hours": 0})
         items = timed_report(f"{name}, with one person over their cap")["items"]
         assert [item["volunteer_id"] for item in items] == [2] * min(200, PLACES // layout["people"])
+        assert {why["reason"] for item in items for why in item["obstacles"]} == {"over_weekly_cap"}
