@@ -133,8 +133,8 @@ def bystander(every):
         carrying_on.result()
 
 
-def rows_read(what, action, *arguments):
-    """Runs a server for the action, and returns how many shifts and places the database read.
+def rows_read(what, action, *arguments, tables=("shift", "signup")):
+    """Runs a server for the action, and returns how many of these tables' rows were read.
 
     No other may be running, since a connection only reports all of its reads as it closes."""
     def so_far():
@@ -142,14 +142,14 @@ def rows_read(what, action, *arguments):
                 select count(*) from pg_stat_activity
                 where datname = current_database() and backend_type = 'client backend'""")) > 1:
             time.sleep(0.1)
-        return int(run_sql("""
+        return int(run_sql(f"""
             select sum(seq_tup_read + (
               select sum(idx_tup_read) from pg_stat_user_indexes where relid = counted.relid))
-            from pg_stat_user_tables counted where relname in ('shift', 'signup')"""))
+            from pg_stat_user_tables counted where relname = any('{{{",".join(tables)}}}')"""))
 
     before = so_far()
     with running():
         action(*arguments)
     count = so_far() - before
-    print(f"{what} read {count:,} shifts and places")
+    print(f"{what} read {count:,} rows of {' and '.join(tables)}")
     return count
