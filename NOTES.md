@@ -104,7 +104,8 @@ Reports
   included. So a trip that doesn't fit lists both of its ends, and a week over the cap lists each of
   its places, leaving out any that have ended. A filter never changes how a place is judged.
 - Only the conflict report's last page may be short. Each page is judged on the facts at one moment.
-  With 20,000 upcoming places and no conflict, it answers within 10 seconds.
+  With 20,000 upcoming places and no conflict, it answers within 10 seconds, however many sites and
+  travel times there are.
 
 Accounts and sizes
 - Accounts are never deleted. The first coordinator's token is replaced only by changing ADMIN_TOKEN

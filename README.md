@@ -113,7 +113,8 @@ it should be.
 - A place that's already held is judged as a new claim would be, against its holder's other places.
   It never overlaps itself, and its hours count once.
 - All that matters is the person's cap, their places within 7 days of the shift, the skills and
-  clearances that it requires, and the trips to and from its site. So nothing else has to be loaded.
+  clearances that it requires, and the trips from the place just before it and to the one just after.
+  So nothing else has to be loaded.
 - Withdrawing a skill or a clearance never makes anyone eligible.
 
 **Proved,** about who gets a place, on every route (src/queue.stet, src/roster.stet, src/signups.stet
@@ -163,8 +164,8 @@ only tested. So is that the two people are the ones in the request.
 - Which refusal an assignment gets, and that it's granted whenever none applies. That's compared with
   the model too. A script runs stand-ins on a shift with 1,000 people, and past 999 who are waiting.
 - Which places the conflict report judges and lists, the facts that it reads for them, and its order,
-  filters and pages. It's compared with the model too. A script times it on 20,000 places, which it
-  adds with `psql`.
+  filters and pages. It's compared with the model too. A script times it on 20,000 places, at up to
+  1,400 sites. Another counts the travel times that requests read, out of a million.
 - That a recheck's calls to the database grow with the places that it gives, and not with each
   waitlist that it looks at. A script checks the rows that it reads, with up to 10 waitlists each.
 - That giving and taking places reads no more rows as past shifts and places pile up. A script counts

@@ -9,7 +9,7 @@ import server/db { Page, Tx }
 import server/http
 import server/verbs { Verbs }
 import ./access { Coordinator, Paging }
-import ./eligibility { Obstacle, TravelTimes }
+import ./eligibility { Obstacle, Route }
 import ./facts
 import ./signups { Filter }
 
@@ -42,17 +42,12 @@ fn list_conflicts(
   paging: Paging,
 ) -> Page<Conflict> {
   (places, wanted) = (unended_places(coordinator, filter), paging.page())
-  site_ids = tx.all<Int>("""
-    select distinct site_id from {access.shifts(coordinator)}
-    where id in (select place.shift_id from {places} place)
-    """)
-  trips = facts.travel_times(edit tx, site_ids)
 
   // One more than fits on the page shows that there's another.
   var found = List<Conflict>(), after = wanted.after
   while found.size <= wanted.limit {
     batch = page_of(edit tx, places, db.PageRequest { after, limit: batch_size })
-    found.append(conflicts_among(edit tx, batch.items, trips))
+    found.append(conflicts_among(edit tx, batch.items))
     after = batch.next else break
   }
 
@@ -92,24 +87,34 @@ fn cursor_after(edit tx: Tx, places: sql.Rows<Place>, found: [Conflict], limit: 
   page_of(edit tx, theirs, db.PageRequest { limit }).next
 }
 
-fn conflicts_among(edit tx: Tx, places: [Place], trips: TravelTimes) -> List<Conflict> {
-  if places.is_empty() { return [] }
-  demands = facts.demands(edit tx, places.map(place => place.shift_id))
-  people =
-    facts.volunteers(edit tx, Set.of(places.map(place => place.volunteer_id)).keys(), demands)
+// Crowded schedules are slow to go through, and a request that holds its core for long is stopped.
+fn share_the_core() {
+  if not tasks.yield_now() {
+    fail error.unavailable("The report was canceled or ran out of time.")
+  }
+}
 
+fn conflicts_among(edit tx: Tx, places: [Place]) -> List<Conflict> {
+  if places.is_empty() { return [] }
+  known = facts.batch(
+    edit tx,
+    places.map(place => place.shift_id),
+    places.map(place => place.volunteer_id),
+  )
+
+  var routes = List<Route>()
+  for place in places {
+    share_the_core()
+    slot = known.shift(place.shift_id).slot
+    routes.append(eligibility.routes_to_keeping(known.volunteer(place.volunteer_id), slot))
+  }
+
+  trips = facts.travel_times(edit tx, routes)
   var found = List<Conflict>()
   for place in places {
-    // Crowded schedules are slow to judge, and a request that holds its core for long is stopped.
-    if not tasks.yield_now() {
-      fail error.unavailable("The report was canceled or ran out of time.")
-    }
-
-    shift = demands.first_where(one => one.slot.shift_id == place.shift_id)
-      else panic("a foreign key gives every place a shift")
-    holder = people.first_where(one => one.id == place.volunteer_id)
-      else panic("there are facts for each id")
-    obstacles = eligibility.obstacles_to_keeping(holder, shift, trips)
+    share_the_core()
+    holder = known.volunteer(place.volunteer_id)
+    obstacles = eligibility.obstacles_to_keeping(holder, known.shift(place.shift_id), trips)
     if not obstacles.is_empty() {
       found.push(Conflict { place: format.Flat(place), obstacles })
     }

@@ -279,6 +279,16 @@ spec fn is_just_before(held: Slot, slot: Slot, schedule: [Slot]) -> Bool {
     and every other in schedule { not (held.ends_at < other.ends_at <= slot.starts_at) }
 }
 
+fn just_before(schedule: [Slot], slot: Slot) -> List<Slot> {
+  claim every held: Slot {
+    result.has(held) == (schedule.has(held) and is_just_before(held, slot, schedule))
+  }
+
+  earlier = schedule.filter(held => held.ends_at <= slot.starts_at)
+  latest = earlier.max_by(held => held.ends_at) else return []
+  earlier.filter(held => held.ends_at == latest.ends_at)
+}
+
 spec fn can_arrive(schedule: [Slot], slot: Slot, travel: TravelTimes) -> Bool {
   every held in schedule {
     if is_just_before(held, slot, schedule) { trip_fits(held, slot, travel) }
@@ -302,16 +312,22 @@ fn arrival_obstacles(schedule: [Slot], slot: Slot, travel: TravelTimes) -> List<
     result.has(obstacle) == names_trip_there(obstacle, schedule, slot, travel)
   }
 
-  earlier = schedule.filter(held => held.ends_at <= slot.starts_at)
-  latest = earlier.max_by(held => held.ends_at) else return []
-  earlier
-    .filter(held => held.ends_at == latest.ends_at)
-    .filter_map(held => trip_obstacle(held, slot, travel))
+  just_before(schedule, slot).filter_map(held => trip_obstacle(held, slot, travel))
 }
 
 spec fn is_just_after(held: Slot, slot: Slot, schedule: [Slot]) -> Bool {
   slot.ends_at <= held.starts_at
     and every other in schedule { not (slot.ends_at <= other.starts_at < held.starts_at) }
+}
+
+fn just_after(schedule: [Slot], slot: Slot) -> List<Slot> {
+  claim every held: Slot {
+    result.has(held) == (schedule.has(held) and is_just_after(held, slot, schedule))
+  }
+
+  later = schedule.filter(held => slot.ends_at <= held.starts_at)
+  soonest = later.min_by(held => held.starts_at) else return []
+  later.filter(held => held.starts_at == soonest.starts_at)
 }
 
 spec fn can_go_on(schedule: [Slot], slot: Slot, travel: TravelTimes) -> Bool {
@@ -337,11 +353,7 @@ fn departure_obstacles(schedule: [Slot], slot: Slot, travel: TravelTimes) -> Lis
     result.has(obstacle) == names_trip_on(obstacle, schedule, slot, travel)
   }
 
-  later = schedule.filter(held => slot.ends_at <= held.starts_at)
-  soonest = later.min_by(held => held.starts_at) else return []
-  later
-    .filter(held => held.starts_at == soonest.starts_at)
-    .filter_map(held => trip_obstacle(slot, held, travel))
+  just_after(schedule, slot).filter_map(held => trip_obstacle(slot, held, travel))
 }
 
 // ## The weekly cap

@@ -2,15 +2,28 @@
 import sql { Row }
 import server/db { Tx }
 import ./access
-import ./eligibility { CapHours, Demands, Slot, TravelTimes, TripMinutes, Volunteer, Window }
+import ./eligibility { CapHours, Demands, Route, Slot, TravelTimes, TripMinutes, Volunteer, Window }
 
-// Returns what each of these shifts demands, once for each shift and in any order.
-pub fn demands(edit tx: Tx, shift_ids: [Int]) -> List<Demands> {
-  tx.all<Demands>("""
+// Some shifts, and what bears on them about some volunteers.
+pub type Batch { shifts: List<Demands>, people: List<Volunteer> }
+
+pub fn Batch.shift(self, id: Int) -> read Demands {
+  @shifts.first_where(one => one.slot.shift_id == id)
+    else panic("that shift was asked for, and exists")
+}
+
+pub fn Batch.volunteer(self, id: Int) -> read Volunteer {
+  @people.first_where(one => one.id == id) else panic("that volunteer was asked for")
+}
+
+// An id may be in either list more than once.
+pub fn batch(edit tx: Tx, shift_ids: [Int], volunteer_ids: [Int]) -> Batch {
+  shifts = tx.all<Demands>("""
     select id as shift_id, site_id, starts_at, ends_at, required_skills as skills,
       required_clearances as clearances
     from {access.visible_shifts()} where id = any({shift_ids})
     """)
+  Batch { people: volunteers(edit tx, Set.of(volunteer_ids).keys(), shifts), shifts }
 }
 
 data Cap is Row { id: Int, weekly_cap_hours: CapHours }
@@ -88,11 +101,15 @@ fn places_in(edit tx: Tx, ids: [Int], window: Window) -> List<HeldPlace> {
 
 data Trip is Row { from_site_id: Int, to_site_id: Int, minutes: TripMinutes }
 
-// Returns the times of the trips to and from these sites.
-pub fn travel_times(edit tx: Tx, site_ids: [Int]) -> TravelTimes {
+// Returns the times of those of these trips that have one.
+pub fn travel_times(edit tx: Tx, routes: [Route]) -> TravelTimes {
+  if routes.is_empty() { return Map() }
+  from_ids = routes.map(route => route.from_site_id)
+  to_ids = routes.map(route => route.to_site_id)
   trips = tx.all<Trip>("""
     select * from {access.visible_travel_times()}
-    where from_site_id = any({site_ids}) or to_site_id = any({site_ids})
+    where (from_site_id, to_site_id) in (
+      select * from unnest({from_ids}::bigint[], {to_ids}::bigint[]))
     """)
   Map.of(trips, trip => ((trip.from_site_id, trip.to_site_id), trip.minutes))
 }

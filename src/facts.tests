@@ -1,8 +1,8 @@
-// Only some of a person's places are read. These test that none which matters is left out.
+// Only some places and travel times are read. These test that none which matters is left out.
 import keys
 import server/scenarios { move_clock }
 import ./scenes {
-  Draft, enroll, open_site, set_trip, test_keys, with_scattered_shifts, with_server,
+  Draft, Move, enroll, open_site, set_trip, test_keys, with_scattered_shifts, with_server,
 }
 
 with scenarios, Keys, keys.KeyChecks = test_keys()
@@ -33,5 +33,20 @@ test "each nearby place is found once, however far apart the shifts' ids are" {
     expect List.filled_by(refusal.int_at("obstacles.size"), i => {
       refusal.int_at("obstacles.{i}.shift_id")
     }) == held
+  })
+}
+
+test "a shift that moves past its own old time is judged by the trips to its real neighbors" {
+  with_server(() => {
+    (ann, hall, farm) = (enroll("ann"), open_site("Hall"), open_site("Farm"))
+    set_trip(farm, hall, 30)
+    set_trip(hall, farm, 30)
+    for from in [30h, 40h] {
+      _ = ann.work(Draft { site_id: farm, from, until: from + 1h })
+    }
+
+    shift = ann.work(Draft { site_id: hall, from: 35h, until: 36h })
+    from = each(33h, 37h)
+    expect Move { site_id: hall, from, until: from + 1h }.send(shift).status() == 200
   })
 }

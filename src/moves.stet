@@ -8,7 +8,7 @@ import server/verbs { Verbs }
 import ./access { Coordinator }
 import ./eligibility {
   Demands, Obstacle, Slot, TravelTimes, Volunteer, apart_from, applies, is_eligible,
-  obstacles_to_keeping,
+  obstacles_to_keeping, routes_to_keeping,
 }
 import ./facts
 import ./notices
@@ -51,8 +51,8 @@ fn move_shift(coordinator: Coordinator, edit tx: Tx, id: Int, move: Move) -> Out
       and (last facts.volunteers(_, _, asked) returned found
         and asked == [wanted]
         and identical(found, judged))
-      and (last facts.travel_times(_, site_ids) returned times
-        and site_ids == [slot.site_id]
+      and (last facts.travel_times(_, needed) returned times
+        and needed == judged.flat_map(person => routes_to_keeping(person, slot))
         and identical(times, trips))
   }
 
@@ -84,7 +84,8 @@ fn move_shift(coordinator: Coordinator, edit tx: Tx, id: Int, move: Move) -> Out
 
   staff = shift.staff(edit tx)
   people = facts.volunteers(edit tx, staff, [demands])
-  unfit = unfit_among(people, demands, facts.travel_times(edit tx, [to.site_id]))
+  routes = people.flat_map(person => routes_to_keeping(person, to))
+  unfit = unfit_among(people, demands, facts.travel_times(edit tx, routes))
   listed = with_names(coordinator, edit tx, unfit)
   if not unfit.is_empty() and not move.release {
     return :refused(Refusal {

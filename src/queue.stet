@@ -67,7 +67,7 @@ pub proof fn same_offer(
 ) {
   require known.size == whole.size,
     every i in 0..known.size { records_agree(known[i], whole[i], shift) }
-  require trips_agree(known_trips, all_trips, shift.slot)
+  require every person in known { trips_agree(known_trips, all_trips, person, shift.slot) }
 
   claim are_alike(offer(free, shift, known, known_trips), offer(free, shift, whole, all_trips))
 

@@ -49,12 +49,50 @@ pub spec fn records_agree(known: Volunteer, whole: Volunteer, shift: Demands) ->
     and places_agree(known.schedule, whole.schedule, shift.slot)
 }
 
-// Whether two sets of travel times agree on the trips to and from the shift's site.
-pub spec fn trips_agree(known: TravelTimes, whole: TravelTimes, slot: Slot) -> Bool {
-  every other: Int {
-    known.get((slot.site_id, other)) == whole.get((slot.site_id, other))
-      and known.get((other, slot.site_id)) == whole.get((other, slot.site_id))
+// Returns the trips that the volunteer would make to the shift from the place just before it, and
+// on to the place just after it.
+pub fn routes(volunteer: Volunteer, slot: Slot) -> List<Route> {
+  // The times of these trips are all that has to be read.
+  claim every known: TravelTimes, whole: TravelTimes {
+    if result.all(route => same_time(known, whole, route.from_site_id, route.to_site_id)) {
+      trips_agree(known, whole, volunteer, slot)
+    }
   }
+
+  there = just_before(volunteer.schedule, slot)
+    .map(held => Route { from_site_id: held.site_id, to_site_id: slot.site_id })
+  onward = just_after(volunteer.schedule, slot)
+    .map(held => Route { from_site_id: slot.site_id, to_site_id: held.site_id })
+  (there + onward).filter(route => route.from_site_id != route.to_site_id)
+}
+
+// The same, for `obstacles_to_keeping`. A place that's being moved isn't its own neighbor.
+pub fn routes_to_keeping(holder: Volunteer, slot: Slot) -> List<Route> {
+  claim result == routes(apart_from(slot, holder), slot)
+
+  others = holder.schedule.filter(held => held.shift_id != slot.shift_id)
+  routes(Volunteer { ..holder, schedule: others }, slot)
+}
+
+// Whether two sets of travel times agree on the volunteer's trips to and from the shift.
+pub spec fn trips_agree(
+  known: TravelTimes,
+  whole: TravelTimes,
+  volunteer: Volunteer,
+  slot: Slot,
+) -> Bool {
+  every held in volunteer.schedule {
+    (if is_just_before(held, slot, volunteer.schedule) {
+      same_time(known, whole, held.site_id, slot.site_id)
+    })
+      and (if is_just_after(held, slot, volunteer.schedule) {
+        same_time(known, whole, slot.site_id, held.site_id)
+      })
+  }
+}
+
+spec fn same_time(known: TravelTimes, whole: TravelTimes, from: Int, to: Int) -> Bool {
+  from == to or known.get((from, to)) == whole.get((from, to))
 }
 
 // The facts that bear on a shift give the same verdict as all of the facts, for the same reasons.
@@ -65,15 +103,16 @@ pub proof fn same_verdict(
   known_trips: TravelTimes,
   all_trips: TravelTimes,
 ) {
-  require records_agree(known, whole, shift), trips_agree(known_trips, all_trips, shift.slot)
+  require records_agree(known, whole, shift), trips_agree(known_trips, all_trips, known, shift.slot)
 
   claim is_eligible(known, shift, known_trips) == is_eligible(whole, shift, all_trips)
   claim every obstacle: Obstacle {
     applies(obstacle, known, shift, known_trips) == applies(obstacle, whole, shift, all_trips)
   }
 
-  clashes_carry_over(shift.slot, known.schedule, whole.schedule, known_trips, all_trips)
-  clashes_carry_over(shift.slot, whole.schedule, known.schedule, all_trips, known_trips)
+  only_own_trips_count(shift.slot, known, known_trips, all_trips)
+  clashes_carry_over(shift.slot, known.schedule, whole.schedule, all_trips)
+  clashes_carry_over(shift.slot, whole.schedule, known.schedule, all_trips)
   same_weeks(shift.slot, known, whole)
 }
 
@@ -85,7 +124,8 @@ pub proof fn same_verdict_on_keeping(
   known_trips: TravelTimes,
   all_trips: TravelTimes,
 ) {
-  require records_agree(known, whole, shift), trips_agree(known_trips, all_trips, shift.slot)
+  require records_agree(known, whole, shift)
+  require trips_agree(known_trips, all_trips, apart_from(shift.slot, known), shift.slot)
 
   claim every obstacle: Obstacle {
     obstacles_to_keeping(known, shift, known_trips).has(obstacle)
@@ -103,6 +143,27 @@ pub proof fn same_verdict_on_keeping(
 
 // ## Steps of that proof
 
+proof fn only_own_trips_count(
+  slot: Slot,
+  volunteer: Volunteer,
+  known: TravelTimes,
+  whole: TravelTimes,
+) {
+  require trips_agree(known, whole, volunteer, slot)
+
+  claim can_arrive(volunteer.schedule, slot, known) == can_arrive(volunteer.schedule, slot, whole)
+  claim can_go_on(volunteer.schedule, slot, known) == can_go_on(volunteer.schedule, slot, whole)
+  claim every obstacle: Obstacle {
+    names_trip_there(obstacle, volunteer.schedule, slot, known)
+      == names_trip_there(obstacle, volunteer.schedule, slot, whole)
+  }
+
+  claim every obstacle: Obstacle {
+    names_trip_on(obstacle, volunteer.schedule, slot, known)
+      == names_trip_on(obstacle, volunteer.schedule, slot, whole)
+  }
+}
+
 proof fn has_near_places(slot: Slot, one: [Slot], other: [Slot]) {
   require places_agree(one, other, slot)
   claim every held in one {
@@ -115,32 +176,24 @@ proof fn has_near_places(slot: Slot, one: [Slot], other: [Slot]) {
 }
 
 // An overlap or a trip that's in the way in one schedule is in the way in the other.
-proof fn clashes_carry_over(
-  slot: Slot,
-  one: [Slot],
-  other: [Slot],
-  trips: TravelTimes,
-  other_trips: TravelTimes,
-) {
-  require places_agree(one, other, slot), trips_agree(trips, other_trips, slot)
+proof fn clashes_carry_over(slot: Slot, one: [Slot], other: [Slot], trips: TravelTimes) {
+  require places_agree(one, other, slot)
 
   claim if is_free(other, slot) { is_free(one, slot) }
-  claim if can_arrive(other, slot, other_trips) { can_arrive(one, slot, trips) }
-  claim if can_go_on(other, slot, other_trips) { can_go_on(one, slot, trips) }
+  claim if can_arrive(other, slot, trips) { can_arrive(one, slot, trips) }
+  claim if can_go_on(other, slot, trips) { can_go_on(one, slot, trips) }
   claim every obstacle: Obstacle {
     if names_overlap(obstacle, one, slot) { names_overlap(obstacle, other, slot) }
   }
 
   claim every obstacle: Obstacle {
     if names_trip_there(obstacle, one, slot, trips) {
-      names_trip_there(obstacle, other, slot, other_trips)
+      names_trip_there(obstacle, other, slot, trips)
     }
   }
 
   claim every obstacle: Obstacle {
-    if names_trip_on(obstacle, one, slot, trips) {
-      names_trip_on(obstacle, other, slot, other_trips)
-    }
+    if names_trip_on(obstacle, one, slot, trips) { names_trip_on(obstacle, other, slot, trips) }
   }
 
   has_near_places(slot, one, other)

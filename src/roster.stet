@@ -6,7 +6,7 @@ import json { Json }
 import sql { Row }
 import server/db { Tx }
 import ./access { Coordinator }
-import ./eligibility { Demands, Obstacle, Slot, obstacles }
+import ./eligibility { Demands, Obstacle, Slot, obstacles, routes }
 import ./facts
 import ./notices { Kind }
 import ./queue { Turn }
@@ -78,8 +78,8 @@ fn Shift.offer(self, edit tx: Tx, ids: [Int], leaver: Int? = none) -> List<Turn>
       and (last facts.volunteers(_, _, asked) returned found
         and asked == [shift]
         and identical(found, people))
-      and (last facts.travel_times(_, site_ids) returned times
-        and site_ids == [@slot.site_id]
+      and (last facts.travel_times(_, needed) returned times
+        and needed == people.flat_map(person => routes(person, @slot))
         and identical(times, trips))
   }
 
@@ -89,7 +89,8 @@ fn Shift.offer(self, edit tx: Tx, ids: [Int], leaver: Int? = none) -> List<Turn>
 
   demands = Demands { slot: @slot, skills: @required_skills, clearances: @required_clearances }
   volunteers = facts.volunteers(edit tx, ids, [demands])
-  queue.offer(free, demands, volunteers, facts.travel_times(edit tx, [@slot.site_id]))
+  trips = facts.travel_times(edit tx, volunteers.flat_map(person => routes(person, @slot)))
+  queue.offer(free, demands, volunteers, trips)
 }
 
 pub type Reasons = distinct List<Obstacle>
@@ -367,16 +368,21 @@ fn with_room(edit tx: Tx, shifts: [Wanted]) -> List<Wanted> {
 
 // Returns the shift of each entry whose volunteer is eligible for it.
 fn takeable(edit tx: Tx, entries: [Entry]) -> List<Slot> {
-  shifts = facts.demands(edit tx, entries.map(entry => entry.shift_id))
-  ids = Set.of(entries.map(entry => entry.volunteer_id)).keys()
-  people = facts.volunteers(edit tx, ids, shifts)
-  trips = facts.travel_times(edit tx, shifts.map(shift => shift.slot.site_id))
+  known = facts.batch(
+    edit tx,
+    entries.map(entry => entry.shift_id),
+    entries.map(entry => entry.volunteer_id),
+  )
+  trips = facts.travel_times(edit tx, entries.flat_map(entry => {
+    routes(known.volunteer(entry.volunteer_id), known.shift(entry.shift_id).slot)
+  }))
 
   entries.filter_map(entry => {
-    shift = shifts.first_where(one => one.slot.shift_id == entry.shift_id)
-      else panic("a foreign key gives every entry a shift")
-    person = people.first_where(one => one.id == entry.volunteer_id)
-      else panic("there are facts for each id")
-    if obstacles(person, shift, trips).is_empty() { shift.slot } else { none }
+    shift = known.shift(entry.shift_id)
+    if obstacles(known.volunteer(entry.volunteer_id), shift, trips).is_empty() {
+      shift.slot
+    } else {
+      none
+    }
   })
 }
