@@ -231,15 +231,20 @@ pub Migrations is db.Schema {
                 lag(held.id) over (order by held.starts_at) as last_id,
                 lag(held.site_id) over (order by held.starts_at) as last_site_id,
                 lag(held.ends_at) over (order by held.starts_at) as last_ends_at
-              from (
-                  select min(shift.id) as first_id, max(shift.id) as last_id from shift
-                  where tstzrange(shift.starts_at, shift.ends_at) && tstzrange(
-                    wanted.starts_at - interval '24 hours', wanted.ends_at + interval '24 hours')
-                  group by shift.id / 1000) span
+              from unnest(case
+                  when exists (
+                    select 1 from signup where signup.volunteer_id = new.volunteer_id
+                    order by signup.shift_id offset 20)
+                  then array(
+                    select int8range(min(shift.id), max(shift.id), '[]') from shift
+                    where tstzrange(shift.starts_at, shift.ends_at) && tstzrange(
+                      wanted.starts_at - interval '24 hours', wanted.ends_at + interval '24 hours')
+                    group by shift.id / 1000)
+                  else array[int8range(0, 9223372036854775807)] end) as span (ids)
                 cross join lateral (
                   select signup.shift_id from signup
                   where signup.volunteer_id = new.volunteer_id
-                    and signup.shift_id between span.first_id and span.last_id
+                    and signup.shift_id >= lower(span.ids) and signup.shift_id < upper(span.ids)
                   offset 0) place
                 cross join lateral (
                   select shift.id, shift.site_id, shift.starts_at, shift.ends_at from shift
@@ -267,15 +272,20 @@ pub Migrations is db.Schema {
             select sum(
               least(held.ends_at, week.begins + interval '168 hours')
                 - greatest(held.starts_at, week.begins))
-            from (
-                select min(shift.id) as first_id, max(shift.id) as last_id from shift
-                where tstzrange(shift.starts_at, shift.ends_at)
-                  && tstzrange(week.begins, week.begins + interval '168 hours')
-                group by shift.id / 1000) span
+            from unnest(case
+                when exists (
+                  select 1 from signup where signup.volunteer_id = new.volunteer_id
+                  order by signup.shift_id offset 20)
+                then array(
+                  select int8range(min(shift.id), max(shift.id), '[]') from shift
+                  where tstzrange(shift.starts_at, shift.ends_at)
+                    && tstzrange(week.begins, week.begins + interval '168 hours')
+                  group by shift.id / 1000)
+                else array[int8range(0, 9223372036854775807)] end) as span (ids)
               cross join lateral (
                 select signup.shift_id from signup
                 where signup.volunteer_id = new.volunteer_id
-                  and signup.shift_id between span.first_id and span.last_id
+                  and signup.shift_id >= lower(span.ids) and signup.shift_id < upper(span.ids)
                 offset 0) place
               cross join lateral (
                 select shift.starts_at, shift.ends_at from shift

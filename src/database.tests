@@ -5,8 +5,8 @@ import server/scenarios
 import server/test_db
 import ./access
 import ./scenes {
-  Draft, Person, admin, at, enroll, open_site, set_trip, staff_of, test_keys, with_scattered_shifts,
-  with_server,
+  Draft, Person, admin, at, enroll, open_site, set_trip, staff_of, test_keys, with_history_if,
+  with_scattered_shifts, with_server,
 }
 
 with scenarios, Keys, keys.KeyChecks = test_keys()
@@ -43,7 +43,7 @@ test "the database refuses a place without the skills and clearances" {
 }
 
 test "the database refuses a place that overlaps another, or leaves no time to travel" {
-  with_server(() => {
+  with_history_if(each(false, true), () => {
     (ann, hall, depot, farm) =
       (enroll("ann"), open_site("Hall"), open_site("Depot"), open_site("Farm"))
     set_trip(depot, hall, 30)
@@ -62,7 +62,7 @@ test "the database refuses a place that overlaps another, or leaves no time to t
 }
 
 test "the database refuses a place that passes the cap in either of its weeks" {
-  with_server(() => {
+  with_history_if(each(false, true), () => {
     (ann, site_id) = (enroll("ann", weekly_cap_hours: 3), open_site("Hall"))
     for (from, until) in [(10h, 11h), (335h, 338h)] {
       expect ann.claim(Draft { site_id, from, until }.publish()).status() == 201
@@ -88,7 +88,7 @@ test "the database finds each nearby place, however far apart the shifts' ids ar
 }
 
 test "places that no longer fit don't stand in the way of one that does" {
-  with_server(() => {
+  with_history_if(each(false, true), () => {
     (ann, hall, depot) = (enroll("ann"), open_site("Hall"), open_site("Depot"))
     set_trip(hall, depot, 0)
     expect admin().put("{ann.path()}/skills/cooking", "").status() == 204

@@ -73,19 +73,25 @@ pub fn volunteers(edit tx: Tx, ids: [Int], shifts: [Demands]) -> List<Volunteer>
 
 // Returns these people's places that reach into the window, soonest first.
 //
-// A place has no time of its own to index. Going through someone's places would read their whole
-// history, and trying each shift in the window is slow in a busy week. So this gathers the window's
-// shifts into a few spans of nearby ids, and reads only the places in those. Each `offset 0` holds
-// Postgres to that order. Both arrays are subqueries to hide their sizes. Otherwise it expects so
-// many rows that it spends 10 ms compiling the statement, at every call.
+// A place has no time of its own to index, and someone may have years of them. So unless they have
+// only a few, this gathers the window's shifts into spans of nearby ids, and reads just their
+// places in those.
+//
+// Each `offset 0` holds Postgres to that order. The arrays are subqueries to hide their sizes, or
+// it expects so many rows that it spends 10 ms compiling the statement, at every call.
 fn places_in(edit tx: Tx, ids: [Int], window: Window) -> List<HeldPlace> {
   tx.all<HeldPlace>("""
     select place.volunteer_id, place.shift_id, held.site_id, held.starts_at, held.ends_at
-    from unnest(array(
-        select int8range(min(shift.id), max(shift.id), '[]') from {access.visible_shifts()}
-        where tstzrange(shift.starts_at, shift.ends_at) && tstzrange({window.from}, {window.until})
-        group by shift.id / 1000)) as span (ids)
-      cross join (select distinct unnest((select {ids}::bigint[])) as id) person
+    from (select distinct unnest((select {ids}::bigint[])) as id) person
+      cross join unnest(case
+        when exists (
+          select 1 from {access.all_signups()} where signup.volunteer_id = person.id
+          order by signup.shift_id offset 20)
+        then array(
+          select int8range(min(shift.id), max(shift.id), '[]') from {access.visible_shifts()}
+          where tstzrange(shift.starts_at, shift.ends_at) && tstzrange({window.from}, {window.until})
+          group by shift.id / 1000)
+        else array[int8range(0, 9223372036854775807)] end) as span (ids)
       cross join lateral (
         select signup.volunteer_id, signup.shift_id from {access.all_signups()}
         where signup.volunteer_id = person.id

@@ -2,13 +2,14 @@
 import keys
 import server/scenarios { move_clock }
 import ./scenes {
-  Draft, Move, enroll, open_site, set_trip, test_keys, with_scattered_shifts, with_server,
+  Draft, Move, enroll, open_site, set_trip, test_keys, with_history_if, with_scattered_shifts,
+  with_server,
 }
 
 with scenarios, Keys, keys.KeyChecks = test_keys()
 
 test "a place that has ended still needs time to travel from" {
-  with_server(() => {
+  with_history_if(each(false, true), () => {
     (ann, hall, farm) = (enroll("ann"), open_site("Hall"), open_site("Farm"))
     _ = ann.work(Draft { site_id: farm, from: 10h, until: 11h })
     shift = Draft { site_id: hall, from: 14h, until: 15h }.publish()

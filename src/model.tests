@@ -4,7 +4,8 @@ import json
 import keys
 import server/scenarios { Reply, move_clock }
 import ./scenes {
-  Draft, Move, Person, admin, at, enroll, open_site, set_trip, test_keys, with_server,
+  Draft, Move, Person, admin, at, enroll, first_past_shift, open_site, set_trip, test_keys,
+  with_history_if,
 }
 
 with scenarios, Keys, keys.KeyChecks = test_keys()
@@ -521,7 +522,7 @@ fn listed<T: Owned>(path: Str, filter: Str, item: fn((Int, Int), Reply, Str) -> 
 }
 
 fn pairs_in(path: Str, filter: Str = "") -> List<(Int, Int)> {
-  listed(path, filter, (pair, _, _) => pair)
+  listed(path, filter, (pair, _, _) => pair).filter(((which, _)) => which + 1 < first_past_shift)
 }
 
 fn pass_overs() -> List<PassOver> {
@@ -605,8 +606,8 @@ fn Model.check_views(self, people: [Person]) {
   }
 }
 
-fn compare(start: Model, actions: [Action]) {
-  with_server(() => {
+fn compare(start: Model, actions: [Action], has_history: Bool = false) {
+  with_history_if(has_history, () => {
     var model = copy start
     people = model.set_up()
     for action in actions {
@@ -638,6 +639,7 @@ test "the server agrees with the model when every shift has a queue" (actions: A
 test "the server agrees with the model on generated shifts" (
   sketches: [Sketch; 5],
   actions: Actions,
+  has_history: Bool,
 ) {
   set_time_limit(120s)
   start = Model {
@@ -646,7 +648,7 @@ test "the server agrees with the model on generated shifts" (
     caps: [4, 27, 168],
   }
 
-  compare(start, queues() + actions)
+  compare(start, queues() + actions, has_history)
 }
 
 // Few places are given when the facts are tight, so this starts with facts that allow any which
@@ -656,6 +658,7 @@ test "the server agrees with the model when places that are held stop fitting" (
   caps: [Choice; 3],
   hours: Few,
   actions: Actions,
+  has_history: Bool,
 ) {
   set_time_limit(120s)
   trips: List<(Site, Site)> = [(0, 1), (0, 2), (1, 0), (1, 2), (2, 0), (2, 1)]
@@ -670,7 +673,7 @@ test "the server agrees with the model when places that are held stop fitting" (
   filling = queues() + [0, 1, 2, 3, 4].map(which => Action.set_capacity(which, 3))
   tightening = trips.map(((from, to)) => Action.set_travel(from, to, hours))
     + [0, 1, 2].map(who => Action.set_cap(who, caps[who]))
-  compare(start, filling + tightening + actions)
+  compare(start, filling + tightening + actions, has_history)
 }
 
 // A random action is seldom a move of a shift that has people on it.

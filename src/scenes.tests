@@ -19,11 +19,31 @@ pub fn test_keys() -> FakeKeys {
 
 pub fn with_server(scene: fn()) { test_db.run(main.main, database.Migrations.steps, scene) }
 
+pub const first_past_shift = 900_001
+
+// Someone's places are found in another way once they have more than a few. So this gives each new
+// volunteer 30 from last year, on the shifts from `first_past_shift` on.
+const history: Sql = """
+  insert into site values (900000, 'Old hall');
+  insert into shift
+    select 900000 + n, 'Past', 900000, begins, begins + interval '1 minute', 9, '\{}', '\{}'
+    from generate_series(1, 30) n,
+      lateral (select timestamptz '2026-01-01' + interval '1 day' * n) t (begins);
+  create function add_history() returns trigger language plpgsql as
+    'begin insert into signup select id, new.id from shift where id > 900000; return new; end';
+  create trigger add_history after insert on volunteer for each row execute function add_history()
+  """
+
+pub fn with_history_if(has_history: Bool, scene: fn()) {
+  inserts: List<Sql> = if has_history { [history] } else { [] }
+  test_db.run(main.main, database.Migrations.steps, inserts: inserts, scene)
+}
+
 const scatter_ids: Sql = "alter sequence shift_id_seq increment by 600"
 
-// Shifts get the ids 1, 601, 1201 and so on.
+// Everyone has a history, and new shifts get the ids 1, 601, 1201 and so on.
 pub fn with_scattered_shifts(scene: fn()) {
-  test_db.run(main.main, database.Migrations.steps, inserts: [scatter_ids], scene)
+  test_db.run(main.main, database.Migrations.steps, inserts: [history, scatter_ids], scene)
 }
 
 pub fn with_token(name: Str, token: Str) -> TestClient {

@@ -55,6 +55,9 @@ def each_awaits_rivals(count):
 
 AN_HOUR_LATER = {"site_id": 1, "starts_at": at(10), "ends_at": at(13)}
 NO_HOURS = "update volunteer set weekly_cap_hours = 0 where id <= 1001"
+BUSY_DAY = f"""
+    insert into shift select id, 'Other', 1, '{at(13)}', '{at(14)}', 1, '{{}}', '{{}}'
+      from generate_series(2, 50000) id"""
 ALL_KEPT = {"moved": 2000}
 ALL_REPLACED = {"released": 1000, "moved": 1000, "promoted": 1000}
 
@@ -67,6 +70,7 @@ LAYOUTS = {
         {"released": 1000, "moved": 1000}),
     "100 places each": (dict(other_places=99, then=NO_HOURS), ALL_REPLACED),
     "100 waitlists each": (dict(other_waitlists=99, then=NO_HOURS), ALL_REPLACED),
+    "50,000 shifts that day": (dict(then=f"{NO_HOURS}; {BUSY_DAY}"), ALL_REPLACED),
     "freeing each for a rival": (dict(then=each_awaits_rivals(1)), ALL_KEPT | {"promoted": 1000}),
 }
 
