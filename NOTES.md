@@ -1,12 +1,10 @@
 # Notes
 
 ## Open questions
-The spec leaves these open. Each has the answer that the program gives today.
-- **May a stand-in go ahead of someone eligible who is waiting?** No. The ticket lets a full shift
-  take a stand-in, but doesn't set aside rule 5 or the spec's strict queue order. So if someone ahead
-  of the stand-in could take the place, the answer is 409 `shift_full`, and nothing changes. A stand-in
-  who isn't on the waitlist comes after everyone who is. So a popular shift will refuse most
-  stand-ins, unless a coordinator first takes those who are ahead off its waitlist.
+The spec leaves this open. It has the answer that the program gives today.
+- **Do a move's 10 seconds cover one that promotes people onto thousands of shifts?** No, even if nobody
+  is on more than 10 waitlists. If each of 1,000 staff is freed for all 10 of theirs, and those are
+  10,000 different shifts, the move takes about 20 seconds, and other writes wait for it.
 
 ## Rules that must always hold
 1. A shift never has more people than places, even when requests arrive together.
@@ -62,7 +60,8 @@ Waitlists
 - A volunteer sees their own position, and how many are on each shift and waitlist. Those, and gaps
   in ids, can show that someone was promoted, passed over or left a notice, but not who or why.
 - Promotions happen in the request that allows them. So a change that would promote tens of thousands
-  of people, or onto thousands of shifts, can pass 30 s and be refused whole.
+  of people, or onto thousands of shifts, can pass 30 s and be refused whole. Other writes wait for it,
+  and may then be refused too.
 - A promotion needs no acceptance. It leaves a notice, and nothing is sent outside the service.
 
 Shifts
@@ -72,6 +71,9 @@ Shifts
   pass-overs. Its capacity can't go below the places that are taken.
 
 Assignments
+- A stand-in never goes ahead of someone eligible who is waiting, and one who isn't on the waitlist
+  comes after everyone who is. So a popular shift refuses most stand-ins with 409 `shift_full`, unless
+  a coordinator first takes those who are ahead off its waitlist.
 - An assignment is judged as the volunteer's own claim would be, with the place of anyone whom they
   replace counted as free. If it's granted, it records the same pass-overs.
 - The other waitlists of both people are then rechecked. Whoever is replaced isn't put on the shift's
@@ -92,7 +94,7 @@ Moves
 - A shift with 1,000 people on it and 1,000 waiting moves within 10 seconds, even while others use
   the service, and they get their usual answers within 10 seconds. The owner has accepted one
   exception: a move that also promotes people onto many hundreds of other shifts, when each is on
-  more than 10 waitlists.
+  more than 10 waitlists. The open question is about another.
 - Past shifts and places are all kept. A move or a new capacity still answers within 10 seconds, with
   80,000 past shifts and 800 past places each.
 - A reply of over 1 MiB isn't kept, so repeating that move's idempotency key gets 409 `already_done`.
@@ -115,6 +117,9 @@ Accounts and sizes
 - Notices are kept for good, with no limit on their number.
 - Writes take turns, in the order that they reach the database. So others wait for a large change, and
   can't hold it off. A read needn't wait, unless waiting writes hold all of that copy's connections.
+- A write that takes no body gets its 400 for having one before any 409, and before the 404 for a
+  shift or a person who isn't there. A body of only spaces isn't empty, and `{}` may have any content
+  type.
 - Requests aren't rate-limited. Each write with an idempotency key is kept for a day.
 - A cap is 0 to 168 whole hours. A name or a title has up to 200 characters. A skill's or a
   clearance's name is 1 to 64 lower-case letters, digits and hyphens.

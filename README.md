@@ -6,8 +6,14 @@ the choices made where SPEC.md is silent.
 
 ## Running it
 Build it with `stet build`, which writes tmp/main. It needs Postgres 14 or later, and creates its own
-tables. Any number of copies can share a database, and their writes take turns by a lock in it. A
-build from before writes took turns ignores that lock, so stop those copies before you start this one.
+tables. Any number of copies can share a database, and their writes take turns by a lock in it.
+
+Take care with older builds:
+- One from before writes took turns ignores that lock. So stop its copies before starting this build's,
+  and the other way round if you go back.
+- One from before assignments can't list notices once anyone has been assigned.
+
+To start it:
 
     export ADMIN_TOKEN=$(openssl rand -hex 16)   # the first coordinator's token
     kit/bin/with-database tmp/main &             # uses DATABASE_URL, or else a development database
@@ -57,16 +63,21 @@ C is a coordinator, and V is a volunteer. "Own" means that a volunteer reaches o
 | `GET /notices` | C, own | Newest first, with the same filters |
 | `GET /lapses` | C | Each shift, person and required clearance that won't last |
 | `GET /conflicts` | C | Each place whose holder is no longer eligible for it. It has the same filters |
-| `GET /healthz` | Anyone | |
+| `GET /healthz` | Anyone | Says that the server is running. It doesn't ask the database |
+
+Skills never expire. Record anything that does, such as a first-aid certificate, as a clearance.
 
 To shut someone out, issue them a new token and don't hand it over. A volunteer's token outlives the
 coordinator who issued it, so after shutting out a coordinator, replace any that they may have kept.
+A volunteer who's shut out keeps their places and waitlists, and can be promoted, until a coordinator
+takes them off.
 
-A list is `{"items": […], "next": …}`. For the next page, send `next` as `?after=`. A write that's
-repeated with the same `idempotency-key` header is done once, apart from issuing a token.
+A list is `{"items": […], "next": …}`. For the next page, send `next` as `?after=`. A filter that a
+list doesn't have is ignored, and the lapse report has none.
 
 A write gets 400 if its body has a field that the route doesn't take. If it takes none, the body has
-to be absent, empty or `{}`. A 401 or a 403 comes first.
+to be absent, empty or `{}`. A 401 or a 403 comes first. A write that's repeated with the same
+`idempotency-key` header is done once, apart from issuing a token.
 
 An error has an `error` message, and a 409 has a `code`. A `not_eligible` refusal and a pass-over both
 list their `obstacles`. Each has a `reason`, with details: `missing_skill`, `missing_clearance`,
