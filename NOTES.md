@@ -117,9 +117,8 @@ Accounts and sizes
 - Notices are kept for good, with no limit on their number.
 - Writes take turns, in the order that they reach the database. So others wait for a large change, and
   can't hold it off. A read needn't wait, unless waiting writes hold all of that copy's connections.
-- A write that takes no body gets its 400 for having one before any 409, and before the 404 for a
-  shift or a person who isn't there. A body of only spaces isn't empty, and `{}` may have any content
-  type.
+- A write that takes no body gets its 400 for having one before the 404 or 409 for its shift or person.
+  A body of only spaces isn't empty, and `{}` may have any content type.
 - Requests aren't rate-limited. Each write with an idempotency key is kept for a day.
 - A cap is 0 to 168 whole hours. A name or a title has up to 200 characters. A skill's or a
   clearance's name is 1 to 64 lower-case letters, digits and hyphens.
