@@ -1,11 +1,5 @@
 # Notes
 
-## Open questions
-The spec leaves this open. It has the answer that the program gives today.
-- **Do a move's 10 seconds cover one that promotes people onto thousands of shifts?** No, even if nobody
-  is on more than 10 waitlists. If each of 1,000 staff is freed for all 10 of theirs, and those are
-  10,000 different shifts, the move takes about 20 seconds, and other writes wait for it.
-
 ## Rules that must always hold
 1. A shift never has more people than places, even when requests arrive together.
 2. Nobody gets a place without every required skill, and every required clearance through the
@@ -92,9 +86,10 @@ Moves
   whom it releases gets `released`.
 - An unknown shift's 404 and a started one's 409 come before the checks on the new times and site.
 - A shift with 1,000 people on it and 1,000 waiting moves within 10 seconds, even while others use
-  the service, and they get their usual answers within 10 seconds. The owner has accepted one
-  exception: a move that also promotes people onto many hundreds of other shifts, when each is on
-  more than 10 waitlists. The open question is about another.
+  the service, and they get their usual answers within 10 seconds. The owner has accepted two
+  exceptions: a move that also promotes people onto many hundreds of other shifts, when each is on
+  more than 10 waitlists, and any change that promotes people onto thousands of different shifts.
+  That one may be slow, or be refused whole.
 - Past shifts and places are all kept. A move or a new capacity still answers within 10 seconds, with
   80,000 past shifts and 800 past places each.
 - A reply of over 1 MiB isn't kept, so repeating that move's idempotency key gets 409 `already_done`.
