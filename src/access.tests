@@ -7,9 +7,10 @@ import ./scenes { Draft, Move, Person, admin, at, enroll, open_site, test_keys, 
 
 with scenarios, Keys, keys.KeyChecks = test_keys()
 
+// Returns the last reply, since `secretly` needs one.
 fn record_secrets(person: Person) -> Reply {
   person.clear("dbs", at(35h))
-  expect admin().put("{person.path()}/skills/cooking", "").status() == 204
+  person.add_skill("cooking")
   admin().put("{person.path()}/weekly-cap", `{"weekly_cap_hours":1}`)
 }
 
@@ -33,9 +34,7 @@ test "Bo can't tell Ann's skills, clearances or cap, or why she was passed over 
     }
 
     expect bo.claim(wanted).text_at("code") == "not_eligible"
-    for skill in draft.skills {
-      expect admin().put("{bo.path()}/skills/{skill}", "").status() == 204
-    }
+    for skill in draft.skills { bo.add_skill(skill) }
 
     bo.clear("dbs", at(36h))
     expect admin().put("/shifts/{rival}/capacity", `{"capacity":2}`).status() == 204

@@ -115,7 +115,7 @@ test "nobody loses their place to a stand-in who isn't eligible" {
     expect staff_of(shift) == [ann.id]
     expect volunteers_in("/notices").is_empty() and passed_over_for(shift).is_empty()
 
-    expect admin().put("{bob.path()}/weekly-cap", `{"weekly_cap_hours":3}`).status() == 204
+    bob.set_cap(3)
     bob.clear("dbs", at(36h))
     expect assign(shift, bob.id, in_place_of: ann.id).status() == 201
   })
@@ -146,7 +146,7 @@ test "a stand-in goes ahead of someone who is waiting only if that person isn't 
     expect refusal.text_at("error").contains("waitlist")
     expect lists.map(path => admin().get(path).body) == before
 
-    expect admin().put("{cy.path()}/weekly-cap", `{"weekly_cap_hours":2}`).status() == 204
+    cy.set_cap(2)
     expect assign(shift, bob.id, in_place_of: ann.id).status() == 201
     expect staff_of(shift) == [bob.id]
     expect waiting_for(shift) == [cy.id] and passed_over_for(shift) == [cy.id]
@@ -165,8 +165,8 @@ test "a replacement can promote both people onto other shifts" {
     draft = Draft { site_id: depot, from: 37h, until: 38h }
     (shift, rival) = (ann.work(draft), draft.publish())
     last = Draft { site_id: farm, from: 39h, until: 40h }.publish()
-    expect ann.join(rival).text_at("status") == "waiting"
-    expect bob.join(last).text_at("status") == "waiting"
+    ann.wait_for(rival)
+    bob.wait_for(last)
 
     expect assign(shift, bob.id, in_place_of: ann.id).status() == 201
     expect ann.notices() == [("promoted", rival, false), ("removed", shift, true)]

@@ -14,7 +14,7 @@ test "a skill with an expiry is refused, and promotes nobody" {
   with_server(() => {
     ann = enroll("ann")
     shift = Draft { site_id: open_site("Hall"), skills: ["first-aid"] }.publish()
-    expect ann.join(shift).text_at("status") == "waiting"
+    ann.wait_for(shift)
 
     (path, expiry) = ("{ann.path()}/skills/first-aid", `{"expires_at": "2020-01-01T00:00:00Z"}`)
     expect admin().put(path, expiry).status() == 400

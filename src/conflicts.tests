@@ -20,11 +20,6 @@ fn report(query: Str = "") -> List<(Int, Text)> {
   })
 }
 
-fn Person.set_can_cook(self, can_cook: Bool) {
-  method = if can_cook { "PUT" } else { "DELETE" }
-  expect admin().call(method, "{@path()}/skills/cook", "").status() == 204
-}
-
 test "only coordinators read the conflict report" {
   with_server(() => {
     expect admin().get("/conflicts").body == `{"items":[]}`
@@ -70,7 +65,7 @@ test "a lowered cap lists each unended place in a week that's over it" {
     for from in [177h, 201h, 345h] { _ = ann.work(Draft { site_id, from, until: from + 4h }) }
     expect report().is_empty()
 
-    expect admin().put("{ann.path()}/weekly-cap", `{"weekly_cap_hours":7}`).status() == 204
+    ann.set_cap(7)
     week: Text = `[{"reason":"over_weekly_cap","week_of":"2027-03-08"}]`
     expect report() == [(1, week), (2, week)]
     expect volunteers_in("/signups").size == 3
@@ -87,13 +82,13 @@ test "a place is one item with all of its obstacles, and someone who's waiting i
     (ann, bo, cy, site_id) = (enroll("ann"), enroll("bo"), enroll("cy"), open_site("Hall"))
     shift = Draft { site_id, capacity: 2, skills: ["cook"], clearances: ["dbs"] }.publish()
     for person in [ann, bo] {
-      person.set_can_cook(true)
+      person.add_skill("cook")
       person.clear("dbs", at(36h))
       expect person.claim(shift).status() == 201
     }
 
     expect cy.join(shift).status() == 201
-    ann.set_can_cook(false)
+    ann.remove_skill("cook")
     ann.clear("dbs", at(36h - 1m))
     expect admin().get("/conflicts").body
       == [
@@ -109,9 +104,9 @@ test "a place is one item with all of its obstacles, and someone who's waiting i
 test "a conflict is listed until its shift ends" {
   with_server(() => {
     ann = enroll("ann")
-    ann.set_can_cook(true)
+    ann.add_skill("cook")
     shift = ann.work(Draft { site_id: open_site("Hall"), from: 10h, until: 11h, skills: ["cook"] })
-    ann.set_can_cook(false)
+    ann.remove_skill("cook")
     for step in [90m, 30m] {
       expect report() == [(shift, `[{"reason":"missing_skill","skill":"cook"}]`)]
       move_clock(step)
@@ -129,7 +124,7 @@ test "a page shows one moment, when a shift is called off while it's being read"
     for lag in 0..16 {
       person = enroll("person{lag}")
       shifts = [33h, 57h].map(from => person.work(Draft { site_id, from, until: from + 3h }))
-      expect admin().put("{person.path()}/weekly-cap", `{"weekly_cap_hours":3}`).status() == 204
+      person.set_cap(3)
 
       set_peer("sql", :slow(10ms))
       seen = tasks.map_index(2, i => {

@@ -29,7 +29,7 @@ fn Person.may_have(self, draft: Draft) -> Bool {
 test "the database refuses a place without the skills and clearances" {
   with_server(() => {
     (ann, bo, site_id) = (enroll("ann"), enroll("bo"), open_site("Hall"))
-    expect admin().put("{ann.path()}/skills/cooking", "").status() == 204
+    ann.add_skill("cooking")
     ann.clear("dbs", at(36h))
 
     draft = Draft { site_id, skills: ["cooking"], clearances: ["dbs"] }
@@ -91,7 +91,7 @@ test "places that no longer fit don't stand in the way of one that does" {
   with_history_if(each(false, true), () => {
     (ann, hall, depot) = (enroll("ann"), open_site("Hall"), open_site("Depot"))
     set_trip(hall, depot, 0)
-    expect admin().put("{ann.path()}/skills/cooking", "").status() == 204
+    ann.add_skill("cooking")
     for draft in [
       Draft { site_id: hall, from: 170h, until: 172h, skills: ["cooking"] },
       Draft { site_id: depot, from: 172h, until: 174h },
@@ -100,8 +100,8 @@ test "places that no longer fit don't stand in the way of one that does" {
     }
 
     set_trip(hall, depot, 60)
-    expect admin().delete("{ann.path()}/skills/cooking").status() == 204
-    expect admin().put("{ann.path()}/weekly-cap", `{"weekly_cap_hours":1}`).status() == 204
+    ann.remove_skill("cooking")
+    ann.set_cap(1)
     expect ann.claim(Draft { site_id: hall, from: 167h, until: 168h }.publish()).status() == 201
   })
 }

@@ -19,7 +19,7 @@ fn set_up_volunteer(name: Str) -> Customer {
   depot = open_site("{name}'s depot")
   set_trip(site_id, depot, 30)
   set_trip(depot, site_id, 30)
-  expect admin().put("{person.path()}/skills/cooking", "").status() == 204
+  person.add_skill("cooking")
   person.clear("dbs", at(500h))
   for day in 1..=2 {
     draft = Draft { site_id, from: 24h * day, until: 24h * day + 2h, clearances: ["dbs"] }

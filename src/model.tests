@@ -347,12 +347,9 @@ fn Model.leave(edit self, person: Person, who: Int, which: Int, is_own_wish: Boo
   @waiting.retain(entry => entry != (which, who))
 }
 
-fn put_number(path: Str, field: Str, value: Int) -> Text {
-  outcome(admin().put(path, json.object().put(field, value).finish()))
-}
-
 fn Model.resize(edit self, which: Int, capacity: Int) {
-  got = put_number("/shifts/{which + 1}/capacity", "capacity", capacity)
+  body = json.object().put("capacity", capacity).finish()
+  got = outcome(admin().put("/shifts/{which + 1}/capacity", body))
   if capacity == 0 {
     expect got == "400"
   } else if @refusal_for(which) is some(refusal) {
@@ -455,8 +452,8 @@ fn Model.apply(edit self, people: [Person], action: Action) {
     }
     :leave(who, which, is_own_wish) => @leave(people[who], who, which, is_own_wish)
     :toggle_skill(who) => {
-      method = if @has_skill[who] { "DELETE" } else { "PUT" }
-      expect admin().call(method, "{people[who].path()}/skills/cooking", "").status() == 204
+      person = people[who]
+      if @has_skill[who] { person.remove_skill("cooking") } else { person.add_skill("cooking") }
       @has_skill[who] = not @has_skill[who]
     }
     :set_clearance(who, which, lasts) => {
@@ -470,7 +467,7 @@ fn Model.apply(edit self, people: [Person], action: Action) {
     }
     :set_cap(who, choice) => {
       @caps[who] = [1, 3, 4, 9, 168][choice]
-      expect put_number("{people[who].path()}/weekly-cap", "weekly_cap_hours", @caps[who]) == "204"
+      people[who].set_cap(@caps[who])
     }
     :set_travel(from, to, hours) => if from != to {
       @travel[(from, to)] = hours
@@ -503,9 +500,7 @@ fn Model.set_up(self) -> List<Person> {
   List.filled_by(3, who => {
     person = enroll("person{who}", @caps[who])
     if @cleared_until[who] is some(hour) { person.clear("dbs", at(1h * hour)) }
-    if @has_skill[who] {
-      expect admin().put("{person.path()}/skills/cooking", "").status() == 204
-    }
+    if @has_skill[who] { person.add_skill("cooking") }
 
     person
   })

@@ -130,7 +130,7 @@ test "a shift that moves between two others can link them, and may then move awa
     _ = ann.work(Draft { site_id: hall })
     middle = ann.work(Draft { site_id: depot, from: 1000h, until: 1001h })
     last = Draft { site_id: farm, from: 39h, until: 40h }.publish()
-    expect ann.join(last).text_at("status") == "waiting"
+    ann.wait_for(last)
 
     expect Move { site_id: depot, from: 37h, until: 38h }.send(middle).status() == 200
     expect staff_of(last) == [ann.id]
@@ -142,7 +142,7 @@ test "a shift that moves between two others can link them, and may then move awa
 test "a move to the same time and site counts an obstacle that was already there" {
   with_server(() => {
     (ann, bob, cy, _) = full_shift()
-    expect admin().put("{ann.path()}/weekly-cap", `{"weekly_cap_hours":2}`).status() == 204
+    ann.set_cap(2)
     stay = Move { site_id: 1, from: 33h, until: 36h }
     expect Move { ..stay, release: false }.send(1).int_at("volunteers.0.volunteer_id") == ann.id
 
@@ -252,7 +252,7 @@ test "whatever fails, a move is saved whole with its notices, and only once" {
   set_time_limit(5m)
   with_server(() => {
     (ann, bob, cy, di) = full_shift()
-    expect admin().put("{ann.path()}/weekly-cap", `{"weekly_cap_hours":2}`).status() == 204
+    ann.set_cap(2)
     told = [cy.id, di.id, cy.id, bob.id, ann.id]
 
     sender = admin().with_header("idempotency-key", "k")

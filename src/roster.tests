@@ -15,18 +15,16 @@ import ./scenes {
 
 with scenarios, Keys, keys.KeyChecks = test_keys()
 
-fn Person.wait_for(self, shift: Int) { expect @join(shift).text_at("status") == "waiting" }
-
 test "a new skill promotes someone, and records who was ahead" {
   with_server(() => {
     (ann, bo) = (enroll("ann"), enroll("bo"))
     shift = Draft { site_id: open_site("Hall"), skills: ["cooking"] }.publish()
     ann.wait_for(shift)
     bo.wait_for(shift)
-    expect admin().put("{bo.path()}/skills/driving", "").status() == 204
+    bo.add_skill("driving")
     expect passed_over_for(shift).is_empty()
 
-    expect admin().put("{bo.path()}/skills/cooking", "").status() == 204
+    bo.add_skill("cooking")
     expect staff_of(shift) == [bo.id] and passed_over_for(shift) == [ann.id]
   })
 }
@@ -48,7 +46,7 @@ test "a raised cap goes to the soonest shift that someone waits for" {
     (late, soon) = (Draft { site_id, from: 57h, until: 60h }.publish(), Draft { site_id }.publish())
     ann.wait_for(late)
     ann.wait_for(soon)
-    expect admin().put("{ann.path()}/weekly-cap", `{"weekly_cap_hours":5}`).status() == 204
+    ann.set_cap(5)
     expect staff_of(soon) == [ann.id] and staff_of(late).is_empty()
   })
 }
@@ -120,7 +118,7 @@ test "a shift that comes within reach partway through a recheck still goes befor
     last = Draft { site_id: hall, from: 40h, until: 41h }.publish()
     for shift in [last, between, first] { ann.wait_for(shift) }
 
-    expect admin().put("{ann.path()}/weekly-cap", `{"weekly_cap_hours":5}`).status() == 204
+    ann.set_cap(5)
     expect [first, between, last].map(shift => staff_of(shift).size) == [1, 1, 0]
   })
 }
@@ -148,14 +146,14 @@ test "someone is promoted when the last two things in their way are removed toge
     for lag in 0..16 {
       (skill, from) = ("skill-{lag}", 100h + 1h * lag)
       shift = Draft { site_id, from, until: from + 1h, skills: [skill] }.publish()
-      expect admin().put("{ann.path()}/skills/{skill}", "").status() == 204
+      ann.add_skill(skill)
       expect ann.claim(shift).status() == 201
       bo.wait_for(shift)
 
       _ = tasks.map_index(2, i => {
         if i == 0 { return ann.give_up(shift) }
         _ = Timer.sleep(100ms * lag)
-        expect admin().put("{bo.path()}/skills/{skill}", "").status() == 204
+        bo.add_skill(skill)
       })
 
       expect staff_of(shift) == [bo.id]
@@ -176,7 +174,7 @@ test "someone on 100 waitlists can have their cap raised, when the database is 5
     }
 
     set_peer("sql", :slow(5ms))
-    expect admin().put("{ann.path()}/weekly-cap", `{"weekly_cap_hours":168}`).status() == 204
+    ann.set_cap(168)
     expect admin().get("/signups?limit=200").int_at("items.size") == 50
   })
 }
@@ -228,9 +226,7 @@ fn Person.wait_with(self, hindrance: Hindrance, can_take: [Bool]) -> Int {
     until: if is_overlap { 40h } else { 24h },
   })
 
-  if hindrance is :cap {
-    expect admin().put("{@path()}/weekly-cap", `{"weekly_cap_hours":1}`).status() == 204
-  }
+  if hindrance is :cap { @set_cap(1) }
 
   for i, is_possible in can_take {
     var draft = Draft { site_id: hall, from: 24h + 1h * i, until: 25h + 1h * i }
@@ -247,9 +243,9 @@ fn Person.wait_with(self, hindrance: Hindrance, can_take: [Bool]) -> Int {
 fn Person.time_freeing(self, hindrance: Hindrance, held: Int) -> Duration {
   began = Clock.now()
   match hindrance {
-    :skill => expect admin().put("{@path()}/skills/cooking", "").status() == 204
+    :skill => @add_skill("cooking")
     :clearance => @clear("dbs", at(100h))
-    :cap => expect admin().put("{@path()}/weekly-cap", `{"weekly_cap_hours":40}`).status() == 204
+    :cap => @set_cap(40)
     :trip => set_trip(2, 1, 0)
     :place_to_give_up => @give_up(held)
     :shift_to_call_off => expect admin().delete("/shifts/{held}").status() == 204

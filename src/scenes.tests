@@ -72,6 +72,19 @@ pub fn appoint(name: Str) -> Person {
 
 pub fn Person.path(self) -> Text { "/volunteers/{@id}" }
 
+pub fn Person.set_cap(self, hours: Int) {
+  body = json.object().put("weekly_cap_hours", hours).finish()
+  expect admin().put("{@path()}/weekly-cap", body).status() == 204
+}
+
+pub fn Person.add_skill(self, skill: Str) {
+  expect admin().put("{@path()}/skills/{skill}", "").status() == 204
+}
+
+pub fn Person.remove_skill(self, skill: Str) {
+  expect admin().delete("{@path()}/skills/{skill}").status() == 204
+}
+
 pub fn Person.clear(self, clearance: Str, expires_at: Str) {
   body = json.object().put("expires_at", expires_at).finish()
   expect admin().put("{@path()}/clearances/{clearance}", body).status() == 204
@@ -159,6 +172,9 @@ pub fn volunteers_in(path: Str) -> List<Int> {
 pub fn staff_of(shift: Int) -> List<Int> { volunteers_in("/signups?shift_id={shift}") }
 
 pub fn Person.join(self, shift: Int) -> Reply { @client.post("/shifts/{shift}/waitlist", "") }
+
+// Joins the waitlist, and isn't promoted at once.
+pub fn Person.wait_for(self, shift: Int) { expect @join(shift).text_at("status") == "waiting" }
 
 pub fn waiting_for(shift: Int) -> List<Int> { volunteers_in("/waitlist?shift_id={shift}") }
 

@@ -9,12 +9,10 @@ const expiry: Str = `{"expires_at":"2027-06-01T01:00:00+01:00"}`
 test "a coordinator records and withdraws skills and clearances" {
   with_server(() => {
     ann = enroll("ann")
-    for _ in 0..2 {
-      expect admin().put("{ann.path()}/skills/first-aid", "").status() == 204
-    }
+    for _ in 0..2 { ann.add_skill("first-aid") }
 
     expect admin().put("{ann.path()}/clearances/dbs", expiry).status() == 204
-    expect admin().put("{ann.path()}/weekly-cap", `{"weekly_cap_hours":6}`).status() == 204
+    ann.set_cap(6)
 
     profile = ann.client.get(ann.path())
     expect profile.text_at("name") == "ann" and profile.int_at("weekly_cap_hours") == 6
@@ -37,15 +35,15 @@ test "a change to one record leaves the person's others alone, and everyone else
     (ann, bo) = (enroll("ann"), enroll("bo"))
     for person in [ann, bo] {
       for name in ["a", "b"] {
-        expect admin().put("{person.path()}/skills/{name}", "").status() == 204
+        person.add_skill(name)
         person.clear(name, at(100h))
       }
     }
 
     before = admin().get(bo.path()).body
-    expect admin().delete("{ann.path()}/skills/a").status() == 204
+    ann.remove_skill("a")
     expect admin().delete("{ann.path()}/clearances/b").status() == 204
-    expect admin().put("{ann.path()}/weekly-cap", `{"weekly_cap_hours":6}`).status() == 204
+    ann.set_cap(6)
     ann.clear("a", at(24h))
 
     profile = admin().get(ann.path())
