@@ -1,13 +1,11 @@
+import json
 import keys
 import sql { Sql }
 import tasks
-import server/db { Schema }
 import server/scenarios { anonymous, move_clock, set_peer }
-import server/test_db
-import ./database
-import ./main
 import ./scenes {
-  Draft, Person, admin, at, enroll, open_site, set_trip, test_keys, volunteers_in, with_server,
+  Draft, Person, admin, at, enroll, open_site, pages, set_trip, test_keys, volunteers_in, with_rows,
+  with_server,
 }
 
 with scenarios, Keys, keys.KeyChecks = test_keys()
@@ -158,18 +156,8 @@ const five_full_shifts: Sql = """
   insert into signup (shift_id, volunteer_id) select shift.id, volunteer.id from shift, volunteer
   """
 
-// Returns the shift and the volunteer of each item, page by page.
-fn pages(limit: Int) -> List<List<(Int, Int)>> {
-  var found = List<List<(Int, Int)>>(), after = ""
-  loop {
-    page = json.parse(admin().get("/conflicts?limit={limit}&after={after}").body)
-    found.push(
-      page.at("items")
-        .items()
-        .map(item => (item.at("shift_id").int(), item.at("volunteer_id").int()))
-    )
-    after = page.at("next").opt_text() else return found
-  }
+fn place_of(item: json.Node) -> (Int, Int) {
+  (item.at("shift_id").int(), item.at("volunteer_id").int())
 }
 
 test "only the last page is short, however many sound places lie among the conflicts" {
@@ -181,14 +169,15 @@ test "only the last page is short, however many sound places lie among the confl
     [(4, 500), (4, 501), (3, 2), (3, 3), (2, 501), (1, 2)],  // At the edges of the batches.
   ]
 
-  test_db.run(main.main, database.Migrations.steps, inserts: [five_full_shifts], () => {
+  with_rows([five_full_shifts], () => {
     expect admin().get("/conflicts?after=nonsense").status() == 400
     for broken in cases {
       expect admin().get("/conflicts?limit=1").body == `{"items":[]}`
       skills = broken.map(((shift, id)) => "/volunteers/{id}/skills/skill-{shift}")
       for path in skills { expect admin().delete(path).status() == 204 }
       for limit in [1, 2, 200] {
-        expect pages(limit) == broken.chunks(limit).map(page => copy page)
+        expect pages("/conflicts", limit, item => place_of(item))
+          == broken.chunks(limit).map(page => copy page)
       }
 
       for path in skills { expect admin().put(path, "").status() == 204 }

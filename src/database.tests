@@ -11,19 +11,32 @@ import ./scenes {
 
 with scenarios, Keys, keys.KeyChecks = test_keys()
 
+// Fails if the database refuses the place.
+fn Person.insert_place(self, shift: Int) {
+  with db.Pool = db.new_pool(), db.Db = test_db.of_scene() {
+    _ = db.execute(
+      "insert into {access.signups_to_give()} (shift_id, volunteer_id) values ({shift}, {@id})"
+    )
+  }
+}
+
 // Publishes the shift, and returns whether the database lets this person have a place on it. It
 // takes that place away again.
 fn Person.may_have(self, draft: Draft) -> Bool {
   shift = draft.publish()
-  with db.Pool = db.new_pool(), db.Db = test_db.of_scene() {
-    _ = db.execute(
-      "insert into {access.signups_to_give()} (shift_id, volunteer_id) values ({shift}, {@id})"
-    ) catch error.Error { status: 500, .. } {}
-  }
-
+  @insert_place(shift) catch error.Error { status: 500, .. } {}
   is_saved = staff_of(shift) == [@id]
   if is_saved { @give_up(shift) }
   is_saved
+}
+
+test "the database refuses to overfill a shift" {
+  with_server(() => {
+    (ann, bo) = (enroll("ann"), enroll("bo"))
+    shift = ann.work(Draft { site_id: open_site("Hall") })
+    expect bo.insert_place(shift) fails error.Error { status: 500, .. }
+    expect staff_of(shift) == [ann.id]
+  })
 }
 
 test "the database refuses a place without the skills and clearances" {

@@ -1,22 +1,14 @@
 import keys
 import server/scenarios { wait }
-import ./scenes { Draft, admin, at, enroll, open_site, staff_of, test_keys, with_server }
+import ./scenes { Draft, admin, at, enroll, open_site, pages, staff_of, test_keys, with_server }
 
 with scenarios, Keys, keys.KeyChecks = test_keys()
 
 // Reads the report a page of one at a time.
 fn report() -> List<(Int, Text, Text)> {
-  var found = List<(Int, Text, Text)>(), after = ""
-  loop {
-    page = json.parse(admin().get("/lapses?limit=1&after={after}").body)
-    for item in page.at("items").items() {
-      found.push(
-        (item.at("shift_id").int(), item.at("volunteer_name").text(), item.at("clearance").text())
-      )
-    }
-
-    after = page.at("next").opt_text() else return found
-  }
+  pages("/lapses", 1, item => {
+    (item.at("shift_id").int(), item.at("volunteer_name").text(), item.at("clearance").text())
+  }).flat_map(page => page)
 }
 
 test "the report has each required clearance that's been shortened or withdrawn" {

@@ -1,14 +1,12 @@
 // Tests that go through every route, including any that are added later.
 import sql { Sql }
 import server/access_test { Customer }
-import server/db { Schema }
 import server/request_search
 import server/scenarios
 import server/test_db
-import ./database
 import ./scenes {
   Draft, Move, admin, assign, at, enroll, open_site, passed_over_for, set_trip, staff_of, test_keys,
-  volunteers_in, waiting_for, with_server,
+  volunteers_in, waiting_for, with_rows, with_server,
 }
 
 with scenarios, Keys, keys.KeyChecks = test_keys()
@@ -99,9 +97,7 @@ const keep_first_tokens: Sql = """
     when (old.role = 'volunteer' and old.token_hash is not null) execute function keep_row()
   """
 
-fn with_lasting_tokens(scene: fn()) {
-  test_db.run(main, database.Migrations.steps, inserts: [keep_first_tokens], scene)
-}
+fn with_lasting_tokens(scene: fn()) { with_rows([keep_first_tokens], scene) }
 
 test "no request panics or gets a 500" (seed: request_search.Seed) {
   set_time_limit(5m)

@@ -2,12 +2,10 @@ import keys
 import sql { Sql }
 import server/db { Schema }
 import server/scenarios { anonymous, move_clock }
-import server/test_db
 import ./database
-import ./main
 import ./scenes {
   Draft, admin, appoint, enroll, open_site, staff_of, test_keys, volunteers_in, waiting_for,
-  with_server,
+  with_rows, with_server,
 }
 
 with scenarios, Keys, keys.KeyChecks = test_keys()
@@ -90,7 +88,10 @@ const one_full_shift: Sql = """
   """
 
 test "a database from before there were notices keeps its data, and starts with none" {
-  test_db.run(main.main, database.Migrations.steps[..14], inserts: [one_full_shift], () => {
+  steps = database.Migrations.steps
+  first_notice_step = steps.find_where(step => step.statement().opening().contains("table notice"))
+    else panic("a step creates that table")
+  with_rows([one_full_shift], migrations: steps[..first_notice_step], () => {
     expect staff_of(1) == [2] and waiting_for(1) == [3] and volunteers_in("/notices").is_empty()
     expect admin().delete("/shifts/1/signups/2").status() == 204
     expect volunteers_in("/notices") == [3, 2]

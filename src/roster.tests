@@ -3,14 +3,11 @@
 import keys
 import sql { Sql }
 import tasks
-import server/db { Schema }
 import server/scenarios { set_peer }
 import server/test_db
-import ./database
-import ./main
 import ./scenes {
   Draft, Move, Person, admin, assign, at, enroll, open_site, passed_over_for, set_trip, staff_of,
-  test_keys, volunteers_in, with_server,
+  test_keys, volunteers_in, with_rows, with_server,
 }
 
 with scenarios, Keys, keys.KeyChecks = test_keys()
@@ -199,7 +196,7 @@ const busy_hall: Sql = """
 
 test "a trip to a site with 2,500 waitlists can be recorded, when the database is 5 ms away" {
   set_time_limit(120s)
-  test_db.run(main.main, database.Migrations.steps, inserts: [busy_hall], () => {
+  with_rows([busy_hall], () => {
     set_peer("sql", :slow(5ms))
     set_trip(2, 1, 60)
     expect test_db.rows("select count(*) from signup where shift_id <> 3000") == [["120"]]

@@ -4,7 +4,7 @@ import json
 import keys { FakeKeys }
 import sql { Sql }
 import time
-import server/db { Schema }
+import server/db { Schema, Step }
 import server/scenarios { Reply, TestClient, as_user }
 import server/test_db
 import ./database
@@ -17,7 +17,13 @@ pub fn test_keys() -> FakeKeys {
   FakeKeys.with_keys([("DATABASE_URL", "".bytes), ("ADMIN_TOKEN", admin_token.bytes)])
 }
 
-pub fn with_server(scene: fn()) { test_db.run(main.main, database.Migrations.steps, scene) }
+// Runs the scene on a database that's had these migrations, and then these statements. The server
+// runs any later migrations as it starts.
+pub fn with_rows(inserts: [Sql], migrations: [Step] = database.Migrations.steps, scene: fn()) {
+  test_db.run(main.main, migrations, inserts: inserts, scene)
+}
+
+pub fn with_server(scene: fn()) { with_rows([], scene) }
 
 pub const first_past_shift = 900_001
 
@@ -35,16 +41,13 @@ const history: Sql = """
   """
 
 pub fn with_history_if(has_history: Bool, scene: fn()) {
-  inserts: List<Sql> = if has_history { [history] } else { [] }
-  test_db.run(main.main, database.Migrations.steps, inserts: inserts, scene)
+  if has_history { with_rows([history], scene) } else { with_server(scene) }
 }
 
 const scatter_ids: Sql = "alter sequence shift_id_seq increment by 600"
 
 // Everyone has a history, and new shifts get the ids 1, 601, 1201 and so on.
-pub fn with_scattered_shifts(scene: fn()) {
-  test_db.run(main.main, database.Migrations.steps, inserts: [history, scatter_ids], scene)
-}
+pub fn with_scattered_shifts(scene: fn()) { with_rows([history, scatter_ids], scene) }
 
 pub fn with_token(name: Str, token: Str) -> TestClient {
   as_user(name).with_header("authorization", "Bearer {token}")
@@ -167,6 +170,16 @@ pub fn Person.give_up(self, shift: Int) {
 pub fn volunteers_in(path: Str) -> List<Int> {
   list = admin().get(path)
   List.filled_by(list.int_at("items.size"), i => list.int_at("items.{i}.volunteer_id"))
+}
+
+// Reads a whole list as a coordinator, so many items at a time, and returns each page's.
+pub fn pages<T: Owned>(path: Str, limit: Int, read_item: fn(json.Node) -> T) -> List<List<T>> {
+  var found = List<List<T>>(), after = ""
+  loop {
+    page = json.parse(admin().get("{path}?limit={limit}&after={after}").body)
+    found.push(page.at("items").items().map(item => read_item(item)))
+    after = page.at("next").opt_text() else return found
+  }
 }
 
 pub fn staff_of(shift: Int) -> List<Int> { volunteers_in("/signups?shift_id={shift}") }

@@ -1,7 +1,6 @@
 import keys
 import tasks
 import server/scenarios { move_clock, set_peer, wait }
-import server/test_db
 import ./scenes {
   Draft, admin, at, enroll, moment, open_site, set_trip, staff_of, test_keys, with_server,
 }
@@ -139,21 +138,6 @@ test "one person's claims that arrive together don't pass their cap" {
     shifts =
       [1, 2, 3, 4].map(day => Draft { site_id, from: 24h * day, until: 24h * day + 3h }.publish())
     expect tasks.map_index(4, i => ann.claim(shifts[i]).status()).sorted() == [201, 201, 409, 409]
-  })
-}
-
-test "the database itself refuses to overfill a shift" {
-  with_server(() => {
-    (ann, bo) = (enroll("ann"), enroll("bo"))
-    shift = Draft { site_id: open_site("Hall") }.publish()
-    expect ann.claim(shift).status() == 201
-    with db.Pool = db.new_pool(), db.Db = test_db.of_scene() {
-      expect db.execute(
-        "insert into {access.signups_to_give()} (shift_id, volunteer_id) values ({shift}, {bo.id})"
-      ) fails error.Error { status: 500, .. }
-    }
-
-    expect staff_of(shift) == [ann.id]
   })
 }
 
