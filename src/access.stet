@@ -19,9 +19,6 @@ pub type Role = volunteer | coordinator
 pub Role is Json
 pub Role is Row
 
-// Reads a list's `after` and `limit` from the query string.
-pub type Paging = owned.Wanted<200>
-
 // The first migration adds this account, which is a coordinator's.
 pub const admin_id = 1
 

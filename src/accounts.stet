@@ -7,8 +7,9 @@ import server/db { Page, Tx }
 import server/http { Created }
 import server/row
 import server/verbs { Verbs }
-import ./access { Coordinator, FirstCoordinator, Paging, Role }
+import ./access { Coordinator, FirstCoordinator, Role }
 import ./bodies { NoBody }
+import ./lists
 
 pub fn add_routes(edit router: http.Router<access.Identity>) {
   router.change("POST /coordinators", add_coordinator)
@@ -38,7 +39,7 @@ fn add_coordinator(first: FirstCoordinator, edit tx: Tx, new: NewCoordinator) ->
 
 data Summary is Json, Row { id: Int, name: Text }
 
-fn list_coordinators(coordinator: Coordinator, paging: Paging) -> Page<Summary> {
+fn list_coordinators(coordinator: Coordinator, paging: lists.Paging) -> Page<Summary> {
   db.page<Summary>(access.accounts(coordinator).where("role = 'coordinator'"), "id", paging.page())
 }
 

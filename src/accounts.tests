@@ -3,8 +3,8 @@ import tasks
 import server/scenarios { anonymous, fill_in_path, served_routes }
 import server/test_db
 import ./scenes {
-  Draft, Person, admin, appoint, enroll, open_site, test_keys, with_new_token, with_server,
-  with_token,
+  Draft, Person, admin, appoint, enroll, open_site, staff_of, test_keys, with_new_token,
+  with_server, with_token,
 }
 
 with scenarios, Keys, keys.KeyChecks = test_keys()
@@ -30,6 +30,32 @@ test "a volunteer's claim gets 401 once they've been issued a new token, until t
     renewed = Person { id: ann.id, client: with_new_token("ann", ann.id) }
     expect ann.claim(shift).status() == 401
     expect renewed.claim(shift).status() == 201
+  })
+}
+
+test "a volunteer who's shut out is still promoted, and their new token shows the notice" {
+  with_server(() => {
+    (ann, bob) = (enroll("ann"), enroll("bob"))
+    shift = ann.work(Draft { site_id: open_site("Hall") })
+    bob.wait_for(shift)
+    renewed = Person { id: bob.id, client: with_new_token("bob", bob.id) }
+    ann.give_up(shift)
+
+    expect staff_of(shift) == [bob.id]
+    expect bob.client.get("/notices").status() == 401
+    expect renewed.notices() == [("promoted", shift, false)]
+  })
+}
+
+test "a token that's asked for twice with one idempotency key is issued twice" {
+  with_server(() => {
+    path = "/accounts/{enroll("ann").id}/token"
+    sender = admin().with_header("idempotency-key", "k")
+    (first, second) = (sender.post(path, ""), sender.post(path, ""))
+    expect first.status() == 201 and second.status() == 201
+    expect first.text_at("token") != second.text_at("token")
+    expect with_token("first", first.text_at("token")).get("/sites").status() == 401
+    expect with_token("second", second.text_at("token")).get("/sites").status() == 200
   })
 }
 

@@ -53,6 +53,22 @@ test "a request for a token gets its 403 before the 400 for a body, and that bef
   })
 }
 
+test "a bad body's 400 comes before a claim's or a move's other refusals, but not an assignment's" {
+  with_server(() => {
+    bob = enroll("bob")
+    held = bob.work(Draft { site_id: open_site("Hall") })
+    for (shift, status) in [(99, 404), (held, 409)] {
+      expect bob.claim(shift).status() == status
+      for body in [" ", `{"x": 1}`] {
+        expect bob.client.post("/shifts/{shift}/signups", body).status() == 400
+      }
+    }
+
+    expect admin().post("/shifts/99/move", `{}`).status() == 400
+    expect admin().post("/shifts/99/assign", `{}`).status() == 404
+  })
+}
+
 // ## Every write
 
 // A request that succeeds. Its body is empty if the route takes none.

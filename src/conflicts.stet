@@ -8,10 +8,11 @@ import tasks
 import server/db { Page, Tx }
 import server/http
 import server/verbs { Verbs }
-import ./access { Coordinator, Paging }
+import ./access { Coordinator }
 import ./eligibility { Obstacle, Route }
 import ./facts
-import ./signups { Filter }
+import ./signups
+import ./lists
 
 pub fn add_routes(edit router: http.Router<access.Identity>) {
   // Without a time limit of its own, only two long reports could run on a core at once.
@@ -38,8 +39,8 @@ const batch_size = 1000
 fn list_conflicts(
   coordinator: Coordinator,
   edit tx: Tx,
-  filter: Filter,
-  paging: Paging,
+  filter: lists.Filter,
+  paging: lists.Paging,
 ) -> Page<Conflict> {
   (places, wanted) = (unended_places(coordinator, filter), paging.page())
 
@@ -56,7 +57,7 @@ fn list_conflicts(
   Page { items: found, next }
 }
 
-fn unended_places(coordinator: Coordinator, filter: Filter) -> sql.Rows<Place> {
+fn unended_places(coordinator: Coordinator, filter: lists.Filter) -> sql.Rows<Place> {
   var rows: sql.Rows<Place> = """
     select signup.shift_id, shift.title, shift.starts_at, shift.ends_at, signup.volunteer_id,
       account.name as volunteer_name

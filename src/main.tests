@@ -1,8 +1,9 @@
-// Tests that go through every route, including any that are added later.
+// Tests of the whole program. Some go through every route, including any that are added later.
+import keys { FakeKeys }
 import sql { Sql }
 import server/access_test { Customer }
 import server/request_search
-import server/scenarios
+import server/scenarios { anonymous, run_command }
 import server/test_db
 import ./scenes {
   Draft, Move, admin, assign, at, enroll, open_site, passed_over_for, set_trip, staff_of, test_keys,
@@ -119,5 +120,21 @@ test "whatever fails, a place that's given up is handed on exactly once" {
     expect staff_of(shift) == [people[2].id] and passed_over_for(shift) == [people[1].id]
     expect waiting_for(shift) == [people[1].id, people[3].id]
     expect volunteers_in("/notices") == [people[2].id, people[0].id]
+  })
+}
+
+test "the program won't start without an ADMIN_TOKEN of at least 16 bytes"
+    with Keys, keys.KeyChecks = FakeKeys.with_keys([("DATABASE_URL", "".bytes)]) {
+  if each(false, true) { Keys.put("ADMIN_TOKEN", "x".repeat(15).bytes) }
+  test_db.run(main, [], autostart: false, () => {
+    run = run_command("")
+    expect run.exit_code != 0 and run.stderr.contains("ADMIN_TOKEN")
+  })
+}
+
+test "the health check needs no token, though a list does" {
+  with_server(() => {
+    expect anonymous().get("/healthz").status() == 200
+    expect anonymous().get("/sites").status() == 401
   })
 }

@@ -5,10 +5,11 @@ import sql { Row }
 import server/db { Page, Tx }
 import server/http
 import server/verbs { Verbs }
-import ./access { Paging, User }
+import ./access { User }
 import ./eligibility { Slot }
 import ./roster { Reasons }
-import ./signups { Filter }
+import ./signups
+import ./lists
 
 pub fn add_routes(edit router: http.Router<access.Identity>) {
   router.read("GET /notices", list_notices)
@@ -68,7 +69,7 @@ data Notice is Json, Row {
   obstacles: json.AsText<Reasons>?,
 }
 
-fn list_notices(user: User, filter: Filter, paging: Paging) -> Page<Notice> {
+fn list_notices(user: User, filter: lists.Filter, paging: lists.Paging) -> Page<Notice> {
   var rows = access.visible_notices(user)
   if filter.shift_id is some(id) { rows = rows.where("shift_id = {id}") }
   if filter.volunteer_id is some(id) { rows = rows.where("volunteer_id = {id}") }

@@ -6,11 +6,12 @@ import server/db { Page, Tx }
 import server/http
 import server/row_ids
 import server/verbs { Verbs }
-import ./access { AsVolunteer, Paging, User }
+import ./access { AsVolunteer, User }
 import ./bodies { NoBody }
 import ./eligibility { Obstacle }
 import ./notices
 import ./roster
+import ./lists
 
 pub fn add_routes(edit router: http.Router<access.Identity>) {
   router.change("POST /shifts/:id/signups", claim_place)
@@ -74,11 +75,9 @@ fn give_up_place(user: User, edit tx: Tx, id: Int, volunteer_id: Int, _: NoBody)
   roster.fill_opened(edit tx, id, left_by: [volunteer_id])
 }
 
-pub data Filter is http.Query { shift_id: Int? = none, volunteer_id: Int? = none }
-
 data Signup is Json, Row { shift_id: Int, volunteer_id: Int, signed_up_at: Moment }
 
-fn list_signups(user: User, filter: Filter, paging: Paging) -> Page<Signup> {
+fn list_signups(user: User, filter: lists.Filter, paging: lists.Paging) -> Page<Signup> {
   var rows = access.visible_signups(user)
   if filter.shift_id is some(id) { rows = rows.where("shift_id = {id}") }
   if filter.volunteer_id is some(id) { rows = rows.where("volunteer_id = {id}") }

@@ -1,5 +1,6 @@
+import json
 import keys
-import server/scenarios
+import server/scenarios { Reply }
 import ./scenes { admin, enroll, open_site, set_trip, test_keys, with_server }
 
 with scenarios, Keys, keys.KeyChecks = test_keys()
@@ -11,6 +12,20 @@ test "coordinators add sites, and everyone sees them" {
     expect admin().post("/sites", `{"name":"Hall"}`).status() == 409
     expect ann.client.post("/sites", `{"name":"Home"}`).status() == 403
     expect ann.client.get("/sites").json_at("items") == `[{"id":1,"name":"Hall"}]`
+  })
+}
+
+fn send_site(name: Str) -> Reply {
+  admin().post("/sites", json.object().put("name", name).finish())
+}
+
+test "a site's name has 1 to 200 characters, and is compared exactly" {
+  with_server(() => {
+    expect send_site("é".repeat(200)).status() == 201
+    again = send_site("é".repeat(200))
+    expect again.status() == 409 and again.text_at("code") == "name_taken"
+    for bad in ["é".repeat(201), ""] { expect send_site(bad).status() == 400 }
+    for name in ["Hall", "hall"] { expect send_site(name).status() == 201 }
   })
 }
 

@@ -5,11 +5,12 @@ import sql { Row }
 import server/db { Page, Tx }
 import server/http { Created }
 import server/verbs { Verbs }
-import ./access { Coordinator, Paging, User }
+import ./access { Coordinator, User }
 import ./accounts { Added, Name }
 import ./bodies { NoBody }
 import ./eligibility { CapHours }
 import ./roster
+import ./lists
 
 pub fn add_routes(edit router: http.Router<access.Identity>) {
   router.change("POST /volunteers", add_volunteer)
@@ -47,7 +48,7 @@ fn summaries(user: User) -> sql.Rows<Summary> {
     """
 }
 
-fn list_volunteers(user: User, paging: Paging) -> Page<Summary> {
+fn list_volunteers(user: User, paging: lists.Paging) -> Page<Summary> {
   db.page<Summary>(summaries(user), "id", paging.page())
 }
 

@@ -6,11 +6,12 @@ import server/db { Page, Tx }
 import server/http { Created }
 import server/row
 import server/verbs { Verbs }
-import ./access { AsVolunteer, Paging, User }
+import ./access { AsVolunteer, User }
 import ./bodies { NoBody }
 import ./notices
 import ./roster
-import ./signups { Filter }
+import ./signups
+import ./lists
 
 pub fn add_routes(edit router: http.Router<access.Identity>) {
   router.change("POST /shifts/:id/waitlist", join)
@@ -78,7 +79,7 @@ data Entry is Json, Row {
   joined_at: Moment,
 }
 
-fn list_entries(user: User, filter: Filter, paging: Paging) -> Page<Entry> {
+fn list_entries(user: User, filter: lists.Filter, paging: lists.Paging) -> Page<Entry> {
   var rows: sql.Rows<Entry> = """
     select entry.*, (
       select count(*) from {access.all_waitlists()} ahead
@@ -100,7 +101,7 @@ data PassOver is Json, Row {
   last_repeated_at: Moment?,
 }
 
-fn list_pass_overs(user: User, filter: Filter, paging: Paging) -> Page<PassOver> {
+fn list_pass_overs(user: User, filter: lists.Filter, paging: lists.Paging) -> Page<PassOver> {
   var rows = access.visible_pass_overs(user)
   if filter.shift_id is some(id) { rows = rows.where("shift_id = {id}") }
   if filter.volunteer_id is some(id) { rows = rows.where("volunteer_id = {id}") }

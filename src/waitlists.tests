@@ -95,6 +95,21 @@ test "nobody joins or is promoted once the shift has started" {
   })
 }
 
+test "a waitlist outlasts its shift, and can be left, but promotes nobody" {
+  with_server(() => {
+    ann = enroll("ann")
+    shift = Draft { site_id: open_site("Hall"), skills: ["cook"] }.publish()
+    ann.wait_for(shift)
+    move_clock(28h)
+    ann.add_skill("cook")
+
+    expect staff_of(shift).is_empty() and waiting_for(shift) == [ann.id]
+    expect ann.client.get("/waitlist").int_at("items.0.position") == 1
+    expect ann.client.delete("/shifts/{shift}/waitlist/{ann.id}").status() == 204
+    expect admin().get("/notices?shift_id={shift}").body == `{"items":[]}`
+  })
+}
+
 test "the limit of 100 waitlists counts only one's own, for shifts that haven't started" {
   with_server(() => {
     (ann, bo) = (enroll("ann"), enroll("bo"))
