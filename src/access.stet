@@ -1,10 +1,10 @@
 // Who is calling, and which rows they may reach. A statement takes each table from one of these
-// functions, so a handler can't forget whose rows they are.
+// functions, so a handler can't forget whose rows they are. Those named `visible_` only read.
 
 import error
 import json { Json }
 import keys
-import sql { Everyone, Row, Rows, Writable }
+import sql { Everyone, Named, Row, Rows, Where, Writable }
 import server/auth
 import server/db { Tx }
 import server/http { SignedIn, Staff }
@@ -45,16 +45,21 @@ pub fn sign_in(request: http.SignInRequest, admin_token: keys.Key) -> auth.SignI
 
 fn account_id(caller: Identity) -> Text { "{caller.id}" }
 
+// The library locks only a tenant or a member. This service has no tenants, so it names one, for
+// the sake of its lock alone. Every copy of the server has to use the same names, across builds
+// too.
 type Charity {}
 Charity is auth.TenantKind { name = "charity" }
 
-// Each kind of caller begins the request's transaction with this.
-fn Identity.let_in(self, edit tx: Tx) {
-  // Writes take turns, across all copies of the server, so what a handler has read is still true
-  // when it commits. A request that only reads has a snapshot, and doesn't wait.
-  tx.lock(owned.any_tenant<Charity>("charity"))
+// Waits for the one lock that all writes take, across all copies of the server, and holds it until
+// the commit. So what a handler has read is still true then. A request that only reads has a
+// snapshot, and doesn't wait.
+fn take_write_lock(edit tx: Tx) { tx.lock(owned.any_tenant<Charity>("charity")) }
 
-  // A token can be replaced after `sign_in` has accepted it, as while the body is arriving.
+// Each kind of caller begins the request's transaction with this. A token can be replaced after
+// `sign_in` has accepted it, as while the body is arriving or the request waits for the lock.
+fn Identity.lock_and_check_token(self, edit tx: Tx) {
+  take_write_lock(edit tx)
   hash = @token_hash else return
   if tx.one<Int>("select id from {Accounts.rows()} where token_hash = {hash}") is none {
     fail error.new(401, code: "token_replaced")
@@ -67,7 +72,7 @@ pub Coordinator is verbs.Caller<Identity> {
   checks = ["current token"]
 
   fn admit(take by: Staff<Identity>, _given: (), edit tx: Tx) -> Coordinator {
-    by.id.let_in(edit tx)
+    by.id.lock_and_check_token(edit tx)
     Coordinator { is_first: by.id.id == admin_id }
   }
 }
@@ -83,7 +88,7 @@ pub FirstCoordinator is verbs.Caller<Identity> {
       fail error.forbidden("Only the first coordinator may do that.")
     }
 
-    by.id.let_in(edit tx)
+    by.id.lock_and_check_token(edit tx)
     FirstCoordinator { coordinator: Coordinator { is_first: true } }
   }
 }
@@ -95,7 +100,7 @@ pub User is verbs.Caller<Identity> {
   checks = ["current token"]
 
   fn admit(take by: SignedIn<Identity>, _given: (), edit tx: Tx) -> User {
-    by.id.let_in(edit tx)
+    by.id.lock_and_check_token(edit tx)
     User { id: by.id.id, role: by.id.role }
   }
 }
@@ -108,14 +113,30 @@ pub AsVolunteer is verbs.Caller<Identity> {
 
   fn admit(take by: SignedIn<Identity>, _given: (), edit tx: Tx) -> AsVolunteer {
     if by.id.role is not :volunteer { fail error.forbidden("Only volunteers take shifts.") }
-    by.id.let_in(edit tx)
+    by.id.lock_and_check_token(edit tx)
     AsVolunteer { id: by.id.id }
   }
 }
 
-// A volunteer reaches only their own rows. This is none for a coordinator, who reaches everyone's.
-fn limited_to(user: User) -> Int? {
-  if user.role is :coordinator { none } else { user.id }
+// ## Narrowing a table
+
+// A volunteer reaches only the rows that meet `is_own`, and a coordinator reaches everyone's.
+fn User.limit<T>(
+  self,
+  take rows: Writable<T, Everyone>,
+  is_own: Where<T>,
+) -> Writable<T, Everyone> {
+  if @role is :coordinator { rows } else { rows.where(is_own) }
+}
+
+// This is for a table whose rows each have a `volunteer_id`.
+fn User.share_of<T: Named>(self, take rows: Writable<T, Everyone>) -> Writable<T, Everyone> {
+  @limit(rows, "volunteer_id = {@id}")
+}
+
+// These can be read and deleted. A new or a changed row is refused.
+fn removable<T: Named>(take rows: Writable<T, Everyone>) -> Writable<T, Everyone> {
+  rows.restrict_to("true", after_write: "false")
 }
 
 // ## People
@@ -139,8 +160,7 @@ pub fn accounts(coordinator: Coordinator) -> Writable<Accounts, Everyone> {
 }
 
 pub fn visible_accounts(user: User) -> Rows<Accounts> {
-  rows = Accounts.rows().read_only()
-  if limited_to(user) is some(id) { rows.where("id = {id}") } else { rows }
+  user.limit(Accounts.rows(), "id = {user.id}").read_only()
 }
 
 pub type Volunteers {}
@@ -149,8 +169,7 @@ Volunteers is tables.Shared { name = "volunteer" }
 pub fn volunteers(_: Coordinator) -> Writable<Volunteers, Everyone> { Volunteers.rows() }
 
 pub fn visible_volunteers(user: User) -> Rows<Volunteers> {
-  rows = Volunteers.rows().read_only()
-  if limited_to(user) is some(id) { rows.where("id = {id}") } else { rows }
+  user.limit(Volunteers.rows(), "id = {user.id}").read_only()
 }
 
 pub type Skills {}
@@ -158,10 +177,7 @@ Skills is tables.Shared { name = "skill" }
 
 pub fn skills(_: Coordinator) -> Writable<Skills, Everyone> { Skills.rows() }
 
-pub fn visible_skills(user: User) -> Rows<Skills> {
-  rows = Skills.rows().read_only()
-  if limited_to(user) is some(id) { rows.where("volunteer_id = {id}") } else { rows }
-}
+pub fn visible_skills(user: User) -> Rows<Skills> { user.share_of(Skills.rows()).read_only() }
 
 pub type Clearances {}
 Clearances is tables.Shared { name = "clearance" }
@@ -169,8 +185,7 @@ Clearances is tables.Shared { name = "clearance" }
 pub fn clearances(_: Coordinator) -> Writable<Clearances, Everyone> { Clearances.rows() }
 
 pub fn visible_clearances(user: User) -> Rows<Clearances> {
-  rows = Clearances.rows().read_only()
-  if limited_to(user) is some(id) { rows.where("volunteer_id = {id}") } else { rows }
+  user.share_of(Clearances.rows()).read_only()
 }
 
 // ## Sites and shifts
@@ -212,15 +227,14 @@ Signups is tables.Shared {
   fixed = ["shift_id", "volunteer_id"]
 }
 
-// These two can be read and deleted. A new row is refused, since only roster.stet gives places.
-pub fn signups(_: Coordinator) -> Writable<Signups, Everyone> {
-  Signups.rows().restrict_to("true", after_write: "false")
+// Neither of these can add a place. That takes `signups_to_give`, below.
+pub fn signups(_: Coordinator) -> Writable<Signups, Everyone> { removable(Signups.rows()) }
+
+pub fn removable_signups(user: User) -> Writable<Signups, Everyone> {
+  user.share_of(removable(Signups.rows()))
 }
 
-pub fn visible_signups(user: User) -> Writable<Signups, Everyone> {
-  rows = Signups.rows().restrict_to("true", after_write: "false")
-  if limited_to(user) is some(id) { rows.where("volunteer_id = {id}") } else { rows }
-}
+pub fn visible_signups(user: User) -> Rows<Signups> { user.share_of(Signups.rows()).read_only() }
 
 pub type Waitlists {}
 
@@ -233,17 +247,19 @@ pub fn own_waitlist(volunteer: AsVolunteer) -> Writable<Waitlists, Everyone> {
   Waitlists.rows().restrict_to("volunteer_id = {volunteer.id}")
 }
 
-pub fn visible_waitlist(user: User) -> Writable<Waitlists, Everyone> {
-  rows = Waitlists.rows()
-  if limited_to(user) is some(id) { rows.restrict_to("volunteer_id = {id}") } else { rows }
+pub fn removable_waitlist(user: User) -> Writable<Waitlists, Everyone> {
+  user.share_of(removable(Waitlists.rows()))
+}
+
+pub fn visible_waitlist(user: User) -> Rows<Waitlists> {
+  user.share_of(Waitlists.rows()).read_only()
 }
 
 pub type PassOvers {}
 PassOvers is tables.Shared { name = "pass_over" }
 
 pub fn visible_pass_overs(user: User) -> Rows<PassOvers> {
-  rows = PassOvers.rows().read_only()
-  if limited_to(user) is some(id) { rows.where("volunteer_id = {id}") } else { rows }
+  user.share_of(PassOvers.rows()).read_only()
 }
 
 // ## Notices
@@ -251,10 +267,7 @@ pub fn visible_pass_overs(user: User) -> Rows<PassOvers> {
 pub type Notices {}
 Notices is tables.Shared { name = "notice" }
 
-pub fn visible_notices(user: User) -> Rows<Notices> {
-  rows = Notices.rows().read_only()
-  if limited_to(user) is some(id) { rows.where("volunteer_id = {id}") } else { rows }
-}
+pub fn visible_notices(user: User) -> Rows<Notices> { user.share_of(Notices.rows()).read_only() }
 
 // ## Everyone's rows
 // One volunteer's request can give another a place, so these take no caller. package.stet says

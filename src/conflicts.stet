@@ -58,7 +58,7 @@ fn list_conflicts(
 }
 
 fn unended_places(coordinator: Coordinator, filter: lists.Filter) -> sql.Rows<Place> {
-  var rows: sql.Rows<Place> = """
+  rows: sql.Rows<Place> = """
     select signup.shift_id, shift.title, shift.starts_at, shift.ends_at, signup.volunteer_id,
       account.name as volunteer_name
     from {access.shifts(coordinator)}
@@ -66,9 +66,7 @@ fn unended_places(coordinator: Coordinator, filter: lists.Filter) -> sql.Rows<Pl
       join {access.accounts(coordinator)} on account.id = signup.volunteer_id
     where shift.ends_at > {Clock.now()}
     """
-  if filter.shift_id is some(id) { rows = rows.where("shift_id = {id}") }
-  if filter.volunteer_id is some(id) { rows = rows.where("volunteer_id = {id}") }
-  rows
+  filter.applied_to(rows)
 }
 
 fn page_of(edit tx: Tx, places: sql.Rows<Place>, wanted: db.PageRequest) -> Page<Place> {

@@ -70,8 +70,6 @@ data Notice is Json, Row {
 }
 
 fn list_notices(user: User, filter: lists.Filter, paging: lists.Paging) -> Page<Notice> {
-  var rows = access.visible_notices(user)
-  if filter.shift_id is some(id) { rows = rows.where("shift_id = {id}") }
-  if filter.volunteer_id is some(id) { rows = rows.where("volunteer_id = {id}") }
+  rows = filter.applied_to(access.visible_notices(user))
   db.page<Notice>(rows, "id desc", paging.page())
 }

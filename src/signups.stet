@@ -69,17 +69,16 @@ fn give_up_place(user: User, edit tx: Tx, id: Int, volunteer_id: Int, _: NoBody)
     :coordinator => notices.record(edit tx, :removed, id, [volunteer_id])
   }
 
-  tx.must_change(
-    "delete from {access.visible_signups(user)} where shift_id = {id} and volunteer_id = {volunteer_id}"
-  )
+  tx.must_change("""
+    delete from {access.removable_signups(user)}
+    where shift_id = {id} and volunteer_id = {volunteer_id}
+    """)
   roster.fill_opened(edit tx, id, left_by: [volunteer_id])
 }
 
 data Signup is Json, Row { shift_id: Int, volunteer_id: Int, signed_up_at: Moment }
 
 fn list_signups(user: User, filter: lists.Filter, paging: lists.Paging) -> Page<Signup> {
-  var rows = access.visible_signups(user)
-  if filter.shift_id is some(id) { rows = rows.where("shift_id = {id}") }
-  if filter.volunteer_id is some(id) { rows = rows.where("volunteer_id = {id}") }
+  rows = filter.applied_to(access.visible_signups(user))
   db.page<Signup>(rows, "shift_id, volunteer_id", paging.page())
 }

@@ -66,7 +66,7 @@ fn join(volunteer: AsVolunteer, edit tx: Tx, id: Int, _: NoBody) -> Created<Join
 fn leave(user: User, edit tx: Tx, id: Int, volunteer_id: Int, _: NoBody) {
   if user.role is :coordinator { notices.record(edit tx, :removed, id, [volunteer_id]) }
   tx.must_change("""
-    delete from {access.visible_waitlist(user)}
+    delete from {access.removable_waitlist(user)}
     where shift_id = {id} and volunteer_id = {volunteer_id}
     """)
 }
@@ -80,15 +80,13 @@ data Entry is Json, Row {
 }
 
 fn list_entries(user: User, filter: lists.Filter, paging: lists.Paging) -> Page<Entry> {
-  var rows: sql.Rows<Entry> = """
+  rows: sql.Rows<Entry> = """
     select entry.*, (
       select count(*) from {access.all_waitlists()} ahead
       where ahead.shift_id = entry.shift_id and ahead.id <= entry.id) as position
     from {access.visible_waitlist(user)} entry
     """
-  if filter.shift_id is some(id) { rows = rows.where("shift_id = {id}") }
-  if filter.volunteer_id is some(id) { rows = rows.where("volunteer_id = {id}") }
-  db.page<Entry>(rows, "shift_id, id", paging.page())
+  db.page<Entry>(filter.applied_to(rows), "shift_id, id", paging.page())
 }
 
 data PassOver is Json, Row {
@@ -102,8 +100,6 @@ data PassOver is Json, Row {
 }
 
 fn list_pass_overs(user: User, filter: lists.Filter, paging: lists.Paging) -> Page<PassOver> {
-  var rows = access.visible_pass_overs(user)
-  if filter.shift_id is some(id) { rows = rows.where("shift_id = {id}") }
-  if filter.volunteer_id is some(id) { rows = rows.where("volunteer_id = {id}") }
+  rows = filter.applied_to(access.visible_pass_overs(user))
   db.page<PassOver>(rows, "id", paging.page())
 }
