@@ -52,6 +52,10 @@ pub data Trip { from_shift_id: Int, to_shift_id: Int, minutes_needed: Int }
 pub data Route { from_site_id: Int, to_site_id: Int }
 pub data Week { week_of: Date }  // Its Monday.
 
+// Someone's obstacles, as a pass-over or a notice stores them.
+pub type Reasons = distinct List<Obstacle>
+pub Reasons is Json { is_saved = true }
+
 pub spec fn is_eligible(volunteer: Volunteer, shift: Demands, travel: TravelTimes) -> Bool {
   has_skills(volunteer, shift)
     and stays_cleared(volunteer, shift)

@@ -7,7 +7,7 @@ import server/row_ids
 import server/verbs { Verbs }
 import ./access { Coordinator }
 import ./eligibility {
-  Demands, Obstacle, Slot, TravelTimes, Volunteer, apart_from, applies, is_eligible,
+  Demands, Obstacle, Reasons, Slot, TravelTimes, Volunteer, apart_from, applies, is_eligible,
   obstacles_to_keeping, routes_to_keeping,
 }
 import ./facts
@@ -124,7 +124,7 @@ fn unfit_among(staff: [Volunteer], shift: Demands, travel: TravelTimes) -> List<
     .filter(one => not one.obstacles.is_empty())
 }
 
-// The order matters: notices copy the shift's new details, and go to whoever is still on it.
+// The shift is changed first, since the notices copy its new details.
 fn save(coordinator: Coordinator, edit tx: Tx, shift: roster.Shift, to: Slot, released: [Unfit]) {
   tx.execute("""
     update {access.shifts(coordinator)}
@@ -132,17 +132,16 @@ fn save(coordinator: Coordinator, edit tx: Tx, shift: roster.Shift, to: Slot, re
     where id = {to.shift_id}
     """)
 
-  ids = released.map(one => one.volunteer_id)
-  reasons = released.map(one => roster.Reasons(one.obstacles))
-  notices.record(edit tx, :released, to.shift_id, ids, was: shift.slot, reasons: reasons)
   tx.execute("""
     delete from {access.signups(coordinator)}
-    where shift_id = {to.shift_id} and volunteer_id = any({ids})
+    where shift_id = {to.shift_id} and volunteer_id = any({released.map(one => one.volunteer_id)})
     """)
+  with_reasons = released.map(one => (one.volunteer_id, Reasons(one.obstacles)))
+  notices.tell_released(edit tx, shift.slot, with_reasons)
 
   if to != shift.slot {
-    remaining = shift.staff(edit tx) + shift.waiting(edit tx)
-    notices.record(edit tx, :moved, to.shift_id, remaining, was: shift.slot)
+    (staff, waiting) = (shift.staff(edit tx), shift.waiting(edit tx))
+    notices.tell_moved(edit tx, shift.slot, staff, waiting)
   }
 }
 

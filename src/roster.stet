@@ -8,7 +8,7 @@ import server/db { Tx }
 import ./access { Coordinator }
 import ./eligibility { Demands, Obstacle, Slot, obstacles, routes }
 import ./facts
-import ./notices { Kind }
+import ./notices
 import ./queue { Turn }
 
 // A shift as it stood when it was read.
@@ -93,14 +93,15 @@ fn Shift.offer(self, edit tx: Tx, ids: [Int], leaver: Int? = none) -> List<Turn>
   queue.offer(free, demands, volunteers, trips)
 }
 
-pub type Reasons = distinct List<Obstacle>
-pub Reasons is Json { is_saved = true }
-
-data PassOver is Row { shift_id: Int, volunteer_id: Int, obstacles: json.AsText<Reasons> }
+data PassOver is Row {
+  shift_id: Int,
+  volunteer_id: Int,
+  obstacles: json.AsText<eligibility.Reasons>,
+}
 
 // Returns the ids of those who got a place. Those who were passed over stay on the waitlist, where
 // they were.
-fn Shift.save(self, edit tx: Tx, turns: [Turn], assigned: Int? = none) -> List<Int> {
+fn Shift.save(self, edit tx: Tx, turns: [Turn]) -> List<Int> {
   // Nobody is left out. The claims in main.stet say what these two calls are given.
   claim if succeeds {
     result == queue.chosen(turns)
@@ -109,19 +110,21 @@ fn Shift.save(self, edit tx: Tx, turns: [Turn], assigned: Int? = none) -> List<I
   }
 
   placed = turns.filter(turn => turn.gets_place()).map(turn => turn.volunteer_id)
-  if not placed.is_empty() { give_places(edit tx, @slot.shift_id, placed, assigned) }
+  if not placed.is_empty() { give_places(edit tx, @slot.shift_id, placed) }
 
   passed_over = turns.filter(turn => not turn.gets_place())
   if not passed_over.is_empty() { record_pass_overs(edit tx, @slot.shift_id, passed_over) }
   placed
 }
 
-fn give_places(edit tx: Tx, shift_id: Int, ids: [Int], assigned: Int?) {
-  // A claimant who wasn't on the waitlist gets no notice.
-  for kind, told in ids.group_by(id => if id == assigned { Kind.assigned } else { Kind.promoted }) {
-    notices.record(edit tx, kind, shift_id, told)
-  }
+// Saves an offer that was made only to the waitlist, and tells those who got a place.
+fn Shift.promote(self, edit tx: Tx, turns: [Turn]) -> List<Int> {
+  promoted = @save(edit tx, turns)
+  notices.tell_promoted(edit tx, @slot.shift_id, promoted)
+  promoted
+}
 
+fn give_places(edit tx: Tx, shift_id: Int, ids: [Int]) {
   tx.execute("""
     insert into {access.signups_to_give()} (shift_id, volunteer_id)
     select {shift_id}, unnest({ids}::bigint[])
@@ -136,7 +139,7 @@ fn give_places(edit tx: Tx, shift_id: Int, ids: [Int], assigned: Int?) {
 // anyone could add a row for everyone waiting, as often as they took a place and gave it up.
 fn record_pass_overs(edit tx: Tx, shift_id: Int, turns: [Turn]) {
   ids = turns.map(turn => turn.volunteer_id)
-  reasons = turns.map(turn => json.encode(Reasons(turn.obstacles)))
+  reasons = turns.map(turn => json.encode(eligibility.Reasons(turn.obstacles)))
   repeated = Set.of(tx.execute_all<Int>("""
     update {access.pass_overs_to_record()} set times = times + 1, last_repeated_at = now()
     where id in (
@@ -150,7 +153,7 @@ fn record_pass_overs(edit tx: Tx, shift_id: Int, turns: [Turn]) {
   pass_overs = turns.filter(turn => not repeated.has(turn.volunteer_id)).map(turn => PassOver {
     shift_id,
     volunteer_id: turn.volunteer_id,
-    obstacles: json.AsText(Reasons(turn.obstacles)),
+    obstacles: json.AsText(eligibility.Reasons(turn.obstacles)),
   })
 
   _ = tx.insert_all(access.pass_overs_to_record(), pass_overs)
@@ -172,11 +175,16 @@ pub fn claim_place(edit tx: Tx, shift_id: Int, volunteer_id: Int) -> Turn? {
   shift.check_not_started()
   shift.check_not_signed_up(edit tx, volunteer_id)
 
-  var ids = shift.waiting(edit tx)
+  waiting = shift.waiting(edit tx)
+  var ids = copy waiting
   _ = ids.push_unique(volunteer_id)
   turns = shift.offer(edit tx, ids)
   own = try turns.first_where(turn => turn.volunteer_id == volunteer_id)
-  if own.gets_place() { shift.recheck_nearby(edit tx, shift.save(edit tx, turns)) }
+  if not own.gets_place() { return own }
+
+  placed = shift.save(edit tx, turns)
+  notices.tell_promoted(edit tx, shift_id, placed.filter(id => waiting.has(id)))
+  shift.recheck_nearby(edit tx, placed)
   own
 }
 
@@ -200,9 +208,9 @@ pub fn Shift.assign(
   // Unless it fails, the volunteer is given the place and told so, or nothing is saved at all.
   claim if succeeds {
     if result is some(turn) and turn.gets_place() {
-      any give_places(_, given, placed, assigned) returned _ {
-        given == @slot.shift_id and placed.has(volunteer_id) and assigned == some(volunteer_id)
-      }
+      (any give_places(_, given, placed) returned _ {
+        given == @slot.shift_id and placed.has(volunteer_id)
+      }) and notices.tell_assigned(_, @slot.shift_id, volunteer_id) returned _
     } else {
       take_off never called
         and give_places never called
@@ -223,17 +231,19 @@ pub fn Shift.assign(
     changed.push(leaver)
   }
 
-  changed.append(@save(edit tx, turns, assigned: volunteer_id))
-  @recheck_nearby(edit tx, changed)
+  placed = @save(edit tx, turns)
+  notices.tell_promoted(edit tx, @slot.shift_id, placed.filter(id => id != volunteer_id))
+  notices.tell_assigned(edit tx, @slot.shift_id, volunteer_id)
+  @recheck_nearby(edit tx, changed + placed)
   own
 }
 
 fn take_off(coordinator: Coordinator, edit tx: Tx, shift_id: Int, volunteer_id: Int) {
-  notices.record(edit tx, :removed, shift_id, [volunteer_id])
   tx.must_change("""
     delete from {access.signups(coordinator)}
     where shift_id = {shift_id} and volunteer_id = {volunteer_id}
     """)
+  notices.tell_removed_from_shift(edit tx, shift_id, volunteer_id)
 }
 
 // Call this when a place has opened, with the ids of any volunteers who left it. It records who's
@@ -241,7 +251,7 @@ fn take_off(coordinator: Coordinator, edit tx: Tx, shift_id: Int, volunteer_id: 
 pub fn fill_opened(edit tx: Tx, shift_id: Int, left_by: [Int] = []) {
   shift = find(edit tx, shift_id)
   turns = shift.offer(edit tx, shift.waiting(edit tx))
-  promoted = shift.save(edit tx, turns)
+  promoted = shift.promote(edit tx, turns)
   shift.recheck_nearby(edit tx, promoted + left_by)
 }
 
@@ -252,7 +262,7 @@ pub fn fill_moved(edit tx: Tx, was: Shift, staff: [Int]) {
   turns = shift.offer(edit tx, shift.waiting(edit tx))
   var changed = copy staff
   if shift.taken < was.taken or turns.any(turn => turn.gets_place()) {
-    changed.append(shift.save(edit tx, turns))
+    changed.append(shift.promote(edit tx, turns))
   }
 
   // One recheck covers both times, so that the soonest shift near either comes first.
@@ -304,7 +314,7 @@ fn recheck(edit tx: Tx, condition: sql.Fragment<Awaited>) {
     turns = shift.offer(edit tx, shift.waiting(edit tx))
     if not turns.any(turn => turn.gets_place()) { continue }
 
-    nearby = shift.nearby_awaited_by(shift.save(edit tx, turns))
+    nearby = shift.nearby_awaited_by(shift.promote(edit tx, turns))
     pending.append(shifts_with_takers(edit tx, nearby, apart_from: pending))
   }
 }

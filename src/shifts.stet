@@ -113,7 +113,8 @@ fn call_off(coordinator: Coordinator, edit tx: Tx, id: Int, _: NoBody) {
   shift = roster.find(edit tx, id)
   shift.check_not_started()
   freed = shift.staff(edit tx)
-  notices.record(edit tx, :called_off, id, freed + shift.waiting(edit tx))
+  waiting = shift.waiting(edit tx)
+  notices.tell_called_off(edit tx, id, freed, waiting)
   tx.execute("delete from {access.shifts(coordinator)} where id = {id}")
   shift.recheck_nearby(edit tx, freed)
 }

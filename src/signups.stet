@@ -64,15 +64,12 @@ fn claim_place(volunteer: AsVolunteer, edit tx: Tx, id: Int, _: NoBody) -> Claim
 // Once a shift has started its hours count, so only a coordinator can take someone off it.
 fn give_up_place(user: User, edit tx: Tx, id: Int, volunteer_id: Int, _: NoBody) {
   shift = roster.find(edit tx, id)
-  match user.role {
-    :volunteer => shift.check_not_started()
-    :coordinator => notices.record(edit tx, :removed, id, [volunteer_id])
-  }
-
+  if user.role is :volunteer { shift.check_not_started() }
   tx.must_change("""
     delete from {access.removable_signups(user)}
     where shift_id = {id} and volunteer_id = {volunteer_id}
     """)
+  if user.role is :coordinator { notices.tell_removed_from_shift(edit tx, id, volunteer_id) }
   roster.fill_opened(edit tx, id, left_by: [volunteer_id])
 }
 

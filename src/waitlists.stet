@@ -12,6 +12,7 @@ import ./notices
 import ./roster
 import ./signups
 import ./lists
+import ./eligibility
 
 pub fn add_routes(edit router: http.Router<access.Identity>) {
   router.change("POST /shifts/:id/waitlist", join)
@@ -64,11 +65,13 @@ fn join(volunteer: AsVolunteer, edit tx: Tx, id: Int, _: NoBody) -> Created<Join
 }
 
 fn leave(user: User, edit tx: Tx, id: Int, volunteer_id: Int, _: NoBody) {
-  if user.role is :coordinator { notices.record(edit tx, :removed, id, [volunteer_id]) }
   tx.must_change("""
     delete from {access.removable_waitlist(user)}
     where shift_id = {id} and volunteer_id = {volunteer_id}
     """)
+  if user.role is :coordinator {
+    notices.tell_removed_from_waitlist(edit tx, id, volunteer_id)
+  }
 }
 
 data Entry is Json, Row {
@@ -93,7 +96,7 @@ data PassOver is Json, Row {
   id: Int,
   shift_id: Int,
   volunteer_id: Int,
-  obstacles: json.AsText<roster.Reasons>,
+  obstacles: json.AsText<eligibility.Reasons>,
   passed_over_at: Moment,
   times: Int,
   last_repeated_at: Moment?,
