@@ -25,7 +25,7 @@ fn assign_place(
   claim if succeeds and result is :granted(place) {
     any roster.find(_, asked) returned wanted {
       asked == place.shift_id and any roster.give_places(_, given, placed) returned _ {
-        given == wanted.slot.shift_id and placed.has(place.volunteer_id)
+        given == wanted.id() and placed.has(place.volunteer_id)
       }
     }
   }

@@ -31,7 +31,7 @@ fn move_shift(coordinator: Coordinator, edit tx: Tx, id: Int, move: Move) -> Out
   claim before save(_, _, moving, slot, released) {
     (last roster.find(_, asked) returned found and asked == id and found == moving)
       and not moving.has_started
-      and slot.shift_id == moving.slot.shift_id
+      and slot.shift_id == moving.id()
       and (slot.site_id, slot.starts_at, slot.ends_at)
         == (move.site_id, move.starts_at, move.ends_at)
       and (released.is_empty() or move.release)
@@ -42,9 +42,7 @@ fn move_shift(coordinator: Coordinator, edit tx: Tx, id: Int, move: Move) -> Out
   claim before save(_, _, moving, slot, released) {
     last unfit_among(judged, wanted, trips) returned verdict
       and verdict == released
-      and wanted.slot == slot
-      and wanted.skills == moving.required_skills
-      and wanted.clearances == moving.required_clearances
+      and wanted == Demands { ..moving.demands, slot }
       and (last roster.Shift.staff(of, _) returned ids
         and of == moving
         and judged.map(person => person.id) == ids)
@@ -70,18 +68,13 @@ fn move_shift(coordinator: Coordinator, edit tx: Tx, id: Int, move: Move) -> Out
   shifts.check_time_and_site(edit tx, move.site_id, move.starts_at, move.ends_at)
 
   to = Slot {
-    ..shift.slot,
+    ..shift.slot(),
     site_id: move.site_id,
     starts_at: move.starts_at,
     ends_at: move.ends_at,
   }
 
-  demands = Demands {
-    slot: to,
-    skills: shift.required_skills,
-    clearances: shift.required_clearances,
-  }
-
+  demands = Demands { ..shift.demands, slot: to }
   staff = shift.staff(edit tx)
   people = facts.volunteers(edit tx, staff, [demands])
   routes = people.flat_map(person => routes_to_keeping(person, to))
@@ -137,11 +130,11 @@ fn save(coordinator: Coordinator, edit tx: Tx, shift: roster.Shift, to: Slot, re
     where shift_id = {to.shift_id} and volunteer_id = any({released.map(one => one.volunteer_id)})
     """)
   with_reasons = released.map(one => (one.volunteer_id, Reasons(one.obstacles)))
-  notices.tell_released(edit tx, shift.slot, with_reasons)
+  notices.tell_released(edit tx, shift.slot(), with_reasons)
 
-  if to != shift.slot {
+  if to != shift.slot() {
     (staff, waiting) = (shift.staff(edit tx), shift.waiting(edit tx))
-    notices.tell_moved(edit tx, shift.slot, staff, waiting)
+    notices.tell_moved(edit tx, shift.slot(), staff, waiting)
   }
 }
 

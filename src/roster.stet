@@ -12,20 +12,18 @@ import ./notices
 import ./queue { Turn }
 
 // A shift as it stood when it was read.
-pub data Shift is Row {
-  slot: Slot,
-  required_skills: List<Text>,
-  required_clearances: List<Text>,
-  capacity: Int,
-  taken: Int,
-  has_started: Bool,
-}
+pub data Shift is Row { demands: Demands, capacity: Int, taken: Int, has_started: Bool }
+
+pub fn Shift.slot(self) -> Slot { @demands.slot }
+
+pub fn Shift.id(self) -> Int { @demands.slot.shift_id }
 
 // Fails with 404 if there's no such shift.
 pub fn find(edit tx: Tx, id: Int) -> Shift {
   error.found(tx.one<Shift>("""
-    select id as shift_id, site_id, starts_at, ends_at, required_skills, required_clearances,
-      capacity, (select count(*) from {access.all_signups()} where shift_id = shift.id) as taken,
+    select id as shift_id, site_id, starts_at, ends_at, required_skills as skills,
+      required_clearances as clearances, capacity,
+      (select count(*) from {access.all_signups()} where shift_id = shift.id) as taken,
       starts_at <= {Clock.now()} as has_started
     from {access.visible_shifts()} where id = {id}
     """))
@@ -40,7 +38,7 @@ pub fn Shift.check_not_started(self) {
 pub fn Shift.is_staffed_by(self, edit tx: Tx, volunteer_id: Int) -> Bool {
   signup = tx.one<Int>("""
     select volunteer_id from {access.all_signups()}
-    where shift_id = {@slot.shift_id} and volunteer_id = {volunteer_id}
+    where shift_id = {@id()} and volunteer_id = {volunteer_id}
     """)
   signup is not none
 }
@@ -55,14 +53,14 @@ pub fn Shift.check_not_signed_up(self, edit tx: Tx, volunteer_id: Int) {
 pub fn Shift.staff(self, edit tx: Tx) -> List<Int> {
   tx.all<Int>("""
     select volunteer_id from {access.all_signups()}
-    where shift_id = {@slot.shift_id} order by volunteer_id
+    where shift_id = {@id()} order by volunteer_id
     """)
 }
 
 // Returns the ids of the volunteers on the shift's waitlist, from the front.
 pub fn Shift.waiting(self, edit tx: Tx) -> List<Int> {
   tx.all<Int>(
-    "select volunteer_id from {access.all_waitlists()} where shift_id = {@slot.shift_id} order by id"
+    "select volunteer_id from {access.all_waitlists()} where shift_id = {@id()} order by id"
   )
 }
 
@@ -71,15 +69,13 @@ fn Shift.offer(self, edit tx: Tx, ids: [Int], leaver: Int? = none) -> List<Turn>
   claim before queue.offer(places, shift, people, trips) {
     not @has_started
       and places == @capacity - @taken + (if leaver is none { 0 } else { 1 })
-      and shift.slot == @slot
-      and shift.skills == @required_skills
-      and shift.clearances == @required_clearances
+      and shift == @demands
       and people.map(person => person.id) == ids
       and (last facts.volunteers(_, _, asked) returned found
         and asked == [shift]
         and identical(found, people))
       and (last facts.travel_times(_, needed) returned times
-        and needed == people.flat_map(person => routes(person, @slot))
+        and needed == people.flat_map(person => routes(person, @slot()))
         and identical(times, trips))
   }
 
@@ -87,10 +83,9 @@ fn Shift.offer(self, edit tx: Tx, ids: [Int], leaver: Int? = none) -> List<Turn>
   free = Size.of(@capacity - staying) else panic("the database keeps a shift within its capacity")
   if free == 0 or ids.is_empty() or @has_started { return [] }
 
-  demands = Demands { slot: @slot, skills: @required_skills, clearances: @required_clearances }
-  volunteers = facts.volunteers(edit tx, ids, [demands])
-  trips = facts.travel_times(edit tx, volunteers.flat_map(person => routes(person, @slot)))
-  queue.offer(free, demands, volunteers, trips)
+  volunteers = facts.volunteers(edit tx, ids, [@demands])
+  trips = facts.travel_times(edit tx, volunteers.flat_map(person => routes(person, @slot())))
+  queue.offer(free, @demands, volunteers, trips)
 }
 
 data PassOver is Row {
@@ -110,17 +105,17 @@ fn Shift.save(self, edit tx: Tx, turns: [Turn]) -> List<Int> {
   }
 
   placed = turns.filter(turn => turn.gets_place()).map(turn => turn.volunteer_id)
-  if not placed.is_empty() { give_places(edit tx, @slot.shift_id, placed) }
+  if not placed.is_empty() { give_places(edit tx, @id(), placed) }
 
   passed_over = turns.filter(turn => not turn.gets_place())
-  if not passed_over.is_empty() { record_pass_overs(edit tx, @slot.shift_id, passed_over) }
+  if not passed_over.is_empty() { record_pass_overs(edit tx, @id(), passed_over) }
   placed
 }
 
 // Saves an offer that was made only to the waitlist, and tells those who got a place.
 fn Shift.promote(self, edit tx: Tx, turns: [Turn]) -> List<Int> {
   promoted = @save(edit tx, turns)
-  notices.tell_promoted(edit tx, @slot.shift_id, promoted)
+  notices.tell_promoted(edit tx, @id(), promoted)
   promoted
 }
 
@@ -166,7 +161,7 @@ pub fn claim_place(edit tx: Tx, shift_id: Int, volunteer_id: Int) -> Turn? {
   claim if succeeds and result is some(turn) and turn.gets_place() {
     any find(_, asked) returned wanted {
       asked == shift_id and any give_places(_, given, placed) returned _ {
-        given == wanted.slot.shift_id and placed.has(volunteer_id)
+        given == wanted.id() and placed.has(volunteer_id)
       }
     }
   }
@@ -199,7 +194,7 @@ pub fn Shift.assign(
 ) -> Turn? {
   // Only the person who was named comes off, and only once an offer has chosen their stand-in.
   claim before take_off(_, _, shift_id, id) {
-    shift_id == @slot.shift_id
+    shift_id == @id()
       and in_place_of == some(id)
       and (last queue.offer(_, _, _, _) returned offered
         and queue.chosen(offered).has(volunteer_id))
@@ -208,9 +203,8 @@ pub fn Shift.assign(
   // Unless it fails, the volunteer is given the place and told so, or nothing is saved at all.
   claim if succeeds {
     if result is some(turn) and turn.gets_place() {
-      (any give_places(_, given, placed) returned _ {
-        given == @slot.shift_id and placed.has(volunteer_id)
-      }) and notices.tell_assigned(_, @slot.shift_id, volunteer_id) returned _
+      (any give_places(_, given, placed) returned _ { given == @id() and placed.has(volunteer_id) })
+        and notices.tell_assigned(_, @id(), volunteer_id) returned _
     } else {
       take_off never called
         and give_places never called
@@ -227,13 +221,13 @@ pub fn Shift.assign(
 
   var changed = List<Int>()
   if in_place_of is some(leaver) {
-    take_off(coordinator, edit tx, @slot.shift_id, leaver)
+    take_off(coordinator, edit tx, @id(), leaver)
     changed.push(leaver)
   }
 
   placed = @save(edit tx, turns)
-  notices.tell_promoted(edit tx, @slot.shift_id, placed.filter(id => id != volunteer_id))
-  notices.tell_assigned(edit tx, @slot.shift_id, volunteer_id)
+  notices.tell_promoted(edit tx, @id(), placed.filter(id => id != volunteer_id))
+  notices.tell_assigned(edit tx, @id(), volunteer_id)
   @recheck_nearby(edit tx, changed + placed)
   own
 }
@@ -258,7 +252,7 @@ pub fn fill_opened(edit tx: Tx, shift_id: Int, left_by: [Int] = []) {
 // Call this when a shift has moved, with the shift and its staff as they were before. If no place
 // has opened, it records who's passed over only if somebody is promoted.
 pub fn fill_moved(edit tx: Tx, was: Shift, staff: [Int]) {
-  shift = find(edit tx, was.slot.shift_id)
+  shift = find(edit tx, was.id())
   turns = shift.offer(edit tx, shift.waiting(edit tx))
   var changed = copy staff
   if shift.taken < was.taken or turns.any(turn => turn.gets_place()) {
@@ -296,7 +290,7 @@ pub fn recheck_trip(edit tx: Tx, from_site_id: Int, to_site_id: Int) {
 type Awaited {}
 
 fn Shift.nearby_awaited_by(self, ids: [Int]) -> sql.Fragment<Awaited> {
-  near = @slot.reach()
+  near = @slot().reach()
   """
     entry.volunteer_id = any({ids})
       and shift.ends_at > {near.from} and shift.starts_at < {near.until}

@@ -43,7 +43,7 @@ fn claim_place(volunteer: AsVolunteer, edit tx: Tx, id: Int, _: NoBody) -> Claim
   claim if succeeds and result is :granted(_) {
     any roster.find(_, asked) returned wanted {
       asked == id and any roster.give_places(_, given, placed) returned _ {
-        given == wanted.slot.shift_id and placed.has(volunteer.id)
+        given == wanted.id() and placed.has(volunteer.id)
       }
     }
   }
