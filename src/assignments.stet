@@ -5,6 +5,7 @@ import server/db { Tx }
 import server/http
 import server/verbs { Verbs }
 import ./access { Coordinator }
+import ./offers
 import ./roster
 import ./signups { Claimed, Place, Refusal }
 import ./volunteers
@@ -24,7 +25,7 @@ fn assign_place(
 ) -> Claimed {
   claim if succeeds and result is :granted(place) {
     any roster.find(_, asked) returned wanted {
-      asked == place.shift_id and any roster.give_places(_, given, placed) returned _ {
+      asked == place.shift_id and any offers.give_places(_, given, placed) returned _ {
         given == wanted.id() and placed.has(place.volunteer_id)
       }
     }

@@ -17,6 +17,7 @@ import ./facts
 import ./lapses
 import ./moves
 import ./notices
+import ./offers
 import ./queue
 import ./roster
 import ./shifts
@@ -45,10 +46,10 @@ claim before db.Tx.must_change(_, _) inside db.change { db.Tx.lock returned _ }
 claim before db.Tx.insert_all(_, _, _) inside db.change { db.Tx.lock returned _ }
 
 // An offer is made to a shift's waitlist in order, and then to at most one more person. Both were
-// read in the same transaction. The claim on `Shift.offer` covers the rest of what it's given.
-claim never uses queue.offer except [roster.Shift.offer]
+// read in the same transaction. The claim on `offers.make` covers the rest of what it's given.
+claim never uses queue.offer except [offers.make]
 
-claim before roster.Shift.offer(shift, _, ids) inside db.change {
+claim before offers.make(_, shift, ids) inside db.change {
   (last roster.find(_, _) returned found and found == shift)
     and (last roster.Shift.waiting(of, _) returned waiting
       and of == shift
@@ -57,25 +58,25 @@ claim before roster.Shift.offer(shift, _, ids) inside db.change {
 }
 
 // A shift's places go to exactly those whom the transaction's latest offer chose for that shift.
-claim never uses access.signups_to_give except [roster.give_places]
-claim never uses access.waitlists_to_promote except [roster.give_places]
+claim never uses access.signups_to_give except [offers.give_places]
+claim never uses access.waitlists_to_promote except [offers.give_places]
 
-claim before roster.give_places(_, shift_id, ids) inside db.change {
+claim before offers.give_places(_, shift_id, ids) inside db.change {
   last queue.offer(_, shift, _, _) returned turns
     and shift.slot.shift_id == shift_id
     and ids == queue.chosen(turns)
 }
 
 // A place that was offered as a leaver's isn't given until they've been taken off that shift.
-claim before roster.give_places(_, shift_id, _) inside db.change {
-  last roster.Shift.offer(_, _, _, leaver) returned _
+claim before offers.give_places(_, shift_id, _) inside db.change {
+  last offers.make(_, _, _, leaver) returned _
     and if leaver is some(id) { roster.take_off(_, _, shift_id, id) returned _ }
 }
 
 // Those who are recorded as passed over are exactly the rest of that offer, with its reasons.
-claim never uses access.pass_overs_to_record except [roster.record_pass_overs]
+claim never uses access.pass_overs_to_record except [offers.record_pass_overs]
 
-claim before roster.record_pass_overs(_, shift_id, recorded) inside db.change {
+claim before offers.record_pass_overs(_, shift_id, recorded) inside db.change {
   last queue.offer(_, shift, _, _) returned turns
     and shift.slot.shift_id == shift_id
     and recorded == queue.passed_over(turns)

@@ -1,14 +1,12 @@
-// Gives out places. No other module can add a signup, and this one adds only those that
-// `queue.offer` chose, from facts that were read in the same transaction. The claims in main.stet
-// prove that.
+// Loads a shift, grants claims and assignments, and rechecks waitlists.
 import error
-import json { Json }
 import sql { Row }
 import server/db { Tx }
 import ./access { Coordinator }
-import ./eligibility { Demands, Obstacle, Slot, obstacles, routes }
+import ./eligibility { Demands, Slot, obstacles, routes }
 import ./facts
 import ./notices
+import ./offers
 import ./queue { Turn }
 
 // A shift as it stood when it was read.
@@ -64,103 +62,13 @@ pub fn Shift.waiting(self, edit tx: Tx) -> List<Int> {
   )
 }
 
-// Offers the shift's free places, and any leaver's, to these volunteers in order. It saves nothing.
-fn Shift.offer(self, edit tx: Tx, ids: [Int], leaver: Int? = none) -> List<Turn> {
-  claim before queue.offer(places, shift, people, trips) {
-    not @has_started
-      and places == @capacity - @taken + (if leaver is none { 0 } else { 1 })
-      and shift == @demands
-      and people.map(person => person.id) == ids
-      and (last facts.volunteers(_, _, asked) returned found
-        and asked == [shift]
-        and identical(found, people))
-      and (last facts.travel_times(_, needed) returned times
-        and needed == people.flat_map(person => routes(person, @slot()))
-        and identical(times, trips))
-  }
-
-  staying = if leaver is none { @taken } else { @taken - 1 }
-  free = Size.of(@capacity - staying) else panic("the database keeps a shift within its capacity")
-  if free == 0 or ids.is_empty() or @has_started { return [] }
-
-  volunteers = facts.volunteers(edit tx, ids, [@demands])
-  trips = facts.travel_times(edit tx, volunteers.flat_map(person => routes(person, @slot())))
-  queue.offer(free, @demands, volunteers, trips)
-}
-
-data PassOver is Row {
-  shift_id: Int,
-  volunteer_id: Int,
-  obstacles: json.AsText<eligibility.Reasons>,
-}
-
-// Returns the ids of those who got a place. Those who were passed over stay on the waitlist, where
-// they were.
-fn Shift.save(self, edit tx: Tx, turns: [Turn]) -> List<Int> {
-  // Nobody is left out. The claims in main.stet say what these two calls are given.
-  claim if succeeds {
-    result == queue.chosen(turns)
-      and (result.is_empty() or give_places returned _)
-      and (queue.passed_over(turns).is_empty() or record_pass_overs returned _)
-  }
-
-  placed = turns.filter(turn => turn.gets_place()).map(turn => turn.volunteer_id)
-  if not placed.is_empty() { give_places(edit tx, @id(), placed) }
-
-  passed_over = turns.filter(turn => not turn.gets_place())
-  if not passed_over.is_empty() { record_pass_overs(edit tx, @id(), passed_over) }
-  placed
-}
-
-// Saves an offer that was made only to the waitlist, and tells those who got a place.
-fn Shift.promote(self, edit tx: Tx, turns: [Turn]) -> List<Int> {
-  promoted = @save(edit tx, turns)
-  notices.tell_promoted(edit tx, @id(), promoted)
-  promoted
-}
-
-fn give_places(edit tx: Tx, shift_id: Int, ids: [Int]) {
-  tx.execute("""
-    insert into {access.signups_to_give()} (shift_id, volunteer_id)
-    select {shift_id}, unnest({ids}::bigint[])
-    """)
-  tx.execute("""
-    delete from {access.waitlists_to_promote()}
-    where shift_id = {shift_id} and volunteer_id = any({ids})
-    """)
-}
-
-// If someone's latest record for the shift has the same reasons, it counts this time too. Otherwise
-// anyone could add a row for everyone waiting, as often as they took a place and gave it up.
-fn record_pass_overs(edit tx: Tx, shift_id: Int, turns: [Turn]) {
-  ids = turns.map(turn => turn.volunteer_id)
-  reasons = turns.map(turn => json.encode(eligibility.Reasons(turn.obstacles)))
-  repeated = Set.of(tx.execute_all<Int>("""
-    update {access.pass_overs_to_record()} set times = times + 1, last_repeated_at = now()
-    where id in (
-        select max(earlier.id) from {access.pass_overs_to_record()} earlier
-        where earlier.shift_id = {shift_id} group by earlier.volunteer_id)
-      and (volunteer_id, obstacles) in (
-        select turn.id, turn.reasons::jsonb
-        from unnest({ids}::bigint[], {reasons}::text[]) as turn (id, reasons))
-    returning volunteer_id
-    """))
-  pass_overs = turns.filter(turn => not repeated.has(turn.volunteer_id)).map(turn => PassOver {
-    shift_id,
-    volunteer_id: turn.volunteer_id,
-    obstacles: json.AsText(eligibility.Reasons(turn.obstacles)),
-  })
-
-  _ = tx.insert_all(access.pass_overs_to_record(), pass_overs)
-}
-
 // Gives the volunteer a place if they can have one. Returns their turn, or none if no place was
 // left. Their turn comes after the waitlist's, so a claim can't jump the queue.
 pub fn claim_place(edit tx: Tx, shift_id: Int, volunteer_id: Int) -> Turn? {
   // Nobody is told that they have a place unless it was saved, on the shift that they asked for.
   claim if succeeds and result is some(turn) and turn.gets_place() {
     any find(_, asked) returned wanted {
-      asked == shift_id and any give_places(_, given, placed) returned _ {
+      asked == shift_id and any offers.give_places(_, given, placed) returned _ {
         given == wanted.id() and placed.has(volunteer_id)
       }
     }
@@ -173,11 +81,11 @@ pub fn claim_place(edit tx: Tx, shift_id: Int, volunteer_id: Int) -> Turn? {
   waiting = shift.waiting(edit tx)
   var ids = copy waiting
   _ = ids.push_unique(volunteer_id)
-  turns = shift.offer(edit tx, ids)
+  turns = offers.make(edit tx, shift, ids)
   own = try turns.first_where(turn => turn.volunteer_id == volunteer_id)
   if not own.gets_place() { return own }
 
-  placed = shift.save(edit tx, turns)
+  placed = offers.save(edit tx, shift, turns)
   notices.tell_promoted(edit tx, shift_id, placed.filter(id => waiting.has(id)))
   shift.recheck_nearby(edit tx, placed)
   own
@@ -203,19 +111,20 @@ pub fn Shift.assign(
   // Unless it fails, the volunteer is given the place and told so, or nothing is saved at all.
   claim if succeeds {
     if result is some(turn) and turn.gets_place() {
-      (any give_places(_, given, placed) returned _ { given == @id() and placed.has(volunteer_id) })
-        and notices.tell_assigned(_, @id(), volunteer_id) returned _
+      (any offers.give_places(_, given, placed) returned _ {
+        given == @id() and placed.has(volunteer_id)
+      }) and notices.tell_assigned(_, @id(), volunteer_id) returned _
     } else {
       take_off never called
-        and give_places never called
-        and record_pass_overs never called
+        and offers.give_places never called
+        and offers.record_pass_overs never called
         and notices.record never called
     }
   }
 
   var ids = @waiting(edit tx)
   _ = ids.push_unique(volunteer_id)
-  turns = @offer(edit tx, ids, leaver: in_place_of)
+  turns = offers.make(edit tx, self, ids, leaver: in_place_of)
   own = try turns.first_where(turn => turn.volunteer_id == volunteer_id)
   if not own.gets_place() { return own }
 
@@ -225,7 +134,7 @@ pub fn Shift.assign(
     changed.push(leaver)
   }
 
-  placed = @save(edit tx, turns)
+  placed = offers.save(edit tx, self, turns)
   notices.tell_promoted(edit tx, @id(), placed.filter(id => id != volunteer_id))
   notices.tell_assigned(edit tx, @id(), volunteer_id)
   @recheck_nearby(edit tx, changed + placed)
@@ -244,8 +153,8 @@ fn take_off(coordinator: Coordinator, edit tx: Tx, shift_id: Int, volunteer_id: 
 // passed over, even if the place stays empty.
 pub fn fill_opened(edit tx: Tx, shift_id: Int, left_by: [Int] = []) {
   shift = find(edit tx, shift_id)
-  turns = shift.offer(edit tx, shift.waiting(edit tx))
-  promoted = shift.promote(edit tx, turns)
+  turns = offers.make(edit tx, shift, shift.waiting(edit tx))
+  promoted = offers.promote(edit tx, shift, turns)
   shift.recheck_nearby(edit tx, promoted + left_by)
 }
 
@@ -253,10 +162,10 @@ pub fn fill_opened(edit tx: Tx, shift_id: Int, left_by: [Int] = []) {
 // has opened, it records who's passed over only if somebody is promoted.
 pub fn fill_moved(edit tx: Tx, was: Shift, staff: [Int]) {
   shift = find(edit tx, was.id())
-  turns = shift.offer(edit tx, shift.waiting(edit tx))
+  turns = offers.make(edit tx, shift, shift.waiting(edit tx))
   var changed = copy staff
   if shift.taken < was.taken or turns.any(turn => turn.gets_place()) {
-    changed.append(shift.promote(edit tx, turns))
+    changed.append(offers.promote(edit tx, shift, turns))
   }
 
   // One recheck covers both times, so that the soonest shift near either comes first.
@@ -305,10 +214,10 @@ fn recheck(edit tx: Tx, condition: sql.Fragment<Awaited>) {
   var pending = shifts_with_takers(edit tx, condition)
   while pending.find_min_by(slot => (slot.starts_at, slot.shift_id)) is some(soonest) {
     shift = find(edit tx, pending.swap_remove(soonest).shift_id)
-    turns = shift.offer(edit tx, shift.waiting(edit tx))
+    turns = offers.make(edit tx, shift, shift.waiting(edit tx))
     if not turns.any(turn => turn.gets_place()) { continue }
 
-    nearby = shift.nearby_awaited_by(shift.promote(edit tx, turns))
+    nearby = shift.nearby_awaited_by(offers.promote(edit tx, shift, turns))
     pending.append(shifts_with_takers(edit tx, nearby, apart_from: pending))
   }
 }

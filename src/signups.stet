@@ -10,6 +10,7 @@ import ./access { AsVolunteer, User }
 import ./bodies { NoBody }
 import ./eligibility { Obstacle }
 import ./notices
+import ./offers
 import ./roster
 import ./lists
 
@@ -42,7 +43,7 @@ pub Claimed is http.Reply {
 fn claim_place(volunteer: AsVolunteer, edit tx: Tx, id: Int, _: NoBody) -> Claimed {
   claim if succeeds and result is :granted(_) {
     any roster.find(_, asked) returned wanted {
-      asked == id and any roster.give_places(_, given, placed) returned _ {
+      asked == id and any offers.give_places(_, given, placed) returned _ {
         given == wanted.id() and placed.has(volunteer.id)
       }
     }
