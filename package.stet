@@ -16,9 +16,9 @@ limits src/main.stet
 
   // These reach every volunteer's rows, whoever is calling.
   only src/facts may use src/access.all_volunteers, src/access.all_skills, src/access.all_clearances
-  only src/conflicts, src/facts, src/lapses, src/roster, src/shifts may use src/access.all_signups
-  only src/roster, src/shifts, src/waitlists may use src/access.all_waitlists
-  only src/conflicts, src/moves, src/offers, src/roster may use src/facts.volunteers, src/facts.batch
+  only src/conflicts, src/facts, src/lapses, src/roster, src/shifts, src/takers may use src/access.all_signups
+  only src/roster, src/shifts, src/takers, src/waitlists may use src/access.all_waitlists
+  only src/conflicts, src/moves, src/offers, src/takers may use src/facts.volunteers, src/facts.batch
   only src/offers may use src/access.signups_to_give
   only src/offers may use src/access.waitlists_to_promote, src/access.pass_overs_to_record
   only src/notices may use src/access.notices_to_record

@@ -12,6 +12,7 @@ import ./eligibility {
 }
 import ./facts
 import ./notices
+import ./rechecks
 import ./roster
 import ./shifts
 
@@ -89,7 +90,7 @@ fn move_shift(coordinator: Coordinator, edit tx: Tx, id: Int, move: Move) -> Out
   }
 
   save(coordinator, edit tx, shift, to, unfit)
-  roster.fill_moved(edit tx, shift, staff)
+  rechecks.after_move(edit tx, shift, staff)
   :moved(Moved { released: listed })
 }
 

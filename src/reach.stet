@@ -1,4 +1,4 @@
-// Which facts bear on a shift. facts.stet reads only those, and roster.stet rechecks a waitlist
+// Which facts bear on a shift. facts.stet reads only those, and rechecks.stet looks at a waitlist
 // only when one of them changes. The lemmas here prove that the rest make no difference.
 part of eligibility
 

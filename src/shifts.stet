@@ -10,6 +10,7 @@ import ./access { Coordinator, User }
 import ./accounts { Added, Name }
 import ./bodies { NoBody }
 import ./notices
+import ./rechecks
 import ./roster
 import ./sites
 import ./volunteers { Qualification }
@@ -105,7 +106,7 @@ fn set_capacity(coordinator: Coordinator, edit tx: Tx, id: Int, new: NewCapacity
   }
 
   tx.execute("update {access.shifts(coordinator)} set capacity = {new.capacity} where id = {id}")
-  if new.capacity > shift.capacity { roster.fill_opened(edit tx, id) }
+  if new.capacity > shift.capacity { rechecks.after_opening(edit tx, id) }
 }
 
 // The shift's signups, waitlist and pass-overs are deleted with it.
@@ -116,5 +117,5 @@ fn call_off(coordinator: Coordinator, edit tx: Tx, id: Int, _: NoBody) {
   waiting = shift.waiting(edit tx)
   notices.tell_called_off(edit tx, id, freed, waiting)
   tx.execute("delete from {access.shifts(coordinator)} where id = {id}")
-  shift.recheck_nearby(edit tx, freed)
+  rechecks.after_place_change(edit tx, shift, freed)
 }

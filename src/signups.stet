@@ -11,6 +11,7 @@ import ./bodies { NoBody }
 import ./eligibility { Obstacle }
 import ./notices
 import ./offers
+import ./rechecks
 import ./roster
 import ./lists
 
@@ -71,7 +72,7 @@ fn give_up_place(user: User, edit tx: Tx, id: Int, volunteer_id: Int, _: NoBody)
     where shift_id = {id} and volunteer_id = {volunteer_id}
     """)
   if user.role is :coordinator { notices.tell_removed_from_shift(edit tx, id, volunteer_id) }
-  roster.fill_opened(edit tx, id, left_by: [volunteer_id])
+  rechecks.after_opening(edit tx, id, left_by: [volunteer_id])
 }
 
 data Signup is Json, Row { shift_id: Int, volunteer_id: Int, signed_up_at: Moment }

@@ -8,7 +8,7 @@ import server/verbs { Verbs }
 import ./access { Coordinator, User }
 import ./accounts { Added, Name }
 import ./eligibility { TripMinutes }
-import ./roster
+import ./rechecks
 import ./lists
 
 pub fn add_routes(edit router: http.Router<access.Identity>) {
@@ -50,7 +50,7 @@ fn set_travel_time(coordinator: Coordinator, edit tx: Tx, from: Int, to: Int, ne
     values ({from}, {to}, {new.minutes})
     on conflict (from_site_id, to_site_id) do update set minutes = excluded.minutes
     """)
-  roster.recheck_trip(edit tx, from, to)
+  rechecks.after_trip_change(edit tx, from, to)
 }
 
 pub data TravelTime is Json, Row { from_site_id: Int, to_site_id: Int, minutes: TripMinutes }

@@ -9,7 +9,7 @@ import ./access { Coordinator, User }
 import ./accounts { Added, Name }
 import ./bodies { NoBody }
 import ./eligibility { CapHours }
-import ./roster
+import ./rechecks
 import ./lists
 
 pub fn add_routes(edit router: http.Router<access.Identity>) {
@@ -81,7 +81,7 @@ fn set_cap(coordinator: Coordinator, edit tx: Tx, id: Int, new: NewCap) {
     update {access.volunteers(coordinator)} set weekly_cap_hours = {new.weekly_cap_hours}
     where id = {id}
     """)
-  roster.recheck_volunteer(edit tx, id)
+  rechecks.after_volunteer_change(edit tx, id)
 }
 
 pub fn exists(coordinator: Coordinator, edit tx: Tx, id: Int) -> Bool {
@@ -98,7 +98,7 @@ fn record_skill(coordinator: Coordinator, edit tx: Tx, id: Int, skill: Qualifica
     insert into {access.skills(coordinator)} (volunteer_id, name) values ({id}, {skill})
     on conflict (volunteer_id, name) do nothing
     """)
-  roster.recheck_volunteer(edit tx, id)
+  rechecks.after_volunteer_change(edit tx, id)
 }
 
 fn withdraw_skill(coordinator: Coordinator, edit tx: Tx, id: Int, skill: Qualification, _: NoBody) {
@@ -123,7 +123,7 @@ fn record_clearance(
     values ({id}, {clearance}, {new.expires_at})
     on conflict (volunteer_id, name) do update set expires_at = excluded.expires_at
     """)
-  roster.recheck_volunteer(edit tx, id)
+  rechecks.after_volunteer_change(edit tx, id)
 }
 
 fn withdraw_clearance(

@@ -9,6 +9,7 @@ import server/verbs { Verbs }
 import ./access { AsVolunteer, User }
 import ./bodies { NoBody }
 import ./notices
+import ./rechecks
 import ./roster
 import ./signups
 import ./lists
@@ -56,7 +57,7 @@ fn join(volunteer: AsVolunteer, edit tx: Tx, id: Int, _: NoBody) -> Created<Join
     insert into {access.own_waitlist(volunteer)} (shift_id, volunteer_id)
     values ({id}, {volunteer.id})
     """)
-  roster.recheck_entry(edit tx, id, volunteer.id)
+  rechecks.after_joining(edit tx, id, volunteer.id)
 
   Created(match shift.waiting(edit tx).find(volunteer.id) {
     some(index) => Joined { status: :waiting, position: index + 1 }
