@@ -5,9 +5,9 @@ import server/db { Tx }
 import server/http
 import server/verbs { Verbs }
 import ./access { Coordinator }
+import ./grants { Answer }
 import ./offers
 import ./roster
-import ./signups { Claimed, Place, Refusal }
 import ./volunteers
 
 pub fn add_routes(edit router: http.Router<access.Identity>) {
@@ -22,7 +22,7 @@ fn assign_place(
   edit tx: Tx,
   id: Int,
   body: http.Later<Assignment>,
-) -> Claimed {
+) -> Answer {
   claim if succeeds and result is :granted(place) {
     any roster.find(_, asked) returned wanted {
       asked == place.shift_id and any offers.give_places(_, given, placed) returned _ {
@@ -44,7 +44,7 @@ fn assign_place(
     fail error.conflict("The person to be replaced isn't on that shift.", code: "not_signed_up")
   }
 
-  turn = shift.assign(coordinator, edit tx, volunteer_id, in_place_of) else {
+  turn = grants.grant(edit tx, shift, volunteer_id, :assignment(coordinator, in_place_of)) else {
     if in_place_of is none {
       fail error.conflict("That shift is full.", code: "shift_full")
     }
@@ -55,11 +55,5 @@ fn assign_place(
     )
   }
 
-  if turn.gets_place() { return :granted(Place { shift_id: id, volunteer_id }) }
-
-  :refused(Refusal {
-    error: "That volunteer isn't eligible for that shift.",
-    code: "not_eligible",
-    obstacles: turn.obstacles,
-  })
+  grants.answer(id, turn, if_refused: "That volunteer isn't eligible for that shift.")
 }

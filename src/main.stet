@@ -14,6 +14,7 @@ import ./assignments
 import ./conflicts
 import ./database
 import ./facts
+import ./grants
 import ./lapses
 import ./moves
 import ./notices
@@ -70,7 +71,7 @@ claim before offers.give_places(_, shift_id, ids) inside db.change {
 // A place that was offered as a leaver's isn't given until they've been taken off that shift.
 claim before offers.give_places(_, shift_id, _) inside db.change {
   last offers.make(_, _, _, leaver) returned _
-    and if leaver is some(id) { roster.take_off(_, _, shift_id, id) returned _ }
+    and if leaver is some(id) { grants.take_off(_, _, shift_id, id) returned _ }
 }
 
 // Those who are recorded as passed over are exactly the rest of that offer, with its reasons.

@@ -4,11 +4,10 @@ import json { Json }
 import sql { Row }
 import server/db { Page, Tx }
 import server/http
-import server/row_ids
 import server/verbs { Verbs }
 import ./access { AsVolunteer, User }
 import ./bodies { NoBody }
-import ./eligibility { Obstacle }
+import ./grants { Answer }
 import ./notices
 import ./offers
 import ./rechecks
@@ -21,27 +20,8 @@ pub fn add_routes(edit router: http.Router<access.Identity>) {
   router.read("GET /signups", list_signups)
 }
 
-pub data Place is Json { shift_id: Int, volunteer_id: Int }
-
-// The library's form of an error, with the reasons added.
-pub data Refusal is Json { error: Literal, code: Literal, obstacles: List<Obstacle> }
-
-// A refusal is rolled back, so its text is never kept for a repeat.
-pub Refusal is row_ids.Searchable { skip obstacles }
-
-pub type Claimed = granted(Place) | refused(Refusal)
-pub Claimed is row_ids.Searchable
-
-pub Claimed is http.Reply {
-  fn respond(take self) -> http.Response {
-    match self {
-      :granted(place) => http.json(201, json.encode(place))
-      :refused(refusal) => http.json(409, json.encode(refusal))
-    }
-  }
-}
-
-fn claim_place(volunteer: AsVolunteer, edit tx: Tx, id: Int, _: NoBody) -> Claimed {
+fn claim_place(volunteer: AsVolunteer, edit tx: Tx, id: Int, _: NoBody) -> Answer {
+  // Nobody is told that they have a place unless it was saved, on the shift that they asked for.
   claim if succeeds and result is :granted(_) {
     any roster.find(_, asked) returned wanted {
       asked == id and any offers.give_places(_, given, placed) returned _ {
@@ -50,17 +30,13 @@ fn claim_place(volunteer: AsVolunteer, edit tx: Tx, id: Int, _: NoBody) -> Claim
     }
   }
 
-  turn = roster.claim_place(edit tx, id, volunteer.id)
-    else fail error.conflict("That shift is full. You can join its waitlist.", code: "shift_full")
-  if turn.gets_place() {
-    return :granted(Place { shift_id: id, volunteer_id: volunteer.id })
-  }
+  shift = roster.find(edit tx, id)
+  shift.check_not_started()
+  shift.check_not_signed_up(edit tx, volunteer.id)
 
-  :refused(Refusal {
-    error: "You aren't eligible for that shift.",
-    code: "not_eligible",
-    obstacles: turn.obstacles,
-  })
+  turn = grants.grant(edit tx, shift, volunteer.id, :own_claim)
+    else fail error.conflict("That shift is full. You can join its waitlist.", code: "shift_full")
+  grants.answer(id, turn, if_refused: "You aren't eligible for that shift.")
 }
 
 // Once a shift has started its hours count, so only a coordinator can take someone off it.
