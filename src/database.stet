@@ -1,7 +1,10 @@
-// The tables.
+// The tables, as the migrations that made them. The rules that the database checks today are in
+// database_rules.stet.
 import server/db
 import server/db_rules
 import server/idempotency_sql
+import ./database_rules
+import ./dropped_rules
 
 pub type Migrations {}
 
@@ -80,11 +83,7 @@ pub Migrations is db.Schema {
         create index signup_by_volunteer on signup (volunteer_id, shift_id)
         """,
     ),
-    db_rules.always(
-      "shift_is_not_overfilled",
-      "shift",
-      "capacity >= (select count(*) from signup where shift_id = shift.id)",
-    ),
+    database_rules.shift_is_not_overfilled,
     db.step(
       "create_waitlist",
       """
@@ -105,71 +104,9 @@ pub Migrations is db.Schema {
         create index pass_over_by_volunteer on pass_over (volunteer_id, id)
         """,
     ),
-
-    // These check each new place again, against every stored row, so that a slip in reading the
-    // facts or saving a decision is rolled back. A place that's already held isn't checked.
-    db_rules.on_insert(
-      "new_place_is_qualified",
-      "signup",
-      """
-        exists (
-          select 1 from shift
-          where shift.id = new.shift_id
-            and shift.required_skills <@ array(
-              select skill.name from skill where skill.volunteer_id = new.volunteer_id)
-            and shift.required_clearances <@ array(
-              select clearance.name from clearance
-              where clearance.volunteer_id = new.volunteer_id
-                and clearance.expires_at >= shift.ends_at))
-        """,
-    ),
-
-    // It overlaps no other place, and there's time for each leg that begins or ends with it.
-    db_rules.on_insert(
-      "new_place_is_reachable",
-      "signup",
-      """
-        not exists (
-          select 1 from shift wanted
-            join signup held on held.volunteer_id = new.volunteer_id and held.shift_id <> wanted.id
-            join shift other on other.id = held.shift_id
-          where wanted.id = new.shift_id
-            and other.starts_at < wanted.ends_at and wanted.starts_at < other.ends_at)
-        and not exists (
-          select 1 from (
-            select shift.id, shift.site_id, shift.starts_at,
-              lag(shift.id) over (order by shift.starts_at) as last_id,
-              lag(shift.site_id) over (order by shift.starts_at) as last_site_id,
-              lag(shift.ends_at) over (order by shift.starts_at) as last_ends_at
-            from signup join shift on shift.id = signup.shift_id
-            where signup.volunteer_id = new.volunteer_id) leg
-          where new.shift_id in (leg.last_id, leg.id) and leg.last_site_id <> leg.site_id
-            and leg.starts_at < leg.last_ends_at + interval '1 minute' * coalesce((
-              select trip.minutes from travel_time trip
-              where trip.from_site_id = leg.last_site_id and trip.to_site_id = leg.site_id), 1440))
-        """,
-    ),
-    db_rules.on_insert(
-      "new_place_is_within_cap",
-      "signup",
-      """
-        not exists (
-          select 1 from shift wanted
-            cross join generate_series(
-              date_trunc('week', wanted.starts_at, 'UTC'),
-              wanted.ends_at - interval '1 microsecond',
-              interval '168 hours') as week (begins)
-            join volunteer on volunteer.id = new.volunteer_id
-          where wanted.id = new.shift_id and interval '1 hour' * volunteer.weekly_cap_hours < (
-            select sum(
-              least(shift.ends_at, week.begins + interval '168 hours')
-                - greatest(shift.starts_at, week.begins))
-            from signup join shift on shift.id = signup.shift_id
-            where signup.volunteer_id = new.volunteer_id
-              and shift.ends_at > week.begins
-              and shift.starts_at < week.begins + interval '168 hours'))
-        """,
-    ),
+    database_rules.new_place_is_qualified,
+    dropped_rules.new_place_is_reachable,
+    dropped_rules.new_place_is_within_cap,
 
     // The first account's only token is ADMIN_TOKEN, so changing that shuts out whoever had it.
     db.step(
@@ -217,83 +154,8 @@ pub Migrations is db.Schema {
           on shift using gist (tstzrange(starts_at, ends_at))
         """,
     ),
-
-    // These replace the two rules above that read all of a person's history. They find the places
-    // near the new one as `facts.places_in` does, which explains how.
-    db_rules.on_insert(
-      "new_place_fits_its_neighbors",
-      "signup",
-      """
-        not exists (
-          select 1 from shift wanted
-            cross join lateral (
-              select held.id, held.site_id, held.starts_at, held.ends_at,
-                lag(held.id) over (order by held.starts_at) as last_id,
-                lag(held.site_id) over (order by held.starts_at) as last_site_id,
-                lag(held.ends_at) over (order by held.starts_at) as last_ends_at
-              from unnest(case
-                  when exists (
-                    select 1 from signup where signup.volunteer_id = new.volunteer_id
-                    order by signup.shift_id offset 20)
-                  then array(
-                    select int8range(min(shift.id), max(shift.id), '[]') from shift
-                    where tstzrange(shift.starts_at, shift.ends_at) && tstzrange(
-                      wanted.starts_at - interval '24 hours', wanted.ends_at + interval '24 hours')
-                    group by shift.id / 1000)
-                  else array[int8range(0, 9223372036854775807)] end) as span (ids)
-                cross join lateral (
-                  select signup.shift_id from signup
-                  where signup.volunteer_id = new.volunteer_id
-                    and signup.shift_id >= lower(span.ids) and signup.shift_id < upper(span.ids)
-                  offset 0) place
-                cross join lateral (
-                  select shift.id, shift.site_id, shift.starts_at, shift.ends_at from shift
-                  where shift.id = place.shift_id offset 0) held) leg
-          where wanted.id = new.shift_id and (
-            leg.id <> wanted.id and leg.starts_at < wanted.ends_at and wanted.starts_at < leg.ends_at
-            or wanted.id in (leg.last_id, leg.id) and leg.last_site_id <> leg.site_id
-              and leg.starts_at < leg.last_ends_at + interval '1 minute' * coalesce((
-                select trip.minutes from travel_time trip
-                where trip.from_site_id = leg.last_site_id and trip.to_site_id = leg.site_id), 1440)))
-        """,
-    ),
-    db_rules.on_insert(
-      "new_place_fits_its_weeks",
-      "signup",
-      """
-        not exists (
-          select 1 from shift wanted
-            cross join generate_series(
-              date_trunc('week', wanted.starts_at, 'UTC'),
-              wanted.ends_at - interval '1 microsecond',
-              interval '168 hours') as week (begins)
-            join volunteer on volunteer.id = new.volunteer_id
-          where wanted.id = new.shift_id and interval '1 hour' * volunteer.weekly_cap_hours < (
-            select sum(
-              least(held.ends_at, week.begins + interval '168 hours')
-                - greatest(held.starts_at, week.begins))
-            from unnest(case
-                when exists (
-                  select 1 from signup where signup.volunteer_id = new.volunteer_id
-                  order by signup.shift_id offset 20)
-                then array(
-                  select int8range(min(shift.id), max(shift.id), '[]') from shift
-                  where tstzrange(shift.starts_at, shift.ends_at)
-                    && tstzrange(week.begins, week.begins + interval '168 hours')
-                  group by shift.id / 1000)
-                else array[int8range(0, 9223372036854775807)] end) as span (ids)
-              cross join lateral (
-                select signup.shift_id from signup
-                where signup.volunteer_id = new.volunteer_id
-                  and signup.shift_id >= lower(span.ids) and signup.shift_id < upper(span.ids)
-                offset 0) place
-              cross join lateral (
-                select shift.starts_at, shift.ends_at from shift
-                where shift.id = place.shift_id offset 0) held
-            where held.ends_at > week.begins
-              and held.starts_at < week.begins + interval '168 hours'))
-        """,
-    ),
+    database_rules.new_place_fits_its_neighbors,
+    database_rules.new_place_fits_its_weeks,
     db_rules.drop("new_place_is_reachable"),
     db_rules.drop("new_place_is_within_cap"),
   ]

@@ -1,5 +1,5 @@
 // Reads what the rules in eligibility.stet need to know, for any volunteers, whoever is calling.
-import sql { Row }
+import sql { Row, Sql }
 import server/db { Tx }
 import ./access
 import ./eligibility { CapHours, Demands, Route, Slot, TravelTimes, TripMinutes, Volunteer, Window }
@@ -71,11 +71,29 @@ pub fn volunteers(edit tx: Tx, ids: [Int], shifts: [Demands]) -> List<Volunteer>
   ids.map(id => copy found.volunteer(id))
 }
 
+// These three are SQL and not values, so that Postgres knows them as it plans the statement below.
+// The first two affect only its speed. The database's rules have their own copies, which can't be
+// edited, and needn't match.
+
+// It's quickest to read all of someone's places if they have no more than this.
+const few_places: Sql = "20"
+
+// Shifts whose ids are in the same block of this many share a span.
+const ids_per_span: Sql = "1000"
+
+// A single span, from 0 to the largest bigint.
+const every_id: Sql = "array[int8range(0, 9223372036854775807)]"
+
 // Returns these people's places that reach into the window, soonest first.
 //
-// A place has no time of its own to index, and someone may have years of them. So unless they have
-// only a few, this gathers the window's shifts into spans of nearby ids, and reads just their
-// places in those.
+// A place has no time of its own to index, and someone may have years of them. But their places are
+// indexed by shift id, and shifts are indexed by time. So for each `person`, the statement finds:
+// 1. Each `span` of shift ids to look in. If they have only a few places, that's every id.
+//    Otherwise it groups the window's shifts by block, and spans each group from its lowest id to
+//    its highest.
+// 2. Each `place` of theirs in that span.
+// 3. The shift on which that place is `held`. A span can include shifts that are outside the
+//    window, so those are then left out.
 //
 // Each `offset 0` holds Postgres to that order. The arrays are subqueries to hide their sizes, or
 // it expects so many rows that it spends 10 ms compiling the statement, at every call.
@@ -86,12 +104,12 @@ fn places_in(edit tx: Tx, ids: [Int], window: Window) -> List<HeldPlace> {
       cross join unnest(case
         when exists (
           select 1 from {access.all_signups()} where signup.volunteer_id = person.id
-          order by signup.shift_id offset 20)
+          order by signup.shift_id offset {few_places})
         then array(
           select int8range(min(shift.id), max(shift.id), '[]') from {access.visible_shifts()}
           where tstzrange(shift.starts_at, shift.ends_at) && tstzrange({window.from}, {window.until})
-          group by shift.id / 1000)
-        else array[int8range(0, 9223372036854775807)] end) as span (ids)
+          group by shift.id / {ids_per_span})
+        else {every_id} end) as span (ids)
       cross join lateral (
         select signup.volunteer_id, signup.shift_id from {access.all_signups()}
         where signup.volunteer_id = person.id

@@ -1,6 +1,7 @@
 // Only some places and travel times are read. These test that none which matters is left out.
 import keys
 import server/scenarios { move_clock }
+import server/test_db
 import ./scenes {
   Draft, Move, enroll, open_site, set_trip, test_keys, with_history_if, with_scattered_shifts,
   with_server,
@@ -20,6 +21,18 @@ test "a place that has ended still needs time to travel from" {
     expect refusal.text_at("obstacles.0.reason") == "travel_time_unknown"
     set_trip(farm, hall, 30)
     expect ann.claim(shift).status() == 201
+  })
+}
+
+test "the scenes' history and scattered ids are enough to have places found by spans" {
+  with_scattered_shifts(() => {
+    (_, site_id) = (enroll("ann"), open_site("Hall"))
+    for _ in 0..6 { _ = Draft { site_id }.publish() }
+    expect test_db.rows("select (count(*) > {few_places})::text from signup") == [["true"]]
+    expect test_db.rows("""
+      select count(*) from shift where site_id = 1 group by id / {ids_per_span} order by min(id)
+      """)
+      == [["2"], ["2"], ["1"], ["1"]]
   })
 }
 

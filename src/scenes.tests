@@ -27,13 +27,23 @@ pub fn with_server(scene: fn()) { with_rows([], scene) }
 
 pub const first_past_shift = 900_001
 
-// Someone's places are found in another way once they have more than a few. So this gives each new
-// volunteer 30 from last year, on the shifts from `first_past_shift` on.
+// Someone's places are found by spans of shift ids once they have more than a few. These two
+// numbers make that happen, both in `facts.places_in` and in database_rules.stet. A test in
+// facts.tests checks them against the first.
+
+// This has to be more than `facts.few_places`, and than the rules' 20.
+const past_places: Sql = "30"
+
+// This has to be a little over half of `facts.ids_per_span`, and of the rules' 1,000. Some spans
+// then have two shifts, and some have one.
+const shift_id_step: Sql = "600"
+
+// Gives each new volunteer `past_places` from last year, on the shifts from `first_past_shift` on.
 const history: Sql = """
   insert into site values (900000, 'Old hall');
   insert into shift
     select 900000 + n, 'Past', 900000, begins, begins + interval '1 minute', 9, '\{}', '\{}'
-    from generate_series(1, 30) n,
+    from generate_series(1, {past_places}) n,
       lateral (select timestamptz '2026-01-01' + interval '1 day' * n) t (begins);
   create function add_history() returns trigger language plpgsql as
     'begin insert into signup select id, new.id from shift where id > 900000; return new; end';
@@ -44,7 +54,7 @@ pub fn with_history_if(has_history: Bool, scene: fn()) {
   if has_history { with_rows([history], scene) } else { with_server(scene) }
 }
 
-const scatter_ids: Sql = "alter sequence shift_id_seq increment by 600"
+const scatter_ids: Sql = "alter sequence shift_id_seq increment by {shift_id_step}"
 
 // Everyone has a history, and new shifts get the ids 1, 601, 1201 and so on.
 pub fn with_scattered_shifts(scene: fn()) { with_rows([history, scatter_ids], scene) }
