@@ -1,38 +1,30 @@
 #!/usr/bin/env python3
 """Times the conflict report on 20,000 sound places, laid out in several ways."""
-from service import EVERY_TRIP, at, in_time, must, run_sql, running
+import rows
+from service import in_time, must, running
 
 PLACES = 20_000
 
 
 def lay_out(people, per_shift, minutes, sites=1, requirements=0, side_by_side=None):
     """Replaces the rows. Shifts go round the teams, and a few start every so many minutes. That's
-    one for each team, unless `side_by_side` says how many.
-
-    It writes them behind the server's back, since this many claims would take minutes."""
+    one for each team, unless `side_by_side` says how many."""
     teams = people // per_shift
-    run_sql(f"""
-        alter table shift disable trigger user;
-        alter table signup disable trigger user;
-        truncate site, volunteer cascade;
-        delete from account where id > 1;
-        create temporary table required as
-          select rpad(n::text, 64, 'x') as name from generate_series(1, {requirements}) n;
-        insert into site select n, 'Site ' || n from generate_series(1, {sites}) n;
-        {EVERY_TRIP};
-        insert into account select 1 + n, 'Someone', 'volunteer' from generate_series(1, {people}) n;
-        insert into volunteer select id, 168 from account where id > 1;
-        insert into skill select id, name from volunteer, required;
-        insert into clearance select id, name, '2300-01-01' from volunteer, required;
-        insert into shift
-          select n, 'Soup kitchen', 1 + n % {sites}, begins, begins + interval '30 s' * {minutes},
-            {per_shift}, array(select name from required), array(select name from required)
-          from generate_series(0, {PLACES // per_shift - 1}) n, lateral (
-            select timestamptz '{at(0)}' + interval '1 minute' * {minutes} * (n / {side_by_side or teams})) t (begins);
-        insert into signup
-          select shift.id, volunteer.id from shift join volunteer
-            on shift.id % {teams} = volunteer.id % {teams}
-        """)
+    required = rows.names(requirements)
+    begins = f"{rows.hour(0)} + interval '1 minute' * {minutes} * (n / {side_by_side or teams})"
+    rows.load(
+        rows.CLEAR,
+        rows.sites(sites),
+        rows.every_trip(),
+        rows.volunteers(2, 1 + people, cap=168),
+        rows.qualify_everyone(required),
+        rows.shifts(
+            "Soup kitchen", begins, f"{begins} + interval '30 s' * {minutes}",
+            for_each=f"generate_series(0, {PLACES // per_shift - 1}) n", id="n", site=f"1 + n % {sites}",
+            capacity=per_shift, skills=required, clearances=required),
+        rows.signups(f"""
+            select shift.id, volunteer.id from shift join volunteer
+              on shift.id % {teams} = volunteer.id % {teams}"""))
 
 
 def timed_report(what):

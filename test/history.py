@@ -1,51 +1,27 @@
 #!/usr/bin/env python3
 """Times large changes after five years of use, and checks that no change reads that history."""
+import rows
 from service import at, bystander, every_item, in_time, must, publish, rows_read, run_sql, running
 
 
-def add_people():
-    run_sql("""
-        insert into site values (1, 'Hall');
-        insert into account select n, 'Someone', 'volunteer' from generate_series(2, 2001) n;
-        insert into volunteer select id, 40 from account where id > 1;
-        select setval('account_id_seq', 2001)
-        """)
-
-
 def add_history(shifts):
-    """Spreads these over the five years up to yesterday, with 20 of the 2,000 people on each.
-
-    The foreign keys are added again afterward, which is far quicker than checking each row."""
-    run_sql(f"""
-        alter table shift disable trigger user;
-        alter table signup disable trigger user;
-        alter table signup drop constraint signup_shift_id_fkey,
-          drop constraint signup_volunteer_id_fkey;
-        with added as (
-          insert into shift (title, site_id, starts_at, ends_at, capacity, required_skills,
-              required_clearances)
-            select 'Past', 1, ends - interval '3 hours', ends, 20, '{{}}', '{{}}'
-            from generate_series(1, {shifts}) n, lateral (
-              select now() - interval '1 day' - interval '1825 days' * (1 - n / {shifts}.0)) t (ends)
-            returning id)
-        insert into signup select id, 2 + id % 100 * 20 + n from added, generate_series(0, 19) n;
-        alter table signup add foreign key (shift_id) references shift on delete cascade,
-          add foreign key (volunteer_id) references volunteer;
-        alter table shift enable trigger user;
-        alter table signup enable trigger user;
-        analyze shift, signup
-        """)
+    """Spreads these over the five years up to yesterday, with 20 of the 2,000 people on each."""
+    ends = f"now() - interval '1 day' - interval '1825 days' * (1 - n / {shifts}.0)"
+    past = rows.shifts(
+        "Past", f"{ends} - interval '3 hours'", ends, for_each=f"generate_series(1, {shifts}) n",
+        capacity=20)
+    places = rows.signups("select id, 2 + id % 100 * 20 + n from added, generate_series(0, 19) n")
+    rows.load(
+        rows.in_bulk("signup", f"with added as ({past} returning id) {places}"),
+        analyze=["shift", "signup"])
 
 
 def staffed_shift(day, capacity, clearances):
     """Publishes a shift from 09:00 to 12:00. It's full, and 1002 to 2001 are waiting for it."""
     shift = publish(1, 24 * day + 9, 24 * day + 12, capacity, clearances=clearances)
-    run_sql(f"""
-        alter table signup disable trigger user;
-        insert into signup select {shift}, 1 + n from generate_series(1, {capacity}) n;
-        alter table signup enable trigger user;
-        insert into waitlist_entry (shift_id, volunteer_id) select {shift}, generate_series(1002, 2001)
-        """)
+    rows.load(
+        rows.signups(f"select {shift}, 1 + n from generate_series(1, {capacity}) n"),
+        rows.waiting(f"select {shift}, generate_series(1002, 2001)"))
     return shift
 
 
@@ -54,11 +30,9 @@ def volunteers_in(path):
 
 
 def move_and_replace_everyone(day):
-    run_sql(f"""
-        delete from clearance;
-        insert into clearance select id, 'dbs',
-          case when id <= 1001 then timestamptz '{at(24 * day + 12)}' else '2300-01-01' end
-        from volunteer""")
+    rows.load("delete from clearance", rows.clearances(f"""
+        select id, 'dbs', case when id <= 1001 then {rows.hour(24 * day + 12)} else '2300-01-01' end
+        from volunteer"""))
     shift = staffed_shift(day, 1000, ["dbs"])
     move = {"site_id": 1, "starts_at": at(24 * day + 10), "ends_at": at(24 * day + 13), "release": True}
     with bystander(every=0.2):
@@ -98,7 +72,7 @@ def use_every_route_that_gives_places(day):
 
 
 with running():
-    add_people()
+    rows.load(rows.sites(1), rows.volunteers(2, 2001, cap=40))
 add_history(50_000)
 read_at_first = rows_read("everyday changes", use_every_route_that_gives_places, 100)
 with running():

@@ -2,75 +2,66 @@
 """Times the move of a shift with 1,000 people on it and 1,000 waiting, in several layouts."""
 import collections
 
+import rows
+from rows import hour
 from service import at, bystander, call, every_item, in_time, must, rows_read, run_sql, running
 
 
-def lay_out(requirements=0, other_places=0, other_waitlists=0, then=""):
+def lay_out(requirements=0, other_places=0, other_waitlists=0, then=()):
     """Replaces the rows. Volunteers 2 to 1001 are on shift 1, and 1002 to 2001 are waiting for it.
 
     Everyone's other places are in the same week. So are their other waitlists, each of which has a
-    free place that they lack a skill for."""
-    run_sql(f"""
-        alter table shift disable trigger user;
-        alter table signup disable trigger user;
-        truncate site, volunteer cascade;
-        delete from account where id > 1;
-        create temporary table required as
-          select rpad(n::text, 64, 'x') as name from generate_series(1, {requirements}) n;
-        insert into site values (1, 'Hall');
-        insert into account select n, 'Someone', 'volunteer' from generate_series(2, 2001) n;
-        insert into volunteer select id, 168 from account where id > 1;
-        insert into skill select id, name from volunteer, required;
-        insert into clearance select id, name, '2300-01-01' from volunteer, required;
-        insert into shift values (1, 'Marathon', 1, '{at(9)}', '{at(12)}', 1000,
-          array(select name from required), array(select name from required));
-        insert into shift
-          select 1 + n, 'Other', 1, begins, begins + interval '10 minutes', 2000,
-            case when n > {other_places} then '{{juggling}}' else '{{}}' end::text[], '{{}}'
-          from generate_series(1, {other_places + other_waitlists}) n,
-            lateral (select timestamptz '{at(24)}' + interval '20 minutes' * n) t (begins);
-        insert into signup select shift.id, volunteer.id from shift, volunteer
-          where case shift.id when 1 then volunteer.id <= 1001 else shift.id <= {1 + other_places} end;
-        insert into waitlist_entry (shift_id, volunteer_id)
-          select shift.id, volunteer.id from shift, volunteer
-          except select shift_id, volunteer_id from signup;
-        {then};
-        select setval('account_id_seq', 2001), setval('shift_id_seq', max(id)) from shift;
-        analyze shift, signup, waitlist_entry;
-        alter table shift enable trigger user;
-        alter table signup enable trigger user
-        """)
+    free place that they lack a skill for. The statements in `then` run last."""
+    required = rows.names(requirements)
+    begins = f"{hour(24)} + interval '20 minutes' * n"
+    rows.load(
+        rows.CLEAR,
+        rows.sites(1),
+        rows.volunteers(2, 2001, cap=168),
+        rows.qualify_everyone(required),
+        rows.shifts(
+            "Marathon", hour(9), hour(12), id=1, capacity=1000, skills=required, clearances=required),
+        rows.shifts(
+            "Other", begins, f"{begins} + interval '10 minutes'",
+            for_each=f"generate_series(1, {other_places + other_waitlists}) n", id="1 + n", capacity=2000,
+            skills=f"case when n > {other_places} then '{{juggling}}' else '{{}}' end"),
+        rows.signups(f"""
+            select shift.id, volunteer.id from shift, volunteer
+            where case shift.id when 1 then volunteer.id <= 1001 else shift.id <= {1 + other_places} end"""),
+        rows.waiting("""
+            select shift.id, volunteer.id from shift, volunteer
+            except select shift_id, volunteer_id from signup"""),
+        *then,
+        analyze=["shift", "signup", "waitlist_entry"])
 
 
 def each_awaits_rivals(count):
     """Adds shifts 2 to 1001, which the move frees its staff for. Volunteer n waits for this many of
     them from n on, wrapping round. Everyone joined their first before anyone joined a second."""
-    return f"""
-        insert into shift select id, 'Rival', 1, '{at(9)}', '{at(10)}', 1, '{{}}', '{{}}'
-          from generate_series(2, 1001) id;
-        insert into waitlist_entry (shift_id, volunteer_id)
-          select 2 + (n + later) % 1000, 2 + n
-          from generate_series(0, {count - 1}) later, generate_series(0, 999) n order by later, n"""
+    return [
+        rows.shifts("Rival", hour(9), hour(10), for_each="generate_series(2, 1001) n", id="n"),
+        rows.waiting(f"""
+            select 2 + (n + later) % 1000, 2 + n
+            from generate_series(0, {count - 1}) later, generate_series(0, 999) n order by later, n"""),
+    ]
 
 
 AN_HOUR_LATER = {"site_id": 1, "starts_at": at(10), "ends_at": at(13)}
 NO_HOURS = "update volunteer set weekly_cap_hours = 0 where id <= 1001"
-BUSY_DAY = f"""
-    insert into shift select id, 'Other', 1, '{at(13)}', '{at(14)}', 1, '{{}}', '{{}}'
-      from generate_series(2, 50000) id"""
+BUSY_DAY = rows.shifts("Other", hour(13), hour(14), for_each="generate_series(2, 50000) n", id="n")
 ALL_KEPT = {"moved": 2000}
 ALL_REPLACED = {"released": 1000, "moved": 1000, "promoted": 1000}
 
 # Each has the notices that its move should leave.
 LAYOUTS = {
     "keeping everyone": (dict(), ALL_KEPT),
-    "replacing everyone": (dict(requirements=50, then=NO_HOURS), ALL_REPLACED),
+    "replacing everyone": (dict(requirements=50, then=[NO_HOURS]), ALL_REPLACED),
     "100 obstacles each": (
-        dict(requirements=50, then="delete from skill; delete from clearance"),
+        dict(requirements=50, then=["delete from skill", "delete from clearance"]),
         {"released": 1000, "moved": 1000}),
-    "100 places each": (dict(other_places=99, then=NO_HOURS), ALL_REPLACED),
-    "100 waitlists each": (dict(other_waitlists=99, then=NO_HOURS), ALL_REPLACED),
-    "50,000 shifts that day": (dict(then=f"{NO_HOURS}; {BUSY_DAY}"), ALL_REPLACED),
+    "100 places each": (dict(other_places=99, then=[NO_HOURS]), ALL_REPLACED),
+    "100 waitlists each": (dict(other_waitlists=99, then=[NO_HOURS]), ALL_REPLACED),
+    "50,000 shifts that day": (dict(then=[NO_HOURS, BUSY_DAY]), ALL_REPLACED),
     "freeing each for a rival": (dict(then=each_awaits_rivals(1)), ALL_KEPT | {"promoted": 1000}),
 }
 
@@ -112,12 +103,13 @@ with running():
 
 
 # Each of these frees all of shift 1's staff for their rivals. For the last, those are at a farm.
-AT_THE_FARM = f"""
-    insert into site values (2, 'Farm');
-    update shift set site_id = 2, starts_at = '{at(8)}', ends_at = '{at(9)}' where id > 1"""
+AT_THE_FARM = [
+    "insert into site (id, name) values (2, 'Farm')",
+    f"update shift set site_id = 2, starts_at = {hour(8)}, ends_at = {hour(9)} where id > 1",
+]
 FREEINGS = {
-    "a move": ("", "POST", "/shifts/1/move", AN_HOUR_LATER | {"release": True}),
-    "a call-off": ("", "DELETE", "/shifts/1", None),
+    "a move": ([], "POST", "/shifts/1/move", AN_HOUR_LATER | {"release": True}),
+    "a call-off": ([], "DELETE", "/shifts/1", None),
     "a travel time": (AT_THE_FARM, "PUT", "/travel-times/2/1", {"minutes": 0}),
 }
 
@@ -126,7 +118,7 @@ for name, (more, *request) in FREEINGS.items():
     read_with = {}
     for count in 1, 10:
         what = f"{name}, with each on {count} of the waitlists"
-        lay_out(then=f"{each_awaits_rivals(count)}; {more}")
+        lay_out(then=each_awaits_rivals(count) + more)
         read_with[count] = rows_read(what, in_time, what, must, *request)
         assert run_sql("""
             select count(*), count(*) filter (where shift_id = volunteer_id) from signup where shift_id > 1;

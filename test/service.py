@@ -13,15 +13,6 @@ import time
 ADMIN = "the-admin-token-for-scripts"
 PORT = int(os.environ["PORT"])
 
-# Records a time of 0 for each pair of sites. Adding the foreign keys again afterward is far quicker
-# than checking each row.
-EVERY_TRIP = """
-    alter table travel_time disable trigger user, drop constraint travel_time_from_site_id_fkey,
-      drop constraint travel_time_to_site_id_fkey;
-    insert into travel_time select a.id, b.id, 0 from site a, site b where a.id <> b.id;
-    alter table travel_time enable trigger user, add foreign key (from_site_id) references site,
-      add foreign key (to_site_id) references site"""
-
 
 def call(method, path, body=None, token=ADMIN, port=PORT):
     """Returns the reply's status and its JSON."""
