@@ -1,7 +1,8 @@
 #!/usr/bin/env python3
 """Times large changes after five years of use, and checks that no change reads that history."""
 import rows
-from service import at, bystander, every_item, in_time, must, publish, rows_read, run_sql, running
+from service import (
+    at, bystander, every_item, in_time, must, publish, rows_read, run_sql, running, volunteers_in)
 
 
 def add_history(shifts):
@@ -25,10 +26,6 @@ def staffed_shift(day, capacity, clearances):
     return shift
 
 
-def volunteers_in(path):
-    return [item["volunteer_id"] for item in every_item(path)]
-
-
 def move_and_replace_everyone(day):
     rows.load("delete from clearance", rows.clearances(f"""
         select id, 'dbs', case when id <= 1001 then {rows.hour(24 * day + 12)} else '2300-01-01' end
@@ -39,14 +36,14 @@ def move_and_replace_everyone(day):
         released = in_time("the move", must, "POST", f"/shifts/{shift}/move", move)["released"]
     assert [each["volunteer_id"] for each in released] == list(range(2, 1002))
     assert {why["reason"] for each in released for why in each["obstacles"]} == {"clearance_lapses"}
-    assert volunteers_in(f"/signups?shift_id={shift}") == list(range(1002, 2002))
+    assert volunteers_in("/signups", shift_id=shift) == list(range(1002, 2002))
 
 
 def raise_a_capacity(day):
     shift = staffed_shift(day, 1, [])
     in_time("the new capacity", must, "PUT", f"/shifts/{shift}/capacity", {"capacity": 1000})
-    assert volunteers_in(f"/signups?shift_id={shift}") == [2, *range(1002, 2001)]
-    waiting = every_item(f"/waitlist?shift_id={shift}")
+    assert volunteers_in("/signups", shift_id=shift) == [2, *range(1002, 2001)]
+    waiting = every_item("/waitlist", shift_id=shift)
     assert [(each["volunteer_id"], each["position"]) for each in waiting] == [(2001, 1)]
 
 

@@ -1,20 +1,12 @@
 #!/usr/bin/env python3
 """Runs the largest shift and waitlist that the limits allow through the routes that recheck them."""
 import concurrent.futures
-import time
 
-from service import at, call, enroll, every_item, must, publish, running
-
-
-def timed(what, method, path, body=None, **caller):
-    began = time.monotonic()
-    reply = must(method, path, body, **caller)
-    print(f"{what} took {time.monotonic() - began:.2f} s")
-    return reply
+from service import at, call, enroll, every_item, in_time, must, publish, running
 
 
-def count(path):
-    return len(every_item(path))
+def count(path, **filters):
+    return len(every_item(path, **filters))
 
 
 with running():
@@ -31,7 +23,7 @@ with running():
         path = f"/shifts/{shift}/waitlist"
         for id, token in people[:999]:
             must("POST", path, token=token)
-        assert timed("the last join", "POST", path, token=last_token)["position"] == 1000
+        assert in_time("the last join", must, "POST", path, None, last_token)["position"] == 1000
         assert call("POST", path, token=spare_token)[1]["code"] == "waitlist_full"
 
     with concurrent.futures.ThreadPoolExecutor(2) as pool:
@@ -41,11 +33,11 @@ with running():
     for name in names:
         must("PUT", f"/volunteers/{last}/skills/{name}")
         must("PUT", f"/volunteers/{last}/clearances/{name}", {"expires_at": at(568)})
-    timed("a promotion", "PUT", f"/volunteers/{last}/weekly-cap", {"weekly_cap_hours": 168})
-    pass_overs = every_item(f"/pass-overs?shift_id={strict}")
+    in_time("a promotion", must, "PUT", f"/volunteers/{last}/weekly-cap", {"weekly_cap_hours": 168})
+    pass_overs = every_item("/pass-overs", shift_id=strict)
     assert [len(each["obstacles"]) for each in pass_overs] == [102] * 999
-    timed("999 repeated pass-overs", "PUT", f"/shifts/{strict}/capacity", {"capacity": 2})
-    assert [each["times"] for each in every_item(f"/pass-overs?shift_id={strict}")] == [2] * 999
+    in_time("999 repeated pass-overs", must, "PUT", f"/shifts/{strict}/capacity", {"capacity": 2})
+    assert [each["times"] for each in every_item("/pass-overs", shift_id=strict)] == [2] * 999
 
     # A stand-in passes over all 999, and so does the person who then takes the place back.
     for name in names:
@@ -54,23 +46,23 @@ with running():
     must("PUT", f"/volunteers/{spare}/weekly-cap", {"weekly_cap_hours": 168})
     for new, old in [(spare, last), (last, spare)]:
         body = {"volunteer_id": new, "in_place_of": old}
-        timed("a stand-in behind 999", "POST", f"/shifts/{strict}/assign", body)
-    assert [each["times"] for each in every_item(f"/pass-overs?shift_id={strict}")] == [4] * 999
+        in_time("a stand-in behind 999", must, "POST", f"/shifts/{strict}/assign", body)
+    assert [each["times"] for each in every_item("/pass-overs", shift_id=strict)] == [4] * 999
 
     # 999 people are promoted at once.
     for id, _ in people[:999]:
         must("PUT", f"/volunteers/{id}/weekly-cap", {"weekly_cap_hours": 168})
-    timed("999 promotions", "PUT", f"/shifts/{plain}/capacity", {"capacity": 1000})
-    assert count(f"/signups?shift_id={plain}") == 1000
-    assert count(f"/waitlist?shift_id={strict}") == 999
+    in_time("999 promotions", must, "PUT", f"/shifts/{plain}/capacity", {"capacity": 1000})
+    assert count("/signups", shift_id=plain) == 1000
+    assert count("/waitlist", shift_id=strict) == 999
 
     body = {"volunteer_id": spare, "in_place_of": last}
-    timed("a stand-in among 1,000", "POST", f"/shifts/{plain}/assign", body)
-    assert count(f"/signups?shift_id={plain}") == 1000
+    in_time("a stand-in among 1,000", must, "POST", f"/shifts/{plain}/assign", body)
+    assert count("/signups", shift_id=plain) == 1000
 
     must("DELETE", f"/volunteers/{last}/clearances/{names[0]}")
-    assert count("/lapses?limit=200") == 1
-    timed("calling off a full shift", "DELETE", f"/shifts/{plain}")
+    assert count("/lapses") == 1
+    in_time("calling off a full shift", must, "DELETE", f"/shifts/{plain}")
 
     # One person is on as many waitlists as they may be, all in one week. Each promotion to a later
     # shift has the earlier ones, which they can't take, rechecked.
@@ -80,5 +72,5 @@ with running():
         must("POST", f"/shifts/{shift}/waitlist", token=busy_token)
     refusal = call("POST", f"/shifts/{strict}/waitlist", token=busy_token)[1]
     assert refusal["code"] == "too_many_waitlists"
-    timed("100 waitlists", "PUT", f"/volunteers/{busy}/weekly-cap", {"weekly_cap_hours": 168})
-    assert count(f"/signups?volunteer_id={busy}") == 50
+    in_time("100 waitlists", must, "PUT", f"/volunteers/{busy}/weekly-cap", {"weekly_cap_hours": 168})
+    assert count("/signups", volunteer_id=busy) == 50

@@ -65,43 +65,6 @@ LAYOUTS = {
     "freeing each for a rival": (dict(then=each_awaits_rivals(1)), ALL_KEPT | {"promoted": 1000}),
 }
 
-
-def timed_move(what, release):
-    return in_time(what, call, "POST", "/shifts/1/move", AN_HOUR_LATER | {"release": release})
-
-
-def check_each_has_their_rival():
-    """Volunteer n has to be on shifts 1 and n."""
-    places = [(each["shift_id"], each["volunteer_id"]) for each in every_item("/signups?")]
-    staff = range(2, 1002)
-    assert [one for one in places if one[1] <= 2001] == [(1, n) for n in staff] + [(n, n) for n in staff]
-    assert notice_counts() == ALL_KEPT | {"promoted": 1000}
-
-
-def notice_counts():
-    return collections.Counter(each["kind"] for each in every_item("/notices?"))
-
-
-with running():
-    for name, (layout, notices) in LAYOUTS.items():
-        lay_out(**layout)
-        unfit = list(range(2, 2 + notices.get("released", 0)))
-        if unfit:
-            status, reply = timed_move(f"{name}, refused", release=False)
-            assert status == 409 and [each["volunteer_id"] for each in reply["volunteers"]] == unfit
-
-        status, reply = timed_move(name, release=True)
-        assert status == 200 and [each["volunteer_id"] for each in reply["released"]] == unfit
-        assert notice_counts() == notices
-
-    for seconds, waitlists in (2, 1), (0.2, 1), (0, 10):
-        lay_out(then=each_awaits_rivals(waitlists))
-        with bystander(every=seconds):
-            reply = timed_move(f"beside a request every {seconds} s", release=True)
-        assert reply == (200, {"released": []})
-        check_each_has_their_rival()
-
-
 # Each of these frees all of shift 1's staff for their rivals. For the last, those are at a farm.
 AT_THE_FARM = [
     "insert into site (id, name) values (2, 'Farm')",
@@ -113,15 +76,62 @@ FREEINGS = {
     "a travel time": (AT_THE_FARM, "PUT", "/travel-times/2/1", {"minutes": 0}),
 }
 
-# A quick machine may be in time however much it reads, so that's checked too.
-for name, (more, *request) in FREEINGS.items():
-    read_with = {}
-    for count in 1, 10:
-        what = f"{name}, with each on {count} of the waitlists"
-        lay_out(then=each_awaits_rivals(count) + more)
-        read_with[count] = rows_read(what, in_time, what, must, *request)
-        assert run_sql("""
-            select count(*), count(*) filter (where shift_id = volunteer_id) from signup where shift_id > 1;
-            select count(*) from waitlist_entry where shift_id > 1
-            """).split() == ["1000|1000", str(1000 * (count - 1))]
-    assert read_with[10] < 2 * read_with[1], name
+
+def timed_move(what, release):
+    return in_time(what, call, "POST", "/shifts/1/move", AN_HOUR_LATER | {"release": release})
+
+
+def check_each_has_their_rival():
+    """Volunteer n has to be on shifts 1 and n."""
+    places = [(each["shift_id"], each["volunteer_id"]) for each in every_item("/signups")]
+    staff = range(2, 1002)
+    assert [one for one in places if one[1] <= 2001] == [(1, n) for n in staff] + [(n, n) for n in staff]
+    assert notice_counts() == ALL_KEPT | {"promoted": 1000}
+
+
+def notice_counts():
+    return collections.Counter(each["kind"] for each in every_item("/notices"))
+
+
+def time_a_move_in_each_layout():
+    for name, (layout, notices) in LAYOUTS.items():
+        lay_out(**layout)
+        unfit = list(range(2, 2 + notices.get("released", 0)))
+        if unfit:
+            status, reply = timed_move(f"{name}, refused", release=False)
+            assert status == 409 and [each["volunteer_id"] for each in reply["volunteers"]] == unfit
+
+        status, reply = timed_move(name, release=True)
+        assert status == 200 and [each["volunteer_id"] for each in reply["released"]] == unfit
+        assert notice_counts() == notices
+
+
+def time_a_move_beside_other_requests():
+    for seconds, waitlists in (2, 1), (0.2, 1), (0, 10):
+        lay_out(then=each_awaits_rivals(waitlists))
+        with bystander(every=seconds):
+            reply = timed_move(f"beside a request every {seconds} s", release=True)
+        assert reply == (200, {"released": []})
+        check_each_has_their_rival()
+
+
+def count_the_rows_that_freeing_everyone_reads():
+    """A quick machine may be in time however much it reads, so that's checked too."""
+    for name, (more, *request) in FREEINGS.items():
+        read_with = {}
+        for count in 1, 10:
+            what = f"{name}, with each on {count} of the waitlists"
+            lay_out(then=each_awaits_rivals(count) + more)
+            read_with[count] = rows_read(what, in_time, what, must, *request)
+            assert run_sql("""
+                select count(*), count(*) filter (where shift_id = volunteer_id)
+                  from signup where shift_id > 1;
+                select count(*) from waitlist_entry where shift_id > 1
+                """).split() == ["1000|1000", str(1000 * (count - 1))]
+        assert read_with[10] < 2 * read_with[1], name
+
+
+with running():
+    time_a_move_in_each_layout()
+    time_a_move_beside_other_requests()
+count_the_rows_that_freeing_everyone_reads()

@@ -4,7 +4,7 @@ import collections
 import concurrent.futures
 import time
 
-from service import ADMIN, PORT, at, call, enroll, every_item, must, publish, running
+from service import ADMIN, PORT, at, call, enroll, every_item, must, publish, running, volunteers_in
 
 
 def together(requests):
@@ -25,10 +25,6 @@ def check_statuses(replies, expected):
     assert statuses == expected, (statuses, [reply for reply in replies if reply[0] >= 500][:1])
 
 
-def volunteers_in(path):
-    return [item["volunteer_id"] for item in every_item(path)]
-
-
 with running(), running(PORT + 1):
     site = must("POST", "/sites", {"name": "Hall"})["id"]
     tokens = dict(enroll(f"person {i}") for i in range(200))
@@ -39,13 +35,13 @@ with running(), running(PORT + 1):
     replies = together([("POST", signups, token) for token in tokens.values()])
     check_statuses(replies, {201: 20, 409: 180})
     placed = [reply["volunteer_id"] for status, reply in replies if status == 201]
-    assert volunteers_in(f"/signups?shift_id={shift}") == placed
+    assert volunteers_in("/signups", shift_id=shift) == placed
 
     # The rest join the waitlist, and each is told where they really stand.
     others = [id for id in tokens if id not in placed]
     replies = together([("POST", waitlist, tokens[id]) for id in others])
     check_statuses(replies, {201: 180})
-    queue = volunteers_in(f"/waitlist?shift_id={shift}")
+    queue = volunteers_in("/waitlist", shift_id=shift)
     assert [queue[reply["position"] - 1] for _, reply in replies] == others
 
     # Every place is given up, while the back of the queue tries to claim them.
@@ -53,14 +49,14 @@ with running(), running(PORT + 1):
         [("DELETE", f"{signups}/{id}", tokens[id]) for id in placed]
         + [("POST", signups, tokens[id]) for id in queue[-40:]])
     check_statuses(replies, {204: 20, 409: 40})
-    assert volunteers_in(f"/signups?shift_id={shift}") == sorted(queue[:20])
-    assert volunteers_in(f"/waitlist?shift_id={shift}") == queue[20:]
+    assert volunteers_in("/signups", shift_id=shift) == sorted(queue[:20])
+    assert volunteers_in("/waitlist", shift_id=shift) == queue[20:]
 
     # One person claims many shifts at the same hour, and gets one.
     rivals = [publish(site, 33, 36, capacity=5) for _ in range(30)]
     replies = together([("POST", f"/shifts/{id}/signups", tokens[queue[0]]) for id in rivals])
     check_statuses(replies, {201: 1, 409: 29})
-    assert sorted(volunteers_in("/notices?")) == sorted(queue[:20])
+    assert sorted(volunteers_in("/notices")) == sorted(queue[:20])
 
     # Ten shifts that share a person are all moved to the same hour. They keep one of them.
     for release, id in [(False, queue[-1]), (True, queue[-2])]:
@@ -70,10 +66,10 @@ with running(), running(PORT + 1):
         move = {"site_id": site, "starts_at": at(250), "ends_at": at(251), "release": release}
         replies = together([("POST", f"/shifts/{each}/move", ADMIN, move) for each in theirs])
         check_statuses(replies, {200: 10} if release else {200: 1, 409: 9})
-        kinds = sorted(notice["kind"] for notice in every_item(f"/notices?volunteer_id={id}"))
+        kinds = sorted(notice["kind"] for notice in every_item("/notices", volunteer_id=id))
         assert kinds == ["moved"] + ["released"] * (9 if release else 0)
-        assert len(volunteers_in(f"/signups?volunteer_id={id}")) == (1 if release else 10)
-        assert volunteers_in("/conflicts?") == []
+        assert len(volunteers_in("/signups", volunteer_id=id)) == (1 if release else 10)
+        assert volunteers_in("/conflicts") == []
 
     # Each of five people has eight stand-ins sent for them, and is replaced by just one.
     swapped = publish(site, 400, 403, capacity=5)
@@ -86,7 +82,7 @@ with running(), running(PORT + 1):
     granted = [body for body, (status, _) in zip(bodies, replies) if status == 201]
     stand_ins = sorted(body["volunteer_id"] for body in granted)
     assert sorted(body["in_place_of"] for body in granted) == holders
-    assert volunteers_in(f"/signups?shift_id={swapped}") == stand_ins
-    told = [(one["kind"], one["volunteer_id"]) for one in every_item(f"/notices?shift_id={swapped}")]
+    assert volunteers_in("/signups", shift_id=swapped) == stand_ins
+    told = [(one["kind"], one["volunteer_id"]) for one in every_item("/notices", shift_id=swapped)]
     assert sorted(told) == sorted(
         [("assigned", id) for id in holders + stand_ins] + [("removed", id) for id in holders])

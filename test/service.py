@@ -9,6 +9,7 @@ import os
 import subprocess
 import threading
 import time
+import urllib.parse
 
 ADMIN = "the-admin-token-for-scripts"
 PORT = int(os.environ["PORT"])
@@ -29,14 +30,18 @@ def must(method, path, body=None, token=ADMIN):
     return reply
 
 
-def every_item(path):
-    """Reads all pages of a list. The path has to have a query already."""
+def every_item(path, **filters):
+    """Reads all pages of a list."""
     items, after = [], ""
     while after is not None:
-        page = must("GET", f"{path}&after={after}")
+        page = must("GET", f"{path}?{urllib.parse.urlencode(filters | {'after': after})}")
         items += page["items"]
         after = page.get("next")
     return items
+
+
+def volunteers_in(path, **filters):
+    return [item["volunteer_id"] for item in every_item(path, **filters)]
 
 
 def run_sql(statements):
