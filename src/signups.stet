@@ -22,12 +22,14 @@ pub fn add_routes(edit router: http.Router<access.Identity>) {
 
 fn claim_place(volunteer: AsVolunteer, edit tx: Tx, id: Int, _: NoBody) -> Answer {
   // Nobody is told that they have a place unless it was saved, on the shift that they asked for.
-  claim if succeeds and result is :granted(_) {
-    any roster.find(_, asked) returned wanted {
-      asked == id and any offers.give_places(_, given, placed) returned _ {
-        given == wanted.id() and placed.has(volunteer.id)
+  claim if succeeds and result is :granted(place) {
+    place.shift_id == id
+      and place.volunteer_id == volunteer.id
+      and any roster.find(_, asked) returned wanted {
+        asked == id and any offers.give_places(_, given, placed) returned _ {
+          given == wanted.id() and placed.has(volunteer.id)
+        }
       }
-    }
   }
 
   shift = roster.find(edit tx, id)
