@@ -103,7 +103,7 @@ their own rows.
 | `POST /coordinators` | The first C | `name` |
 | `GET /coordinators` | C | Each one's `id` and `name` |
 | `POST /volunteers` | C | `name`, `weekly_cap_hours` |
-| `POST /accounts/:id/token` | C | Returns a new `token`, and ends the last one. Only the first C may ask for a coordinator's. Account 1's is always ADMIN_TOKEN |
+| `POST /accounts/:id/token` | C | Returns a new `token`, and ends the last one. Only the first C may ask for a coordinator's. To replace account 1's, change ADMIN_TOKEN and restart |
 | `GET /volunteers`, `GET /volunteers/:id` | C, own | The second has their skills and clearances |
 | `PUT /volunteers/:id/weekly-cap` | C | `weekly_cap_hours` |
 | `PUT`, `DELETE /volunteers/:id/skills/:skill` | C | |
@@ -140,10 +140,12 @@ list their `obstacles`. Each has a `reason`, with details: `missing_skill`, `mis
 
 ### Assignments
 A coordinator can assign a volunteer to a free place, or as a *stand-in* who replaces someone else. An
-assignment is answered as a claim is. A full shift can take a stand-in, but not ahead of someone
-eligible on its waitlist. A refusal changes nothing, and is the first of these that applies: 404,
-`shift_started`, 400 if `volunteer_id` isn't a volunteer's, `already_signed_up`, `not_signed_up` if
-`in_place_of` has no place, `shift_full` if none is left for the volunteer, and `not_eligible`.
+assignment is judged and answered as a claim is. A full shift can take a stand-in, but not ahead of
+someone eligible on its waitlist.
+
+A refusal changes nothing, and is the first of these that applies: 404, `shift_started`, 400 if
+`volunteer_id` isn't a volunteer's, `already_signed_up`, `not_signed_up` if `in_place_of` has no place,
+`shift_full` if none is left for the volunteer, and `not_eligible`.
 
 ### Moves
 A move keeps a shift's staff and its waitlist. If any of the staff wouldn't be eligible at the new time

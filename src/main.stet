@@ -1,5 +1,5 @@
 // An HTTP service that signs volunteers up for shifts. Any number of copies can share its database.
-// NOTES.md lists the rules that must always hold, and README.md says what checks each.
+// NOTES.md lists the rules that must always hold, and README.md says how they're checked.
 
 import cores
 import keys
