@@ -9,7 +9,7 @@ import server/row
 import server/verbs { Verbs }
 import ./access { Coordinator, FirstCoordinator, Role }
 import ./bodies { NoBody }
-import ./lists
+import ./lists { Paging }
 
 pub fn add_routes(edit router: http.Router<access.Identity>) {
   router.change("POST /coordinators", add_coordinator)
@@ -39,7 +39,7 @@ fn add_coordinator(first: FirstCoordinator, edit tx: Tx, new: NewCoordinator) ->
 
 data Summary is Json, Row { id: Int, name: Text }
 
-fn list_coordinators(coordinator: Coordinator, paging: lists.Paging) -> Page<Summary> {
+fn list_coordinators(coordinator: Coordinator, paging: Paging) -> Page<Summary> {
   db.page<Summary>(access.accounts(coordinator).where("role = 'coordinator'"), "id", paging.page())
 }
 

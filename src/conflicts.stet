@@ -11,8 +11,7 @@ import server/verbs { Verbs }
 import ./access { Coordinator }
 import ./eligibility { Obstacle, Route }
 import ./facts
-import ./signups
-import ./lists
+import ./lists { Filter, Paging }
 
 pub fn add_routes(edit router: http.Router<access.Identity>) {
   // Without a time limit of its own, only two long reports could run on a core at once.
@@ -39,8 +38,8 @@ const batch_size = 1000
 fn list_conflicts(
   coordinator: Coordinator,
   edit tx: Tx,
-  filter: lists.Filter,
-  paging: lists.Paging,
+  filter: Filter,
+  paging: Paging,
 ) -> Page<Conflict> {
   (places, wanted) = (unended_places(coordinator, filter), paging.page())
 
@@ -57,7 +56,7 @@ fn list_conflicts(
   Page { items: found, next }
 }
 
-fn unended_places(coordinator: Coordinator, filter: lists.Filter) -> sql.Rows<Place> {
+fn unended_places(coordinator: Coordinator, filter: Filter) -> sql.Rows<Place> {
   rows: sql.Rows<Place> = """
     select signup.shift_id, shift.title, shift.starts_at, shift.ends_at, signup.volunteer_id,
       account.name as volunteer_name

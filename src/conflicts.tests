@@ -4,7 +4,7 @@ import sql { Sql }
 import tasks
 import server/scenarios { anonymous, move_clock, set_peer }
 import ./scenes {
-  Draft, Person, admin, at, enroll, open_site, pages, set_trip, test_keys, volunteers_in, with_rows,
+  Draft, admin, at, enroll, open_site, pages, set_trip, test_keys, volunteers_in, with_rows,
   with_server,
 }
 

@@ -5,7 +5,7 @@ import server/scenarios
 import server/test_db
 import ./access
 import ./scenes {
-  Draft, Person, admin, at, enroll, open_site, set_trip, staff_of, test_keys, with_history_if,
+  Draft, Person, at, enroll, open_site, set_trip, staff_of, test_keys, with_history_if,
   with_scattered_shifts, with_server,
 }
 

@@ -6,7 +6,7 @@ import server/db { Page }
 import server/http
 import server/verbs { Verbs }
 import ./access { Coordinator }
-import ./lists
+import ./lists { Paging }
 
 pub fn add_routes(edit router: http.Router<access.Identity>) {
   router.read("GET /lapses", list_lapses)
@@ -26,7 +26,7 @@ data Lapse is Row {
 Lapse is Json { writes_null = true }
 
 // A shift that's under way is included, since there's still time to act.
-fn list_lapses(coordinator: Coordinator, paging: lists.Paging) -> Page<Lapse> {
+fn list_lapses(coordinator: Coordinator, paging: Paging) -> Page<Lapse> {
   lapses: sql.Rows<Lapse> = """
     select signup.shift_id, shift.title, shift.starts_at, shift.ends_at, signup.volunteer_id,
       account.name as volunteer_name, required.name as clearance, clearance.expires_at

@@ -13,7 +13,6 @@ import ./accounts
 import ./assignments
 import ./conflicts
 import ./database
-import ./facts
 import ./grants
 import ./lapses
 import ./moves

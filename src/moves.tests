@@ -4,7 +4,7 @@ import tasks
 import server/scenarios { anonymous, move_clock, set_peer }
 import ./scenes {
   Draft, Move, Person, admin, at, enroll, open_site, passed_over_for, set_trip, staff_of, test_keys,
-  volunteers_in, waiting_for, with_server,
+  volunteers_in, with_server,
 }
 
 with scenarios, Keys, keys.KeyChecks = test_keys()

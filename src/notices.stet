@@ -8,9 +8,7 @@ import server/http
 import server/verbs { Verbs }
 import ./access { User }
 import ./eligibility { Reasons, Slot }
-import ./roster
-import ./signups
-import ./lists
+import ./lists { Filter, Paging }
 
 pub fn add_routes(edit router: http.Router<access.Identity>) {
   router.read("GET /notices", list_notices)
@@ -96,10 +94,10 @@ data Notice is Json, Row {
   ends_at: Moment,
   had_place: Bool,
   was: json.AsText<Was>?,
-  obstacles: json.AsText<eligibility.Reasons>?,
+  obstacles: json.AsText<Reasons>?,
 }
 
-fn list_notices(user: User, filter: lists.Filter, paging: lists.Paging) -> Page<Notice> {
+fn list_notices(user: User, filter: Filter, paging: Paging) -> Page<Notice> {
   rows = filter.applied_to(access.visible_notices(user))
   db.page<Notice>(rows, "id desc", paging.page())
 }

@@ -22,7 +22,7 @@ pub fn make(edit tx: Tx, shift: Shift, ids: [Int], leaver: Int? = none) -> List<
         and asked == [demands]
         and identical(found, people))
       and (last facts.travel_times(_, needed) returned times
-        and needed == people.flat_map(person => routes(person, shift.slot()))
+        and needed == people.flat_map(person => routes(person, demands.slot))
         and identical(times, trips))
   }
 
@@ -36,11 +36,7 @@ pub fn make(edit tx: Tx, shift: Shift, ids: [Int], leaver: Int? = none) -> List<
   queue.offer(free, shift.demands, volunteers, trips)
 }
 
-data PassOver is Row {
-  shift_id: Int,
-  volunteer_id: Int,
-  obstacles: json.AsText<eligibility.Reasons>,
-}
+data PassOver is Row { shift_id: Int, volunteer_id: Int, obstacles: json.AsText<Reasons> }
 
 // Returns the ids of those who got a place. Those who were passed over stay on the waitlist, where
 // they were. It leaves no notices.
@@ -82,7 +78,7 @@ fn give_places(edit tx: Tx, shift_id: Int, ids: [Int]) {
 // anyone could add a row for everyone waiting, as often as they took a place and gave it up.
 fn record_pass_overs(edit tx: Tx, shift_id: Int, turns: [Turn]) {
   ids = turns.map(turn => turn.volunteer_id)
-  reasons = turns.map(turn => json.encode(eligibility.Reasons(turn.obstacles)))
+  reasons = turns.map(turn => json.encode(Reasons(turn.obstacles)))
   repeated = Set.of(tx.execute_all<Int>("""
     update {access.pass_overs_to_record()} set times = times + 1, last_repeated_at = now()
     where id in (
@@ -96,7 +92,7 @@ fn record_pass_overs(edit tx: Tx, shift_id: Int, turns: [Turn]) {
   pass_overs = turns.filter(turn => not repeated.has(turn.volunteer_id)).map(turn => PassOver {
     shift_id,
     volunteer_id: turn.volunteer_id,
-    obstacles: json.AsText(eligibility.Reasons(turn.obstacles)),
+    obstacles: json.AsText(Reasons(turn.obstacles)),
   })
 
   _ = tx.insert_all(access.pass_overs_to_record(), pass_overs)

@@ -9,12 +9,12 @@ import server/verbs { Verbs }
 import ./access { Coordinator, User }
 import ./accounts { Added, Name }
 import ./bodies { NoBody }
+import ./lists { Paging }
 import ./notices
 import ./rechecks
 import ./roster
 import ./sites
 import ./volunteers { Qualification }
-import ./lists
 
 pub fn add_routes(edit router: http.Router<access.Identity>) {
   router.change("POST /shifts", publish)
@@ -90,7 +90,7 @@ fn listings() -> sql.Rows<Listing> {
 }
 
 // A shift is listed until it ends.
-fn list_upcoming(_: User, paging: lists.Paging) -> Page<Listing> {
+fn list_upcoming(_: User, paging: Paging) -> Page<Listing> {
   db.page<Listing>(listings().where("ends_at > {Clock.now()}"), "starts_at, id", paging.page())
 }
 

@@ -8,11 +8,11 @@ import server/verbs { Verbs }
 import ./access { AsVolunteer, User }
 import ./bodies { NoBody }
 import ./grants { Answer }
+import ./lists { Filter, Paging }
 import ./notices
 import ./offers
 import ./rechecks
 import ./roster
-import ./lists
 
 pub fn add_routes(edit router: http.Router<access.Identity>) {
   router.change("POST /shifts/:id/signups", claim_place)
@@ -55,7 +55,7 @@ fn give_up_place(user: User, edit tx: Tx, id: Int, volunteer_id: Int, _: NoBody)
 
 data Signup is Json, Row { shift_id: Int, volunteer_id: Int, signed_up_at: Moment }
 
-fn list_signups(user: User, filter: lists.Filter, paging: lists.Paging) -> Page<Signup> {
+fn list_signups(user: User, filter: Filter, paging: Paging) -> Page<Signup> {
   rows = filter.applied_to(access.visible_signups(user))
   db.page<Signup>(rows, "shift_id, volunteer_id", paging.page())
 }

@@ -8,8 +8,8 @@ import server/verbs { Verbs }
 import ./access { Coordinator, User }
 import ./accounts { Added, Name }
 import ./eligibility { TripMinutes }
+import ./lists { Paging }
 import ./rechecks
-import ./lists
 
 pub fn add_routes(edit router: http.Router<access.Identity>) {
   router.change("POST /sites", add_site)
@@ -31,7 +31,7 @@ fn add_site(coordinator: Coordinator, edit tx: Tx, new: NewSite) -> Created<Adde
 
 data Site is Json, Row { id: Int, name: Text }
 
-fn list_sites(_: User, paging: lists.Paging) -> Page<Site> {
+fn list_sites(_: User, paging: Paging) -> Page<Site> {
   db.page<Site>(access.visible_sites(), "id", paging.page())
 }
 
@@ -55,6 +55,6 @@ fn set_travel_time(coordinator: Coordinator, edit tx: Tx, from: Int, to: Int, ne
 
 pub data TravelTime is Json, Row { from_site_id: Int, to_site_id: Int, minutes: TripMinutes }
 
-fn list_travel_times(_: User, paging: lists.Paging) -> Page<TravelTime> {
+fn list_travel_times(_: User, paging: Paging) -> Page<TravelTime> {
   db.page<TravelTime>(access.visible_travel_times(), "from_site_id, to_site_id", paging.page())
 }

@@ -9,8 +9,8 @@ import ./access { Coordinator, User }
 import ./accounts { Added, Name }
 import ./bodies { NoBody }
 import ./eligibility { CapHours }
+import ./lists { Paging }
 import ./rechecks
-import ./lists
 
 pub fn add_routes(edit router: http.Router<access.Identity>) {
   router.change("POST /volunteers", add_volunteer)
@@ -48,7 +48,7 @@ fn summaries(user: User) -> sql.Rows<Summary> {
     """
 }
 
-fn list_volunteers(user: User, paging: lists.Paging) -> Page<Summary> {
+fn list_volunteers(user: User, paging: Paging) -> Page<Summary> {
   db.page<Summary>(summaries(user), "id", paging.page())
 }
 

@@ -8,12 +8,11 @@ import server/row
 import server/verbs { Verbs }
 import ./access { AsVolunteer, User }
 import ./bodies { NoBody }
+import ./eligibility { Reasons }
+import ./lists { Filter, Paging }
 import ./notices
 import ./rechecks
 import ./roster
-import ./signups
-import ./lists
-import ./eligibility
 
 pub fn add_routes(edit router: http.Router<access.Identity>) {
   router.change("POST /shifts/:id/waitlist", join)
@@ -83,7 +82,7 @@ data Entry is Json, Row {
   joined_at: Moment,
 }
 
-fn list_entries(user: User, filter: lists.Filter, paging: lists.Paging) -> Page<Entry> {
+fn list_entries(user: User, filter: Filter, paging: Paging) -> Page<Entry> {
   rows: sql.Rows<Entry> = """
     select entry.*, (
       select count(*) from {access.all_waitlists()} ahead
@@ -97,13 +96,13 @@ data PassOver is Json, Row {
   id: Int,
   shift_id: Int,
   volunteer_id: Int,
-  obstacles: json.AsText<eligibility.Reasons>,
+  obstacles: json.AsText<Reasons>,
   passed_over_at: Moment,
   times: Int,
   last_repeated_at: Moment?,
 }
 
-fn list_pass_overs(user: User, filter: lists.Filter, paging: lists.Paging) -> Page<PassOver> {
+fn list_pass_overs(user: User, filter: Filter, paging: Paging) -> Page<PassOver> {
   rows = filter.applied_to(access.visible_pass_overs(user))
   db.page<PassOver>(rows, "id", paging.page())
 }
